@@ -1,0 +1,36 @@
+// Decides which copies are more than the policy keeps.
+import ./shift { FileId }
+
+// A copy that the policy no longer keeps. It's deleted once nobody is writing to it.
+pub data Surplus { number: Size, file: FileId }
+
+// Returns the surplus copies, newest first. It counts copies and ignores their numbers, so a gap in
+// the numbers doesn't cost a copy.
+pub fn surplus(slots: [FileId?], copies: Size) -> List<Surplus> {
+  // A copy is given up only if enough newer ones exist, and the log itself never is.
+  claim every extra in result {
+    0 < extra.number < slots.size
+      and slots[extra.number] == extra.file
+      and copies_before(slots, extra.number) >= copies
+  }
+
+  // Exactly as many go as there are too many, and none is listed twice.
+  claim result.size == max(copies_before(slots, slots.size) - copies, 0)
+  claim every at in 1..result.size { result[at - 1].number < result[at].number }
+
+  var extras = List<Surplus>(), newer = 0
+  for number in 1..slots.size {
+    invariant newer == copies_before(slots, number)
+
+    file = slots[number] else continue
+    if newer >= copies { extras.push(Surplus { number, file }) }
+    newer += 1
+  }
+
+  extras
+}
+
+// How many copies have a lower number than this.
+spec fn copies_before(slots: [FileId?], number: Int) -> Int {
+  if 1 <= number <= slots.size { slots[1..number].count(slot => slot is not none) } else { 0 }
+}
