@@ -1,0 +1,107 @@
+// Reads the administrator's policy file.
+import cli
+import file_details
+import json { Json }
+import settings
+import time
+import ./due
+
+// What to do with one log. `path` is as the administrator wrote it, and names the log in messages.
+pub data Policy { path: Text, folder: Path, name: Text, limits: due.Limits, copies: Size }
+
+pub data Invalid { reason: Text }
+
+data PolicyFile is Json { logs: List<Entry> }
+
+data Entry { path: FilePath, size: SizeLimit?, age: AgeLimit?, copies: Size }
+  where size is not none or age is not none, "needs a size, an age or both"
+
+Entry is Json
+
+type FilePath = Text where split_path(it).1 is not ("" | "." | ".."), "must end in a file's name"
+
+data SizeLimit { bytes: Int }
+
+SizeLimit is Shown, FromText {
+  is_number = true
+  misfit = "must be a size above 0, such as 500K or 10M"
+
+  fn text(self) -> Text { "{@bytes}" }
+
+  fn read(text: Str) -> SizeLimit? {
+    bytes = try settings.SizeBase.binary.parse_size(text)
+    if bytes > 0 { SizeLimit { bytes } } else { none }
+  }
+}
+
+data AgeLimit { age: Duration }
+
+AgeLimit is Shown, FromText {
+  misfit = "must be an age above 0, such as 12h or 7d"
+
+  fn text(self) -> Text { "{@age}" }
+
+  fn read(text: Str) -> AgeLimit? {
+    age = try time.parse_duration(text)
+    if age > 0s { AgeLimit { age } } else { none }
+  }
+}
+
+// Reads the policies in `file`. This has to run inside `settings.load`, which is what gives the
+// program access to the folders that they name.
+pub fn read(file: cli.File) -> List<Policy> {
+  source = settings.read_file(file.path()) catch e { fail Invalid { reason: e.reason.text() } }
+  entries = json.decode_strict<PolicyFile>(source).logs catch e { fail Invalid { reason: "{e}" } }
+  home = split_path(file.text()).0
+
+  var policies = List<Policy>()
+  for entry in entries {
+    (folder, name) = split_path(entry.path)
+    policies.push(Policy {
+      path: entry.path,
+      folder: place(home, folder),
+      name,
+      limits: due.Limits { size: entry.size?.bytes, age: entry.age?.age },
+      copies: entry.copies,
+    })
+  }
+
+  policies
+}
+
+// Returns the folder with its final slash, or nothing if there's none, and then the name.
+fn split_path(path: Str) -> (Str, Str) {
+  slash = path.find_last('/') else return ("", path)
+  (path[..slash + 1], path[slash + 1..])
+}
+
+// A relative path starts from `home`, the policy file's folder, so it means the same under cron.
+fn place(home: Str, path: Str) -> Path {
+  full = if path.starts_with("/") { "{path}" } else { "{home}{path}" }
+  shown = if full.is_empty() { "./" } else { full }
+  Path.read(shown) else fail Invalid { reason: "{shown} can't be used, or holds the policy itself" }
+}
+
+// Fails if two policies govern one file, however its folder is spelled, since the stricter would
+// delete what the other keeps.
+pub fn check_for_overlap(policies: [Policy]) {
+  var paths = Map<(Int, Int, Text), Text>()
+  for policy in policies {
+    // A folder that can't be examined is reported when its log's turn comes.
+    folder = (file_details.metadata(policy.folder, true) catch _ { none }) else continue
+    key = (folder.device, folder.inode, policy.name)
+    if paths.get(key) is some(earlier) {
+      fail Invalid { reason: "{earlier} and {policy.path} are the same log" }
+    }
+
+    paths[key] = policy.path
+  }
+
+  for (device, inode, name), path in paths {
+    (stem, some(suffix)) = name.cut_last('.') else continue
+    if suffix.parse_digits(10) is some(number) and number > 0 and suffix == "{number}" {
+      log = paths.get((device, inode, copy stem)) else continue
+      fail Invalid { reason: "{path} has the name of a copy of {log}" }
+    }
+  }
+}
