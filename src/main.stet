@@ -1,11 +1,13 @@
 // rotate preview POLICY
 //
-// Exits with 0 if all went well, and 2 if the command line or the policy is wrong.
+// Exits with 0 if all went well, 1 if something went wrong with a log, and 2 if the command line or
+// the policy is wrong.
 import cli
 import io
 import settings
 import system
 import ./policy { Policy }
+import ./preview
 
 // Rotates logs by size and age, and completes any rotation that was interrupted.
 data Options { command: Command }
@@ -38,6 +40,14 @@ fn complain(exit_code: u8, subject: Str, reason: Str) -> u8 {
 fn main() -> u8 {
   Options { command } = cli.read<Options>("rotate") catch e { return cli.report(e) }
   policies = load_policies() catch e { return complain(2, command.policy_file().text(), e.reason) }
-  for log in policies { Console.line(system.unquoted_line(log.path)) }
-  0
+
+  // One log's trouble doesn't hold up the others.
+  var exit_code: u8 = 0
+  for log in policies {
+    var lines = List<Text>()
+    _ = preview.preview(log, edit lines) catch e { exit_code = complain(1, log.path, e.unquoted()) }
+    for line in lines { Console.line(system.unquoted_line("{log.path}: {line}")) }
+  }
+
+  exit_code
 }

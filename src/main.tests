@@ -55,3 +55,27 @@ test "a missing policy file is reported" {
       == CommandResult { exit_code: 2, stderr: "rotate: absent.json: no such file or folder\n" }
   })
 }
+
+test "a preview says why each log is due, and goes on past one that it can't examine" {
+  on_machine(() => {
+    write_file("logs/big", "0123456789")
+    write_file("logs/small", "01")
+    write_file("logs/folder/file", "")
+    entries = ["big", "folder", "small", "app.log", "absent"].map(
+      name => "\{\"path\": \"../logs/{name}\", \"size\": 10, \"copies\": 1}"
+    )
+    write_file("etc/policy.json", "\{\"logs\": [{entries.join(", ")}]}")
+
+    expect run_command("preview etc/policy.json") == CommandResult {
+      exit_code: 1,
+      stdout: """
+        ../logs/big: due: its size of 10 bytes has reached 10 bytes
+        ../logs/small: not due: its size of 2 bytes is under 10 bytes
+        ../logs/app.log: not due: it's empty
+        ../logs/absent: not due: it doesn't exist
+
+        """,
+      stderr: "rotate: ../logs/folder: etc/../logs/folder: it's a folder\n",
+    }
+  })
+}
