@@ -2,7 +2,7 @@
 import file_details
 import io
 import unix
-import ./shift { FileId }
+import ./shift { FileId, Step }
 
 pub program_only type LogFiles { pub readonly folder: io.Folder, pub readonly name: Text }
 
@@ -26,4 +26,72 @@ pub fn LogFiles.find(self, number: Int) -> Found? {
 
   metadata = file_details.metadata_of(file)
   Found { id: FileId { inode: metadata.inode, born }, size: metadata.size }
+}
+
+// Returns the slots up to number `through`, and on from there to the first free number. So a name
+// such as app.log.20270106 isn't taken for a copy.
+pub fn LogFiles.survey(self, through: Int) -> List<FileId?> {
+  claim if succeeds { result.size > through and result.last() == some(none) }
+
+  var slots = List<FileId?>()
+  loop {
+    slot = @find(slots.size)?.id
+    slots.push(slot)
+    if slot is none and slots.size > through { return slots }
+  }
+}
+
+// Takes one step of a shift, and makes it durable. It fails if the next number is taken.
+pub fn LogFiles.perform(self, step: Step) {
+  match step {
+    :move(0) => @make_log_first_copy()
+    :move(number) => @folder.rename_new(@name_at(number), @name_at(number + 1))
+    :unlink(0) => {}  // The log keeps its name until `install_fresh` replaces it.
+    :unlink(number) => if @is_same_file_as_next(number) { @folder.remove(@name_at(number)) }
+  }
+}
+
+// The log becomes copy 1 by a hard link, so that its own name is never missing. A writer that opens
+// it for each line, and may not create it, would lose lines in such a gap.
+fn LogFiles.make_log_first_copy(self) {
+  // In a folder such as /tmp, the runtime refuses to replace a file that has two names.
+  sticky_and_public = 0o1002
+  if (file_details.metadata_of(@folder).mode & sticky_and_public) == sticky_and_public {
+    return @folder.rename_new(@name, @name_at(1))
+  }
+
+  file_details.make_hard_link_in(
+    @folder,
+    @name,
+    @name_at(1),
+  ) catch io.Error { reason: :unsupported, .. } {
+    return @folder.rename_new(@name, @name_at(1))
+  }
+
+  @folder.sync()
+}
+
+const draft_name = "fresh"
+
+// Makes an empty file in `drafts`, with the owner and permissions of the file at `number`.
+pub fn LogFiles.draft_fresh(self, drafts: io.Folder, number: Int) {
+  drafts.remove(draft_name, durable: false)
+  draft = drafts.create_new(draft_name, @name_at(number), replacing_in: @folder)
+  owner = file_details.metadata_in(@folder, @name_at(number))?.user
+
+  // Only root can give a file away, and the writer may be locked out of one that isn't its own.
+  if owner != file_details.metadata_of(draft).user { fail @folder.error(@name_at(number), :denied) }
+}
+
+// Gives the log's name to a new, empty file, unless the writer has made one already.
+pub fn LogFiles.install_fresh(self, drafts: io.Folder) {
+  @draft_fresh(drafts, 1)
+  if @is_same_file_as_next(0) { return drafts.rename(draft_name, @name, into: @folder) }
+  drafts.rename_new(draft_name, @name, into: @folder) catch io.Error { reason: :exists, .. } {
+    drafts.remove(draft_name)
+  }
+}
+
+fn LogFiles.is_same_file_as_next(self, number: Int) -> Bool {
+  @find(number) is some(file) and @find(number + 1)?.id == file.id
 }

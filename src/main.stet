@@ -1,3 +1,4 @@
+// rotate run POLICY
 // rotate preview POLICY
 //
 // Exits with 0 if all went well, 1 if something went wrong with a log, and 2 if the command line or
@@ -6,20 +7,24 @@ import cli
 import io
 import settings
 import system
+import ./journal
+import ./plan
 import ./policy { Policy }
 import ./preview
+import ./rotation
 
 // Rotates logs by size and age, and completes any rotation that was interrupted.
 data Options { command: Command }
 
 type Command =
+  | run(policy: cli.File)      // rotate the logs that are due
   | preview(policy: cli.File)  // explain what a run would do, and change nothing
 
 Options is cli.Cli { command as "COMMAND" }
 
 fn Command.policy_file(self) -> cli.File {
   match self {
-    :preview(file) => file
+    :run(file) | :preview(file) => file
   }
 }
 
@@ -33,6 +38,26 @@ fn load_policies() -> List<Policy> {
   policies
 }
 
+// Runs the command on one log, and returns what went wrong, if anything. It prints afterward, so
+// that a slow reader can't hold up a rotation halfway.
+fn handle(command: Command, log: Policy) -> Text? {
+  var lines = List<Text>(), problem: Text? = none
+  {
+    match command {
+      :run(_) => rotation.run(log, edit lines)
+      :preview(_) => preview.preview(log, edit lines)
+    }
+  } catch e {
+    problem = match e {
+      io.Error(error) => error.unquoted()
+      journal.Unusable { reason } | plan.Stuck { reason } => reason
+    }
+  }
+
+  for line in lines { Console.line(system.unquoted_line("{log.path}: {line}")) }
+  problem
+}
+
 fn complain(exit_code: u8, subject: Str, reason: Str) -> u8 {
   io.report(exit_code, "rotate: {system.unquoted_line("{subject}: {reason}")}")
 }
@@ -44,9 +69,7 @@ fn main() -> u8 {
   // One log's trouble doesn't hold up the others.
   var exit_code: u8 = 0
   for log in policies {
-    var lines = List<Text>()
-    _ = preview.preview(log, edit lines) catch e { exit_code = complain(1, log.path, e.unquoted()) }
-    for line in lines { Console.line(system.unquoted_line("{log.path}: {line}")) }
+    if handle(command, log) is some(problem) { exit_code = complain(1, log.path, problem) }
   }
 
   exit_code

@@ -1,0 +1,54 @@
+// What one run leaves for the next. It's kept in a private folder beside the log, .NAME.rotate.
+//
+// That folder is also the log's lock. Anyone who can read a folder can lock it, so locking the
+// log's own folder would let any user stop rotation.
+import file_details
+import io
+import json { Json }
+import unix
+import ./log_files { LogFiles }
+import ./shift { FileId, Shift }
+
+pub data Record {
+  // The rotation that's under way. It's saved before the first rename, and not between renames,
+  // because the files' inodes show how far it got.
+  shift: Shift? = none,
+}
+
+pub Record is Json { is_saved = true }
+
+pub program_only type Journal { pub readonly folder: io.Folder, lock: io.Lock }
+
+// The journal can't be relied on, so its log is left alone.
+pub data Unusable { reason: Text }
+
+const record_name = "journal.json"
+
+// Waits until no other run is at work on this log, and keeps others out until it's dropped.
+pub fn Journal.open_to_edit(files: LogFiles) -> Journal {
+  files.folder.make_folders(folder_name(files), mode: 0o700)
+  folder = open_own_folder(files)
+  lock = folder.lock()
+  Journal { folder, lock }
+}
+
+pub fn Journal.load(self) -> Record {
+  saved = @folder.read(record_name) catch io.Error { reason: :missing, .. } { return Record {} }
+  json.decode_saved<Record>(saved) catch e {
+    fail Unusable { reason: "{@folder.name_of(record_name)} is damaged: {e}" }
+  }
+}
+
+pub fn Journal.save(self, record: Record) { @folder.save(record_name, json.encode(record)) }
+
+fn folder_name(files: LogFiles) -> Text { ".{files.name}.rotate" }
+
+// A service that can write in its log's folder could plant a journal there for root to follow.
+fn open_own_folder(files: LogFiles) -> io.Folder {
+  folder = files.folder.subfolder(folder_name(files))
+  if file_details.metadata_of(folder).user != Process.user() {
+    fail Unusable { reason: "{folder.name} belongs to another user" }
+  }
+
+  folder
+}

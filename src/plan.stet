@@ -1,0 +1,70 @@
+// Decides what to do with one log. A run carries the plan out, and a preview prints it.
+import ./due
+import ./journal { Record }
+import ./log_files { LogFiles }
+import ./policy { Policy }
+import ./shift { FileId, InTheWay, SameFile, Shift, Step }
+
+pub type Status =
+  | missing
+  | measured(due.Reading)
+  | interrupted  // An earlier run's rotation has to be completed, and no other is begun.
+
+pub data Plan {
+  status: Status,
+  shift: Shift?,
+  steps: List<Step>,
+  // The slots once those steps have been taken.
+  slots: List<FileId?>,
+}
+
+// The files are in a state that only the administrator can sort out.
+pub data Stuck { reason: Text }
+
+pub fn Plan.make(log: Policy, files: LogFiles, record: Record, now: Moment) -> Plan {
+  claim never uses files except [files.read]
+
+  status = if record.shift is none { measure(log, files, now) } else { :interrupted }
+  is_due = status is :measured(reading) and reading.is_due()
+  shift = if is_due { begin_shift(files) } else { record.shift }
+  rotation = shift else return Plan { status, shift, steps: [], slots: [] }
+
+  left = rotation.remainder(files.survey(rotation.files.size)) catch InTheWay { number } {
+    fail Stuck { reason: "{files.name_at(number)} is in the way of a shift, so move it elsewhere" }
+  }
+
+  Plan { status, shift, steps: left.steps, slots: left.slots }
+}
+
+pub fn Plan.needs_fresh_log(self) -> Bool { @shift is not none and @slots is [none, some(_), ..] }
+
+fn measure(log: Policy, files: LogFiles, now: Moment) -> Status {
+  found = files.find(0) else return :missing
+  started = if found.id.born is some(nanos) { Moment.epoch() + 1us * (nanos / 1000) } else { now }
+  :measured(due.Reading { size: found.size, age: now - started, limits: log.limits })
+}
+
+fn begin_shift(files: LogFiles) -> Shift {
+  Shift.begin(files.survey(0)) catch SameFile { first, second } {
+    fail Stuck {
+      reason: "{files.name_at(first)} and {files.name_at(second)} are one file, so remove a name",
+    }
+  }
+}
+
+// Says why the log is due or isn't, or where the last run died.
+pub fn Plan.explain(self, files: LogFiles) -> Text {
+  match @status {
+    :missing => "not due: it doesn't exist"
+    :measured(reading) => reading.explain()
+    :interrupted => "interrupted: the last run stopped {@stopping_point(files)}"
+  }
+}
+
+fn Plan.stopping_point(self, files: LogFiles) -> Text {
+  match @steps.first() {
+    some(:move(n)) => "before moving {files.name_at(n)} to {files.name_at(n + 1)}"
+    some(:unlink(n)) if n > 0 => "while moving {files.name_at(n)} to {files.name_at(n + 1)}"
+    else => if @needs_fresh_log() { "before creating a fresh log" } else { "after the shift" }
+  }
+}

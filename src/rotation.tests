@@ -1,0 +1,72 @@
+import file_details
+import server/scenarios { main_host, write_file }
+import ./scenes { log_contents, rotate, says, with_log }
+
+with scenarios
+
+const keep_five = `"size": 3, "copies": 5`
+
+test "a log that's due is shifted along with its copies, once" {
+  with_log(keep_five, ["new", "mid", "old"], () => {
+    expect rotate() == says(["due: its size of 3 bytes has reached 3 bytes", "rotated"])
+    expect log_contents() == ["", "new", "mid", "old"]
+    expect rotate() == says([])
+    expect log_contents() == ["", "new", "mid", "old"]
+  })
+}
+
+test "a log that's small or missing is left alone" {
+  log = each("ab", "-")
+  with_log(keep_five, [log, "old"], () => {
+    expect rotate() == says([])
+    expect log_contents() == [log, "old"]
+  })
+}
+
+test "the fresh log has the old one's owner and mode" {
+  with_log(keep_five, ["new"], () => {
+    main_host().run_function(() => {
+      file_details.chown("logs/app.log", 33, 4) catch e { panic("{e}") }
+      file_details.chmod("logs/app.log", 0o640) catch e { panic("{e}") }
+    })
+
+    expect rotate().exit_code == 0
+    fresh =
+      main_host().run_function(() => file_details.metadata("logs/app.log", false) catch _ { none })
+    expect fresh is some(file)
+      and (file.size, file.user, file.group, file.mode) == (0, 33, 4, 0o640)
+  })
+}
+
+test "a symbolic link among the copies stops the rotation before anything moves" {
+  with_log(keep_five, ["new", "-", "old"], () => {
+    main_host().run_function(() => {
+      file_details.make_symlink("other", "logs/app.log.1") catch e { panic("{e}") }
+    })
+
+    result = rotate()
+    expect result.exit_code == 1 and result.stderr.contains("app.log.1: it's a symbolic link")
+    expect log_contents() == ["new", "-", "old"]
+  })
+}
+
+test "a damaged journal is reported, and its log is left alone" {
+  with_log(keep_five, ["new", "old"], () => {
+    write_file("logs/.app.log.rotate/journal.json", `{"shift":`)
+    result = rotate()
+    expect result.exit_code == 1 and result.stderr.contains("journal.json is damaged")
+    expect log_contents() == ["new", "old"]
+  })
+}
+
+test "a journal that another user planted isn't followed" {
+  with_log(keep_five, ["new"], () => {
+    write_file("logs/.app.log.rotate/journal.json", "\{}")
+    main_host().run_function(() => {
+      file_details.chown("logs/.app.log.rotate", 33, 33) catch e { panic("{e}") }
+    })
+
+    expect rotate().stderr == "rotate: logs/app.log: logs/.app.log.rotate belongs to another user\n"
+    expect log_contents() == ["new"]
+  })
+}

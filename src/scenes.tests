@@ -1,0 +1,40 @@
+// Helpers for the tests that run the real main on a simulated machine.
+import server/scenarios { CommandResult, read_file, run_command, write_file }
+import ./main
+
+// Runs a scene in which logs/app.log has this policy. `contents` are those of the log and its
+// copies, in order, where "-" leaves a number free.
+pub fn with_log(policy: Str, contents: [Str], scene: fn()) {
+  scenarios.run(main.main, autostart: false, files: [("logs/other", "")], () => {
+    set_policy(policy)
+    for number, text in contents {
+      if text != "-" { write_file(path_at(number), text) }
+    }
+
+    scene()
+  })
+}
+
+pub fn set_policy(policy: Str) {
+  write_file("policy.json", "\{\"logs\": [\{\"path\": \"logs/app.log\", {policy}}]}")
+}
+
+pub fn path_at(number: Int) -> Text {
+  if number == 0 { "logs/app.log" } else { "logs/app.log.{number}" }
+}
+
+// Returns the contents of the log and its copies, as `with_log` takes them.
+pub fn log_contents() -> List<Text> {
+  var contents = List.filled_by(24, number => read_file(path_at(number)) else "-")
+  while contents.last() == "-" { _ = contents.pop() }
+  contents
+}
+
+pub fn rotate() -> CommandResult { run_command("run policy.json") }
+
+pub fn preview() -> CommandResult { run_command("preview policy.json") }
+
+// What a command returns if it succeeds and says these things about the log.
+pub fn says(lines: [Str]) -> CommandResult {
+  CommandResult { stdout: lines.map(line => "logs/app.log: {line}\n").join("") }
+}
