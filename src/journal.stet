@@ -32,6 +32,16 @@ pub fn Journal.open_to_edit(files: LogFiles) -> Journal {
   Journal { folder, lock }
 }
 
+// Like `open_to_edit`, but it lets other readers in, and returns none if no run has made a journal.
+pub fn Journal.open_to_read(files: LogFiles) -> Journal? {
+  if not Journal.exists(files) { return none }
+  folder = open_own_folder(files)
+  lock = folder.lock(shared: true)
+  Journal { folder, lock }
+}
+
+pub fn Journal.exists(files: LogFiles) -> Bool { files.folder.exists(folder_name(files)) }
+
 pub fn Journal.load(self) -> Record {
   saved = @folder.read(record_name) catch io.Error { reason: :missing, .. } { return Record {} }
   json.decode_saved<Record>(saved) catch e {

@@ -81,6 +81,7 @@ pub fn LogFiles.draft_fresh(self, drafts: io.Folder, number: Int) {
 
   // Only root can give a file away, and the writer may be locked out of one that isn't its own.
   if owner != file_details.metadata_of(draft).user { fail @folder.error(@name_at(number), :denied) }
+  draft.sync()
 }
 
 // Gives the log's name to a new, empty file, unless the writer has made one already.

@@ -29,11 +29,7 @@ fn Command.policy_file(self) -> cli.File {
 }
 
 fn load_policies() -> List<Policy> {
-  policies = settings.load(() => {
-    options = cli.given<Options>() catch _ { panic("main has read the command line already") }
-    policy.read(options.command.policy_file())
-  })
-
+  policies = settings.load(() => policy.read(cli.given<Options>().command.policy_file()))
   policy.check_for_overlap(policies)
   policies
 }
@@ -45,7 +41,7 @@ fn handle(command: Command, log: Policy) -> Text? {
   {
     match command {
       :run(_) => rotation.run(log, edit lines)
-      :preview(_) => preview.preview(log, edit lines)
+      :preview(_) => lines = preview.preview(log)
     }
   } catch e {
     problem = match e {
@@ -64,7 +60,12 @@ fn complain(exit_code: u8, subject: Str, reason: Str) -> u8 {
 
 fn main() -> u8 {
   Options { command } = cli.read<Options>("rotate") catch e { return cli.report(e) }
-  policies = load_policies() catch e { return complain(2, command.policy_file().text(), e.reason) }
+  policies = load_policies() catch e {
+    return match e {
+      cli.Error(error) => cli.report(error)
+      policy.Invalid { reason } => complain(2, command.policy_file().text(), reason)
+    }
+  }
 
   // One log's trouble doesn't hold up the others.
   var exit_code: u8 = 0

@@ -70,6 +70,8 @@ test "a preview says why each log is due, and goes on past one that it can't exa
       exit_code: 1,
       stdout: """
         ../logs/big: due: its size of 10 bytes has reached 10 bytes
+        ../logs/big: would move big to big.1
+        ../logs/big: would create a fresh big
         ../logs/small: not due: its size of 2 bytes is under 10 bytes
         ../logs/app.log: not due: it's empty
         ../logs/absent: not due: it doesn't exist

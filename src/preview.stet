@@ -1,14 +1,36 @@
 // Explains what a run would do.
 import io
-import ./journal { Record }
+import ./journal { Journal, Record }
 import ./log_files { LogFiles }
 import ./plan { Plan }
 import ./policy { Policy }
 
-// Adds the explanation for one log to `lines`.
-pub fn preview(log: Policy, edit lines: List<Text>) {
-  claim never uses files except [files.read]
+// Returns the explanation for one log.
+pub fn preview(log: Policy) -> List<Text> {
+  claim never uses files except [files.read, io.Folder.lock]
 
   files = LogFiles.new(io.Folder.open_to_read(log.folder), log.name)
-  lines.push(Plan.make(log, files, Record {}, Clock.now()).explain(files))
+  loop {
+    if Journal.open_to_read(files) is some(journal) { return describe(log, files, journal.load()) }
+
+    // There's nothing to lock before a log's first run, so look again if that began meanwhile.
+    lines = describe(log, files, Record {}) catch e {
+      if Journal.exists(files) { continue }
+      fail e
+    }
+
+    if not Journal.exists(files) { return lines }
+  }
+}
+
+fn describe(log: Policy, files: LogFiles, record: Record) -> List<Text> {
+  plan = Plan.make(log, files, record, Clock.now())
+  var lines: List<Text> = [plan.explain(files)]
+  for step in plan.steps {
+    (:move(number) | :unlink(number)) = step
+    lines.push("would move {files.name_at(number)} to {files.name_at(number + 1)}")
+  }
+
+  if plan.needs_fresh_log() { lines.push("would create a fresh {files.name}") }
+  lines
 }

@@ -46,7 +46,7 @@ test "a symbolic link among the copies stops the rotation before anything moves"
 
     result = rotate()
     expect result.exit_code == 1 and result.stderr.contains("app.log.1: it's a symbolic link")
-    expect log_contents() == ["new", "-", "old"]
+    expect log_contents() == ["new", "", "old"]
   })
 }
 

@@ -1,5 +1,6 @@
 // Helpers for the tests that run the real main on a simulated machine.
-import server/scenarios { CommandResult, read_file, run_command, write_file }
+import io
+import server/scenarios { CommandResult, main_host, run_command, write_file }
 import ./main
 
 // Runs a scene in which logs/app.log has this policy. `contents` are those of the log and its
@@ -8,7 +9,7 @@ pub fn with_log(policy: Str, contents: [Str], scene: fn()) {
   scenarios.run(main.main, autostart: false, files: [("logs/other", "")], () => {
     set_policy(policy)
     for number, text in contents {
-      if text != "-" { write_file(path_at(number), text) }
+      if text != "-" { write_file(path_at(number).display(), text) }
     }
 
     scene()
@@ -19,13 +20,19 @@ pub fn set_policy(policy: Str) {
   write_file("policy.json", "\{\"logs\": [\{\"path\": \"logs/app.log\", {policy}}]}")
 }
 
-pub fn path_at(number: Int) -> Text {
+pub fn path_at(number: Int) -> Path {
   if number == 0 { "logs/app.log" } else { "logs/app.log.{number}" }
 }
 
-// Returns the contents of the log and its copies, as `with_log` takes them.
+// Returns the contents of the log and its copies, as `with_log` takes them. It doesn't use
+// `read_file`, which sees only one name of a file that has two.
 pub fn log_contents() -> List<Text> {
-  var contents = List.filled_by(24, number => read_file(path_at(number)) else "-")
+  var contents = main_host().run_function(() => List.filled_by(16, number => {
+    io.read_text(path_at(number)) catch e {
+      if e.reason is :missing { "-" } else { panic("{e}") }
+    }
+  }))
+
   while contents.last() == "-" { _ = contents.pop() }
   contents
 }

@@ -1,0 +1,118 @@
+// Interrupts the real main at each of its file operations, and then runs it again.
+import server/scenarios {
+  becomes_true, check_concurrent, main_host, power_loss, remove_file, set_disk_fault, start_command,
+  write_file,
+}
+import ./scenes { log_contents, preview, rotate, says, with_log }
+
+with scenarios
+
+const keep_five = `"size": 3, "copies": 5`
+
+// Each of these takes a different route through a rotation.
+type DiskKind = ordinary | without_links | without_exclusive_renames
+
+fn use_disk(kind: DiskKind) {
+  main_host().edit_disk(disk => {
+    disk.supports_links = kind is not :without_links
+    disk.supports_new_renames = kind is not :without_exclusive_renames
+  })
+}
+
+// Starts a run, and kills it as soon as the files have these contents.
+fn kill_run_at(contents: List<Text>) {
+  set_disk_fault(:slow(1s))
+  run = start_command("run policy.json")
+  expect becomes_true(1m, () => log_contents() == contents)
+  run.signal(:kill)
+  expect run.wait_for_exit(1m) == 137
+  set_disk_fault(:ok)
+}
+
+test "whatever fails, each file is shifted exactly once" {
+  kind = each(DiskKind.all)
+  with_log(keep_five, ["new", "mid", "old"], () => {
+    use_disk(kind)
+    _ = simulate(rotate)
+    expect_recovery(kind)
+  })
+}
+
+test "whatever fails in a recovery, each file is still shifted exactly once" {
+  halfway: List<Text> = each(["new", "mid", "-", "old"], ["new", "new", "mid", "old"])
+  with_log(keep_five, ["new", "mid", "old"], () => {
+    kill_run_at(halfway)
+    _ = simulate(rotate)
+    expect_recovery(:ordinary)
+  })
+}
+
+fn expect_recovery(kind: DiskKind) {
+  // Even a half-shifted set has every file, in order, and a log to write to.
+  var kept = log_contents().filter(text => text is not ("" | "-"))
+  kept.dedup()
+  expect kept == ["new", "mid", "old"]
+  expect kind is :without_links or log_contents()[0] != "-"
+
+  expect rotate().exit_code == 0
+  power_loss()
+  expect log_contents() == ["", "new", "mid", "old"]
+}
+
+test "a preview tells where the last run died" {
+  with_log(keep_five, ["new", "mid", "old"], () => {
+    kill_run_at(["new", "mid", "-", "old"])
+    expect preview() == says([
+      "interrupted: the last run stopped before moving app.log.1 to app.log.2",
+      "would move app.log.1 to app.log.2",
+      "would move app.log to app.log.1",
+      "would create a fresh app.log",
+    ])
+    expect log_contents() == ["new", "mid", "-", "old"]
+
+    kill_run_at(["new", "new", "mid", "old"])
+    expect rotate()
+      == says(["interrupted: the last run stopped before creating a fresh log", "rotated"])
+    expect log_contents() == ["", "new", "mid", "old"]
+  })
+}
+
+test "a fresh log that has filled up since the crash isn't taken for the old one" {
+  with_log(keep_five, ["new", "old"], () => {
+    kill_run_at(["", "new", "old"])
+    write_file("logs/app.log", "newer")
+    expect rotate() == says(["interrupted: the last run stopped after the shift", "rotated"])
+    expect log_contents() == ["newer", "new", "old"]
+  })
+}
+
+test "a log that the writer created since the crash is kept" {
+  with_log(keep_five, ["new", "old"], () => {
+    use_disk(:without_links)
+    kill_run_at(["-", "new", "old"])
+    write_file("logs/app.log", "newer")
+    expect rotate().exit_code == 0
+    expect log_contents() == ["newer", "new", "old"]
+  })
+}
+
+test "a file that was put in the gap isn't overwritten" {
+  with_log(keep_five, ["new", "mid", "old"], () => {
+    kill_run_at(["new", "mid", "-", "old"])
+    write_file("logs/app.log.2", "mine")
+    expect rotate().stderr
+      == "rotate: logs/app.log: app.log.2 is in the way of a shift, so move it elsewhere\n"
+    expect log_contents() == ["new", "mid", "mine", "old"]
+
+    remove_file("logs/app.log.2")
+    expect rotate().exit_code == 0
+    expect log_contents() == ["", "new", "mid", "old"]
+  })
+}
+
+test "two commands at once act as if one ran after the other" {
+  (first, second) = each(("run", "run"), ("run", "preview"), ("preview", "run"))
+  with_log(keep_five, ["new", "old"], () => {
+    check_concurrent("{first} policy.json", "{second} policy.json")
+  })
+}
