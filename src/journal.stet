@@ -13,9 +13,23 @@ pub data Record {
   // The rotation that's under way. It's saved before the first rename, and not between renames,
   // because the files' inodes show how far it got.
   shift: Shift? = none,
+  // When the current log was started, since not every disk keeps a file's creation time.
+  started: Started? = none,
 }
 
+pub data Started { file: FileId, at: Moment }
+
 pub Record is Json { is_saved = true }
+
+// Returns the moment that this log's age counts from. That's never in the future, or a clock that
+// was once set far ahead would put off rotation for as long.
+pub fn Record.start_of(self, log: FileId, now: Moment) -> Moment {
+  claim result <= now
+
+  if @started is some(started) and started.file == log { return min(started.at, now) }
+  nanos = log.born else return now
+  min(Moment.epoch() + 1us * (nanos / 1000), now)
+}
 
 pub program_only type Journal { pub readonly folder: io.Folder, lock: io.Lock }
 

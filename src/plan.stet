@@ -24,7 +24,7 @@ pub data Stuck { reason: Text }
 pub fn Plan.make(log: Policy, files: LogFiles, record: Record, now: Moment) -> Plan {
   claim never uses files except [files.read]
 
-  status = if record.shift is none { measure(log, files, now) } else { :interrupted }
+  status = if record.shift is none { measure(log, files, record, now) } else { :interrupted }
   is_due = status is :measured(reading) and reading.is_due()
   shift = if is_due { begin_shift(files) } else { record.shift }
   rotation = shift else return Plan { status, shift, steps: [], slots: [] }
@@ -38,10 +38,10 @@ pub fn Plan.make(log: Policy, files: LogFiles, record: Record, now: Moment) -> P
 
 pub fn Plan.needs_fresh_log(self) -> Bool { @shift is not none and @slots is [none, some(_), ..] }
 
-fn measure(log: Policy, files: LogFiles, now: Moment) -> Status {
+fn measure(log: Policy, files: LogFiles, record: Record, now: Moment) -> Status {
   found = files.find(0) else return :missing
-  started = if found.id.born is some(nanos) { Moment.epoch() + 1us * (nanos / 1000) } else { now }
-  :measured(due.Reading { size: found.size, age: now - started, limits: log.limits })
+  age = now - record.start_of(found.id, now)
+  :measured(due.Reading { size: found.size, age, limits: log.limits })
 }
 
 fn begin_shift(files: LogFiles) -> Shift {

@@ -1,6 +1,6 @@
 // Carries out the plan for one log.
 import io
-import ./journal { Journal }
+import ./journal { Journal, Record, Started }
 import ./log_files { LogFiles }
 import ./plan { Plan }
 import ./policy { Policy }
@@ -9,23 +9,30 @@ import ./policy { Policy }
 pub fn run(log: Policy, edit lines: List<Text>) {
   files = LogFiles.new(io.Folder.open_to_edit(log.folder), log.name)
   journal = Journal.open_to_edit(files)
-  var record = journal.load()
-  plan = Plan.make(log, files, record, Clock.now())
-  if plan.shift is none { return }
-  lines.push(plan.explain(files))
+  var saved = journal.load()
+  plan = Plan.make(log, files, saved, Clock.now())
 
-  // If no fresh log can be made, it's better to find that out before anything moves.
-  if record.shift is none { files.draft_fresh(journal.folder, 0) }
+  if plan.shift is not none {
+    lines.push(plan.explain(files))
 
-  // A recovery saves and syncs too, since what a killed run wrote last may not be durable yet.
-  record.shift = plan.shift
-  journal.save(record)
-  files.folder.sync()
+    // If no fresh log can be made, it's better to find that out before anything moves.
+    if saved.shift is none { files.draft_fresh(journal.folder, 0) }
 
-  for step in plan.steps { files.perform(step) }
-  if plan.needs_fresh_log() { files.install_fresh(journal.folder) }
-  lines.push("rotated")
+    // A recovery saves and syncs too, since what a killed run wrote last may not be durable yet.
+    saved.shift = plan.shift
+    journal.save(saved)
+    files.folder.sync()
 
-  record.shift = none
-  journal.save(record)
+    for step in plan.steps { files.perform(step) }
+    if plan.needs_fresh_log() { files.install_fresh(journal.folder) }
+    lines.push("rotated")
+  }
+
+  record = Record { shift: none, started: current_start(files, saved) }
+  if record != saved { journal.save(record) }
+}
+
+fn current_start(files: LogFiles, record: Record) -> Started? {
+  log = try files.find(0)
+  Started { file: log.id, at: record.start_of(log.id, Clock.now()) }
 }

@@ -1,6 +1,6 @@
 import file_details
-import server/scenarios { main_host, write_file }
-import ./scenes { log_contents, rotate, says, with_log }
+import server/scenarios { day, main_host, move_clock, write_file }
+import ./scenes { log_contents, preview, rotate, says, with_log }
 
 with scenarios
 
@@ -68,5 +68,34 @@ test "a journal that another user planted isn't followed" {
 
     expect rotate().stderr == "rotate: logs/app.log: logs/.app.log.rotate belongs to another user\n"
     expect log_contents() == ["new"]
+  })
+}
+
+// The simulated disk keeps no creation times.
+test "a log's age counts from its first run, and then from each rotation" {
+  with_log(`"age": "7d", "copies": 5`, ["first"], () => {
+    expect rotate() == says([])
+    move_clock(day * 6)
+    write_file("logs/app.log", "second")
+    expect preview() == says(["not due: its age of 6d is under 7d"])
+    expect rotate() == says([])
+
+    move_clock(day * 2)
+    expect rotate() == says(["due: its age of 8d has reached 7d", "rotated"])
+    write_file("logs/app.log", "third")
+    move_clock(day * 3)
+    expect preview() == says(["not due: its age of 3d is under 7d"])
+    expect log_contents() == ["third", "second"]
+  })
+}
+
+test "a clock that was set far ahead doesn't put off the next rotation" {
+  with_log(`"age": "7d", "copies": 5`, ["first"], () => {
+    move_clock(day * 9000)
+    expect rotate() == says([])
+    move_clock(day * -9000)
+    expect rotate() == says([])
+    move_clock(day * 7)
+    expect rotate() == says(["due: its age of 7d has reached 7d", "rotated"])
   })
 }
