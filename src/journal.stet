@@ -15,6 +15,9 @@ pub data Record {
   shift: Shift? = none,
   // When the current log was started, since not every disk keeps a file's creation time.
   started: Started? = none,
+  // The highest number that a copy has had. A copy that's held open can outlive those before it,
+  // and this is how it's found beyond the gap.
+  reach: Size = 0,
 }
 
 pub data Started { file: FileId, at: Moment }

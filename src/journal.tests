@@ -7,7 +7,7 @@ import ./scenes { log_contents, preview, rotate, says, with_log }
 
 with scenarios
 
-const keep_five = `"size": 3, "copies": 5`
+const keep_three = `"size": 3, "copies": 3`
 
 // Each of these takes a different route through a rotation.
 type DiskKind = ordinary | without_links | without_exclusive_renames
@@ -31,7 +31,7 @@ fn kill_run_at(contents: List<Text>) {
 
 test "whatever fails, each file is shifted exactly once" {
   kind = each(DiskKind.all)
-  with_log(keep_five, ["new", "mid", "old"], () => {
+  with_log(keep_three, ["new", "mid", "old"], () => {
     use_disk(kind)
     _ = simulate(rotate)
     expect_recovery(kind)
@@ -40,7 +40,7 @@ test "whatever fails, each file is shifted exactly once" {
 
 test "whatever fails in a recovery, each file is still shifted exactly once" {
   halfway: List<Text> = each(["new", "mid", "-", "old"], ["new", "new", "mid", "old"])
-  with_log(keep_five, ["new", "mid", "old"], () => {
+  with_log(keep_three, ["new", "mid", "old"], () => {
     kill_run_at(halfway)
     _ = simulate(rotate)
     expect_recovery(:ordinary)
@@ -60,7 +60,7 @@ fn expect_recovery(kind: DiskKind) {
 }
 
 test "a preview tells where the last run died" {
-  with_log(keep_five, ["new", "mid", "old"], () => {
+  with_log(keep_three, ["new", "mid", "old"], () => {
     kill_run_at(["new", "mid", "-", "old"])
     expect preview() == says([
       "interrupted: the last run stopped before moving app.log.1 to app.log.2",
@@ -78,7 +78,7 @@ test "a preview tells where the last run died" {
 }
 
 test "a fresh log that has filled up since the crash isn't taken for the old one" {
-  with_log(keep_five, ["new", "old"], () => {
+  with_log(keep_three, ["new", "old"], () => {
     kill_run_at(["", "new", "old"])
     write_file("logs/app.log", "newer")
     expect rotate() == says(["interrupted: the last run stopped after the shift", "rotated"])
@@ -87,7 +87,7 @@ test "a fresh log that has filled up since the crash isn't taken for the old one
 }
 
 test "a log that the writer created since the crash is kept" {
-  with_log(keep_five, ["new", "old"], () => {
+  with_log(keep_three, ["new", "old"], () => {
     use_disk(:without_links)
     kill_run_at(["-", "new", "old"])
     write_file("logs/app.log", "newer")
@@ -97,7 +97,7 @@ test "a log that the writer created since the crash is kept" {
 }
 
 test "a file that was put in the gap isn't overwritten" {
-  with_log(keep_five, ["new", "mid", "old"], () => {
+  with_log(keep_three, ["new", "mid", "old"], () => {
     kill_run_at(["new", "mid", "-", "old"])
     write_file("logs/app.log.2", "mine")
     expect rotate().stderr
@@ -112,7 +112,7 @@ test "a file that was put in the gap isn't overwritten" {
 
 test "two commands at once act as if one ran after the other" {
   (first, second) = each(("run", "run"), ("run", "preview"), ("preview", "run"))
-  with_log(keep_five, ["new", "old"], () => {
+  with_log(keep_three, ["new", "old"], () => {
     check_concurrent("{first} policy.json", "{second} policy.json")
   })
 }

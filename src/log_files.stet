@@ -2,6 +2,7 @@
 import file_details
 import io
 import unix
+import ./expiry { Surplus }
 import ./shift { FileId, Step }
 
 pub program_only type LogFiles { pub readonly folder: io.Folder, pub readonly name: Text }
@@ -91,6 +92,31 @@ pub fn LogFiles.install_fresh(self, drafts: io.Folder) {
   drafts.rename_new(draft_name, @name, into: @folder) catch io.Error { reason: :exists, .. } {
     drafts.remove(draft_name)
   }
+}
+
+// Whether any process has a file open for writing. The kernel says so for every process and every
+// name of the file, but only on a local disk, and only to the file's owner or root.
+pub type Writers = nobody | somebody | unknown
+
+pub fn LogFiles.writers(self, number: Int) -> Writers {
+  match @folder.is_open_for_writing(@name_at(number)) {
+    some(false) => :nobody
+    some(true) => :somebody
+    none => :unknown
+  }
+}
+
+// Deletes a surplus copy if nobody has it open for writing, and returns who has.
+pub fn LogFiles.delete_if_closed(self, extra: Surplus) -> Writers {
+  claim before io.Folder.remove(_, name, _) {
+    name == @name_at(extra.number)
+      and last io.Folder.is_open_for_writing(_, name) returned some(false)
+  }
+
+  if @find(extra.number)?.id != extra.file { fail @folder.error(@name_at(extra.number), :changed) }
+  writers = @writers(extra.number)
+  if writers is :nobody { @folder.remove(@name_at(extra.number)) }
+  writers
 }
 
 fn LogFiles.is_same_file_as_next(self, number: Int) -> Bool {

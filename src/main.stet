@@ -11,6 +11,7 @@ import ./journal
 import ./plan
 import ./policy { Policy }
 import ./preview
+import ./report { Report }
 import ./rotation
 
 // Rotates logs by size and age, and completes any rotation that was interrupted.
@@ -34,24 +35,22 @@ fn load_policies() -> List<Policy> {
   policies
 }
 
-// Runs the command on one log, and returns what went wrong, if anything. It prints afterward, so
-// that a slow reader can't hold up a rotation halfway.
-fn handle(command: Command, log: Policy) -> Text? {
-  var lines = List<Text>(), problem: Text? = none
+// Nothing is printed until this returns, so a slow reader can't hold up a rotation halfway.
+fn handle(command: Command, log: Policy) -> Report {
+  var report = Report {}
   {
     match command {
-      :run(_) => rotation.run(log, edit lines)
-      :preview(_) => lines = preview.preview(log)
+      :run(_) => rotation.run(log, edit report)
+      :preview(_) => report.lines = preview.preview(log)
     }
   } catch e {
-    problem = match e {
+    report.problems.push(match e {
       io.Error(error) => error.unquoted()
       journal.Unusable { reason } | plan.Stuck { reason } => reason
-    }
+    })
   }
 
-  for line in lines { Console.line(system.unquoted_line("{log.path}: {line}")) }
-  problem
+  report
 }
 
 fn complain(exit_code: u8, subject: Str, reason: Str) -> u8 {
@@ -70,7 +69,9 @@ fn main() -> u8 {
   // One log's trouble doesn't hold up the others.
   var exit_code: u8 = 0
   for log in policies {
-    if handle(command, log) is some(problem) { exit_code = complain(1, log.path, problem) }
+    report = handle(command, log)
+    for line in report.lines { Console.line(system.unquoted_line("{log.path}: {line}")) }
+    for problem in report.problems { exit_code = complain(1, log.path, problem) }
   }
 
   exit_code

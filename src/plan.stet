@@ -1,9 +1,10 @@
 // Decides what to do with one log. A run carries the plan out, and a preview prints it.
 import ./due
+import ./expiry { Surplus }
 import ./journal { Record }
 import ./log_files { LogFiles }
 import ./policy { Policy }
-import ./shift { FileId, InTheWay, SameFile, Shift, Step }
+import ./shift { FileId, InTheWay, Remainder, SameFile, Shift, Step }
 
 pub type Status =
   | missing
@@ -14,8 +15,9 @@ pub data Plan {
   status: Status,
   shift: Shift?,
   steps: List<Step>,
-  // The slots once those steps have been taken.
+  // The slots, and the copies to delete, once those steps have been taken.
   slots: List<FileId?>,
+  surplus: List<Surplus>,
 }
 
 // The files are in a state that only the administrator can sort out.
@@ -27,14 +29,18 @@ pub fn Plan.make(log: Policy, files: LogFiles, record: Record, now: Moment) -> P
   status = if record.shift is none { measure(log, files, record, now) } else { :interrupted }
   is_due = status is :measured(reading) and reading.is_due()
   shift = if is_due { begin_shift(files) } else { record.shift }
-  rotation = shift else return Plan { status, shift, steps: [], slots: [] }
+  moving = shift else Shift { files: [] }
 
-  left = rotation.remainder(files.survey(rotation.files.size)) catch InTheWay { number } {
+  // A shift fills the first gap, which joins the files after it to the set.
+  found = files.survey(max(record.reach, moving.files.size + 1))
+  Remainder { steps, slots } = moving.remainder(found) catch InTheWay { number } {
     fail Stuck { reason: "{files.name_at(number)} is in the way of a shift, so move it elsewhere" }
   }
 
-  Plan { status, shift, steps: left.steps, slots: left.slots }
+  Plan { status, shift, steps, slots, surplus: expiry.surplus(slots, log.copies) }
 }
+
+pub fn Plan.highest_number(self) -> Size { @slots.find_last_where(slot => slot is not none) else 0 }
 
 pub fn Plan.needs_fresh_log(self) -> Bool { @shift is not none and @slots is [none, some(_), ..] }
 

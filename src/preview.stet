@@ -1,5 +1,6 @@
 // Explains what a run would do.
 import io
+import ./expiry { Surplus }
 import ./journal { Journal, Record }
 import ./log_files { LogFiles }
 import ./plan { Plan }
@@ -32,5 +33,16 @@ fn describe(log: Policy, files: LogFiles, record: Record) -> List<Text> {
   }
 
   if plan.needs_fresh_log() { lines.push("would create a fresh {files.name}") }
+  for extra in reverse plan.surplus { lines.push(describe_deletion(files, extra)) }
   lines
+}
+
+fn describe_deletion(files: LogFiles, extra: Surplus) -> Text {
+  name = files.name_at(extra.number)
+  has_moved = files.find(extra.number)?.id == extra.file
+  match files.writers(if has_moved { extra.number } else { extra.number - 1 }) {
+    :nobody => "would delete {name}"
+    :somebody => "would keep {name} while it's open for writing"
+    :unknown => "would keep {name}, since the system can't say whether it's open"
+  }
 }

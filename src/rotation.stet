@@ -1,19 +1,21 @@
 // Carries out the plan for one log.
 import io
+import ./expiry { Surplus }
 import ./journal { Journal, Record, Started }
 import ./log_files { LogFiles }
 import ./plan { Plan }
 import ./policy { Policy }
+import ./report { Report }
 
-// Rotates the log if it's due, or completes its last rotation. It adds what it did to `lines`.
-pub fn run(log: Policy, edit lines: List<Text>) {
+// Rotates the log if it's due, or completes its last rotation, and then deletes surplus copies.
+pub fn run(log: Policy, edit report: Report) {
   files = LogFiles.new(io.Folder.open_to_edit(log.folder), log.name)
   journal = Journal.open_to_edit(files)
   var saved = journal.load()
   plan = Plan.make(log, files, saved, Clock.now())
 
   if plan.shift is not none {
-    lines.push(plan.explain(files))
+    report.lines.push(plan.explain(files))
 
     // If no fresh log can be made, it's better to find that out before anything moves.
     if saved.shift is none { files.draft_fresh(journal.folder, 0) }
@@ -25,11 +27,26 @@ pub fn run(log: Policy, edit lines: List<Text>) {
 
     for step in plan.steps { files.perform(step) }
     if plan.needs_fresh_log() { files.install_fresh(journal.folder) }
-    lines.push("rotated")
+    report.lines.push("rotated")
   }
 
-  record = Record { shift: none, started: current_start(files, saved) }
+  record = Record {
+    shift: none,
+    started: current_start(files, saved),
+    reach: max(saved.reach, plan.highest_number()),
+  }
+
   if record != saved { journal.save(record) }
+  for extra in reverse plan.surplus { delete(files, extra, edit report) }
+}
+
+fn delete(files: LogFiles, extra: Surplus, edit report: Report) {
+  name = files.name_at(extra.number)
+  match files.delete_if_closed(extra) {
+    :nobody => report.lines.push("deleted {name}")
+    :somebody => report.lines.push("kept {name}, which is open for writing")
+    :unknown => report.problems.push("kept {name}, since the system can't say whether it's open")
+  }
 }
 
 fn current_start(files: LogFiles, record: Record) -> Started? {

@@ -1,0 +1,92 @@
+// Which copies the real main deletes.
+import io
+import server/scenarios { day, main_host, move_clock, read_file, write_file }
+import ./scenes { log_contents, path_at, preview, rotate, says, set_policy, with_log }
+
+with scenarios
+
+const keep_two = `"size": 1, "copies": 2`
+const due = "due: its size of 1 byte has reached 1 byte"
+
+// Runs `scene` while the file that has this number now is open for writing.
+fn while_open(number: Int, scene: fn()) {
+  var file: io.File? =
+    main_host().run_function(() => io.open_to_write(path_at(number)) catch e { panic("{e}") })
+  scene()
+  main_host().run_function(() => { _ = file.take() })
+}
+
+test "a rotation deletes the copies beyond the policy's number" {
+  with_log(keep_two, ["a", "b", "c"], () => {
+    expect preview().stdout
+      .ends_with("would create a fresh app.log\nlogs/app.log: would delete app.log.3\n")
+    expect rotate() == says([due, "rotated", "deleted app.log.3"])
+    expect log_contents() == ["", "a", "b"]
+
+    set_policy(`"size": 1, "copies": 0`)
+    expect rotate() == says(["deleted app.log.2", "deleted app.log.1"])
+    expect log_contents() == [""]
+  })
+}
+
+test "a gap in the numbers doesn't cost a copy" {
+  with_log(keep_two, ["a", "-", "b"], () => {
+    expect rotate() == says([due, "rotated"])
+    expect log_contents() == ["", "a", "b"]
+  })
+}
+
+test "a file with a date in its name isn't a copy" {
+  with_log(keep_two, ["a", "b", "c"], () => {
+    write_file("logs/app.log.20270106", "mine")
+    expect rotate() == says([due, "rotated", "deleted app.log.3"])
+    expect read_file("logs/app.log.20270106") == "mine"
+  })
+}
+
+test "a copy that's open is kept however old it is, and goes once it's closed" {
+  with_log(keep_two, ["a", "b", "c", "d", "e"], () => {
+    while_open(4, () => {
+      expect preview().stdout.contains("would keep app.log.5 while it's open for writing")
+      expect rotate().stdout.contains("kept app.log.5, which is open for writing")
+      expect log_contents() == ["", "a", "b", "-", "-", "e"]
+
+      move_clock(day * 9000)
+      write_file("logs/app.log", "z")
+      expect rotate().exit_code == 0
+      expect log_contents() == ["", "z", "a", "-", "-", "e"]
+    })
+
+    expect rotate() == says(["deleted app.log.5"])
+    expect log_contents() == ["", "z", "a"]
+  })
+}
+
+test "a copy is kept if the system can't say whether it's open" {
+  with_log(keep_two, ["", "a", "b", "c"], () => {
+    FileInfo.has_writer_in.answer_next(:unknown)
+    result = rotate()
+    expect result.exit_code == 1
+      and result.stderr.contains("kept app.log.3, since the system can't")
+    expect log_contents() == ["", "a", "b", "c"]
+  })
+}
+
+test "whatever fails, only the surplus copies that are closed are deleted" {
+  with_log(keep_two, ["a", "b", "c", "d"], () => {
+    while_open(3, () => {
+      // A crash of the whole machine would close the file.
+      _ = simulate(except: [:crash, :power_loss], rotate)
+      expect rotate().exit_code == 0
+      expect log_contents() == ["", "a", "b", "-", "d"]
+    })
+  })
+}
+
+test "whatever fails, the copies that the policy keeps are kept" {
+  with_log(keep_two, ["a", "b", "c", "d"], () => {
+    _ = simulate(rotate)
+    expect rotate().exit_code == 0
+    expect log_contents() == ["", "a", "b"]
+  })
+}
