@@ -13,6 +13,8 @@ pub data Record {
   // The rotation that's under way. It's saved before the first rename, and not between renames,
   // because the files' inodes show how far it got.
   shift: Shift? = none,
+  // The shift is complete, but the writer couldn't be signaled, so each run tries again.
+  owes_signal: Bool = false,
   // When the current log was started, since not every disk keeps a file's creation time.
   started: Started? = none,
   // The highest number that a copy has had. A copy that's held open can outlive those before it,

@@ -1,20 +1,11 @@
 // Which copies the real main deletes.
-import io
-import server/scenarios { day, main_host, move_clock, read_file, write_file }
-import ./scenes { log_contents, path_at, preview, rotate, says, set_policy, with_log }
+import server/scenarios { day, move_clock, read_file, write_file }
+import ./scenes { log_contents, preview, rotate, says, set_policy, while_open, with_log }
 
 with scenarios
 
 const keep_two = `"size": 1, "copies": 2`
 const due = "due: its size of 1 byte has reached 1 byte"
-
-// Runs `scene` while the file that has this number now is open for writing.
-fn while_open(number: Int, scene: fn()) {
-  var file: io.File? =
-    main_host().run_function(() => io.open_to_write(path_at(number)) catch e { panic("{e}") })
-  scene()
-  main_host().run_function(() => { _ = file.take() })
-}
 
 test "a rotation deletes the copies beyond the policy's number" {
   with_log(keep_two, ["a", "b", "c"], () => {

@@ -27,6 +27,10 @@ test "a wrong policy is refused, with the place and the reason" {
       == `"logs[0].copies": must be at least 0, and not too large`
     expect refusal(`{"path": "logs/a", "age": "1d", "copies": 1, "sise": 1}`)
       == `"logs[0]": line 1: sise isn't allowed here. Did you mean size?`
+    expect refusal(`{"path": "logs/a", "size": 1, "copies": 1, "signal": "HUP"}`)
+      == `"logs[0]": has a signal, so it needs a pid_file`
+    expect refusal(`{"path": "logs/a", "size": 1, "copies": 1, "pid_file": "p", "signal": "KILL"}`)
+      == `"logs[0].signal": must be a signal that a process can catch, such as HUP or USR1`
     expect refusal(`{"path": "logs/", "age": "1d", "copies": 1}`)
       == `"logs[0].path": must end in a file's name`
   })

@@ -18,6 +18,7 @@ pub data Plan {
   // The slots, and the copies to delete, once those steps have been taken.
   slots: List<FileId?>,
   surplus: List<Surplus>,
+  needs_signal: Bool,
 }
 
 // The files are in a state that only the administrator can sort out.
@@ -37,7 +38,15 @@ pub fn Plan.make(log: Policy, files: LogFiles, record: Record, now: Moment) -> P
     fail Stuck { reason: "{files.name_at(number)} is in the way of a shift, so move it elsewhere" }
   }
 
-  Plan { status, shift, steps, slots, surplus: expiry.surplus(slots, log.copies) }
+  surplus = expiry.surplus(slots, log.copies)
+  Plan {
+    status,
+    shift,
+    steps,
+    slots,
+    surplus,
+    needs_signal: shift is not none or record.owes_signal,
+  }
 }
 
 pub fn Plan.highest_number(self) -> Size { @slots.find_last_where(slot => slot is not none) else 0 }

@@ -4,17 +4,34 @@ import file_details
 import json { Json }
 import settings
 import time
+import unix
 import ./due
+import ./writer { Writer }
 
 // What to do with one log. `path` is as the administrator wrote it, and names the log in messages.
-pub data Policy { path: Text, folder: Path, name: Text, limits: due.Limits, copies: Size }
+pub data Policy {
+  path: Text,
+  folder: Path,
+  name: Text,
+  limits: due.Limits,
+  copies: Size,
+  writer: Writer?,
+}
 
 pub data Invalid { reason: Text }
 
 data PolicyFile is Json { logs: List<Entry> }
 
-data Entry { path: FilePath, size: SizeLimit?, age: AgeLimit?, copies: Size }
-  where size is not none or age is not none, "needs a size, an age or both"
+data Entry {
+  path: FilePath,
+  size: SizeLimit?,
+  age: AgeLimit?,
+  copies: Size,
+  pid_file: FilePath?,
+  signal: SignalName?,
+}
+  where size is not none or age is not none, "needs a size, an age or both",
+    signal is none or pid_file is not none, "has a signal, so it needs a pid_file"
 
 Entry is Json
 
@@ -47,6 +64,19 @@ AgeLimit is Shown, FromText {
   }
 }
 
+data SignalName { kind: unix.SignalKind }
+
+SignalName is Shown, FromText {
+  misfit = "must be a signal that a process can catch, such as HUP or USR1"
+
+  fn text(self) -> Text { @kind.name.upper_ascii() }
+
+  fn read(text: Str) -> SignalName? {
+    kind = try unix.SignalKind.from_name(text.lower_ascii().trim_prefix("sig"))
+    if kind.can_be_received { SignalName { kind } } else { none }
+  }
+}
+
 // Reads the policies in `file`. This has to run inside `settings.load`, which is what gives the
 // program access to the folders that they name.
 pub fn read(file: cli.File) -> List<Policy> {
@@ -57,12 +87,19 @@ pub fn read(file: cli.File) -> List<Policy> {
   var policies = List<Policy>()
   for entry in entries {
     (folder, name) = split_path(entry.path)
+    writer: Writer? = if entry.pid_file is some(pid_file) {
+      Writer { pid_file: place(home, pid_file), signal: entry.signal?.kind else :hup }
+    } else {
+      none
+    }
+
     policies.push(Policy {
       path: entry.path,
       folder: place(home, folder),
       name,
       limits: due.Limits { size: entry.size?.bytes, age: entry.age?.age },
       copies: entry.copies,
+      writer,
     })
   }
 

@@ -6,6 +6,7 @@ import ./log_files { LogFiles }
 import ./plan { Plan }
 import ./policy { Policy }
 import ./report { Report }
+import ./writer { Writer }
 
 // Rotates the log if it's due, or completes its last rotation, and then deletes surplus copies.
 pub fn run(log: Policy, edit report: Report) {
@@ -30,14 +31,34 @@ pub fn run(log: Policy, edit report: Report) {
     report.lines.push("rotated")
   }
 
+  // The shift stays in the journal until this has been tried, so a kill can't lose the signal.
+  owes_signal =
+    plan.needs_signal and log.writer is some(process) and not signal(process, files, edit report)
   record = Record {
     shift: none,
+    owes_signal,
     started: current_start(files, saved),
     reach: max(saved.reach, plan.highest_number()),
   }
 
   if record != saved { journal.save(record) }
   for extra in reverse plan.surplus { delete(files, extra, edit report) }
+}
+
+// Returns false if the writer may still need the signal.
+fn signal(writer: Writer, files: LogFiles, edit report: Report) -> Bool {
+  {
+    if writer.find(files, 1) is some(process) and writer.ask_to_reopen(process) {
+      report.lines.push("sent {writer.signal_name()} to process {process.pid}")
+    } else {
+      report.lines.push("sent no signal, since the writer isn't running")
+    }
+  } catch e {
+    report.problems.push(e.reason)
+    return false
+  }
+
+  true
 }
 
 fn delete(files: LogFiles, extra: Surplus, edit report: Report) {

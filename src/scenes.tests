@@ -45,3 +45,11 @@ pub fn preview() -> CommandResult { run_command("preview policy.json") }
 pub fn says(lines: [Str]) -> CommandResult {
   CommandResult { stdout: lines.map(line => "logs/app.log: {line}\n").join("") }
 }
+
+// Runs `scene` while the file that has this number now is open for writing.
+pub fn while_open(number: Int, scene: fn()) {
+  var file: io.File? =
+    main_host().run_function(() => io.open_to_write(path_at(number)) catch e { panic("{e}") })
+  scene()
+  main_host().run_function(() => { _ = file.take() })
+}

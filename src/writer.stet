@@ -1,0 +1,87 @@
+// Finds the process that writes a log, and asks it to reopen the log.
+import file_details
+import io
+import unix
+import ./log_files { LogFiles }
+
+pub data Writer { pid_file: Path, signal: unix.SignalKind }
+
+// `start_time` is in hundredths of a second since the machine booted. It keeps a signal from
+// reaching a later process with the same pid.
+pub data Recipient { pid: Pid, start_time: Int }
+
+// The runtime can't signal pid 1.
+pub type Pid = Int where 1 < it <= 0x7fff_ffff
+
+pub data Unreachable { reason: Text }
+
+pub fn Writer.signal_name(self) -> Text { "SIG{@signal.name.upper_ascii()}" }
+
+// Returns the process to signal, or none if the writer isn't running. `old_log` is the number of
+// the file that it has to let go of.
+pub fn Writer.find(self, files: LogFiles, old_log: Int) -> Recipient? {
+  @look_up(files, old_log) catch io.Error(error) { fail Unreachable { reason: error.unquoted() } }
+}
+
+fn Writer.look_up(self, files: LogFiles, old_log: Int) -> Recipient? {
+  if @read_pid_file() is some((pid, written)) and running_process(pid) is some(process) {
+    // A process that's younger than the pid file has only inherited the pid, and the signal could
+    // kill it. A step of the clock can make the real writer look so too, but that one has the log.
+    if not process.started_after(written) or files.writers(old_log) is not :nobody {
+      return process
+    }
+  }
+
+  if files.writers(old_log) is :somebody {
+    fail Unreachable {
+      reason: "{files.name_at(old_log)} is open, but {@pid_file.display()} names no running process",
+    }
+  }
+
+  none
+}
+
+// Returns false if the process has exited since it was found.
+pub fn Writer.ask_to_reopen(self, process: Recipient) -> Bool {
+  match ProcessControl.signal_exact(process.pid, process.start_time, @signal) {
+    :done => true
+    :failed(:missing) => false
+    :failed(reason) => fail Unreachable { reason: "can't signal process {process.pid}: {reason}" }
+  }
+}
+
+// Returns the pid on the file's first line, and when it was written. A writer that isn't running
+// may have removed the file or emptied it.
+fn Writer.read_pid_file(self) -> (Pid, Moment)? {
+  file = file_details.open_regular_file(@pid_file) catch io.Error { reason: :missing, .. } {
+    return none
+  }
+
+  contents = file.read_all()
+  line = contents.cut('\n').0.trim()
+  if line.is_empty() { return none }
+  pid = Pid.of(line.parse_digits(10) else 0)
+    else fail Unreachable { reason: "{@pid_file.display()} doesn't hold a process id above 1" }
+
+  (pid, file_details.metadata_of(file).modified.moment())
+}
+
+fn running_process(pid: Pid) -> Recipient? {
+  match Machine.process(pid) {
+    :ok(process) => Recipient {
+      pid,
+      start_time: process.start_time
+        else fail Unreachable { reason: "can't tell when process {pid} started" },
+    }
+    :failed(:missing) => none
+    :failed(reason) => fail Unreachable { reason: "can't examine process {pid}: {reason}" }
+  }
+}
+
+// Some disks round a file's time down by this much.
+const file_time_error = 2s
+
+fn Recipient.started_after(self, moment: Moment) -> Bool {
+  boot = Clock.now() - 1us * (Process.read_clock(:since_boot) / 1000)
+  boot + 10ms * @start_time > moment + file_time_error
+}

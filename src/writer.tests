@@ -1,0 +1,149 @@
+// Runs the real main beside a simulated writer.
+import io
+import sim
+import sockets
+import system
+import tasks
+import unix
+import server/scenarios {
+  HostProcess, main_host, read_file, remove_file, start_command, wait, write_file,
+}
+import ./scenes { log_contents, preview, rotate, says, set_policy, while_open }
+import ./main
+
+with scenarios
+
+// Prints each line that it adds to the log, and reopens the log at SIGUSR1.
+fn write_log(signals: sockets.SignalQueue) {
+  io.save("app.pid", "{Process.pid()}\n")
+  var log = io.open_to_write("logs/app.log"), count = 0
+  while not tasks.is_canceled() {
+    count += 1
+    log.add("{count}\n")
+    io.write_stdout("{count}\n")
+    if tasks.limit_waits(1s, () => signals.next()) is not none {
+      log = io.open_to_write("logs/app.log")
+    }
+  }
+}
+
+// The scene's other programs are the writer, and a bystander that SIGUSR1 would kill.
+fn other_program(name: Str) -> u8 {
+  if name == "writer" {
+    sockets.receive_signals([:usr1], write_log) catch e { panic("{e}") }
+  } else {
+    Console.print("{Process.pid()}")
+    _ = tasks.sleep(forever)
+  }
+
+  0
+}
+
+fn on_machine(scene: fn()) {
+  scenarios.run(main.main, autostart: false, other_programs: other_program, () => {
+    set_policy(`"size": 1, "copies": 9, "pid_file": "app.pid", "signal": "USR1"`)
+    write_file("logs/app.log", "")
+    scene()
+  })
+}
+
+fn start_other(name: Str) -> HostProcess {
+  process = start_command("", program: name)
+  wait(100ms)
+  process
+}
+
+// Whether the writer's latest line went to the log itself, and not to a copy.
+fn has_reopened() -> Bool {
+  wait(2s)
+  log_contents()[0] != ""
+}
+
+test "the writer is asked to reopen its log, and none of its lines is lost" {
+  on_machine(() => {
+    writer = start_other("writer")
+    pid = (read_file("app.pid") else "").trim().to_int() else panic("the writer has started")
+    expect preview().stdout.ends_with("would send SIGUSR1 to process {pid}\n")
+    for _ in 0..3 {
+      expect rotate().stdout.ends_with("sent SIGUSR1 to process {pid}\n")
+      expect has_reopened()
+    }
+
+    expect log_contents().size == 4 and log_contents().reversed().join("") == writer.stdout()
+  })
+}
+
+test "wherever a run is killed, the writer ends up on the fresh log" {
+  operation = each(1..=150)
+  on_machine(() => {
+    writer = start_other("writer")
+    run = start_command("run policy.json")
+    (exit_code, _) = sim.pause_at_file_operation(
+      operation,
+      1m,
+      () => run.wait_for_exit(1m),
+      _ => run.signal(:kill),
+    )
+    if operation == 1 { expect exit_code == 137 }
+    if operation == 150 { expect exit_code == 0 }  // So no operation was left out.
+
+    expect rotate().exit_code == 0
+    expect has_reopened()
+    expect log_contents().reversed().join("") == writer.stdout()
+  })
+}
+
+test "a signal that couldn't be sent is tried again until it is" {
+  on_machine(() => {
+    _ = start_other("writer")
+    pid_line = read_file("app.pid") else panic("the writer has started")
+    remove_file("app.pid")
+    expect rotate().stderr
+      == "rotate: logs/app.log: app.log.1 is open, but app.pid names no running process\n"
+
+    write_file("app.pid", each("0", "1", "-1", "nginx", "99999999999"))
+    expect rotate().stderr == "rotate: logs/app.log: app.pid doesn't hold a process id above 1\n"
+    expect not has_reopened()
+
+    write_file("app.pid", pid_line)
+    expect rotate().stdout.contains("sent SIGUSR1")
+    expect has_reopened()
+  })
+}
+
+test "a writer that isn't running needs no signal" {
+  pid_line: Text? = each(none, "", "12345\n")
+  on_machine(() => {
+    write_file("logs/app.log", "a")
+    if pid_line is some(line) { write_file("app.pid", line) }
+    result = rotate()
+    expect result.exit_code == 0 and result.stdout.ends_with("since the writer isn't running\n")
+    expect rotate() == says([])
+  })
+}
+
+test "a process that has only inherited the writer's pid isn't signaled" {
+  on_machine(() => {
+    write_file("logs/app.log", "a")
+    bystander = start_other("bystander")
+    write_file("app.pid", bystander.stdout())
+    backdate_pid_file()
+    expect rotate().stdout.ends_with("sent no signal, since the writer isn't running\n")
+    expect bystander.wait_for_exit(1s) is none
+  })
+}
+
+test "a writer that has the log open is signaled, even if the clock has jumped" {
+  on_machine(() => {
+    _ = start_other("writer")
+    backdate_pid_file()
+    expect rotate().exit_code == 0 and has_reopened()
+  })
+}
+
+fn backdate_pid_file() {
+  long_ago = system.FileTime.from_seconds(0)
+  main_host().run_function(() => file_details.set_times("app.pid", long_ago, long_ago) catch e {
+    panic("{e}")
+  })
+}
