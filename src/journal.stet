@@ -68,7 +68,12 @@ pub fn Journal.load(self) -> Record {
   }
 }
 
-pub fn Journal.save(self, record: Record) { @folder.save(record_name, json.encode(record)) }
+pub fn Journal.save(self, record: Record) {
+  claim never uses files except [io.Folder.save]
+  claim before io.Folder.save(_, name, _, _, _) { name == record_name }
+
+  @folder.save(record_name, json.encode(record))
+}
 
 fn folder_name(files: LogFiles) -> Text { ".{files.name}.rotate" }
 

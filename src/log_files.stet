@@ -48,8 +48,18 @@ pub fn LogFiles.perform(self, step: Step) {
     :move(0) => @make_log_first_copy()
     :move(number) => @folder.rename_new(@name_at(number), @name_at(number + 1))
     :unlink(0) => {}  // The log keeps its name until `install_fresh` replaces it.
-    :unlink(number) => if @is_same_file_as_next(number) { @folder.remove(@name_at(number)) }
+    :unlink(number) => @unlink_old_name(number)
   }
+}
+
+// Where a disk renames by a link and an unlink, a kill can leave a file with both names.
+fn LogFiles.unlink_old_name(self, number: Int) {
+  claim never uses files except [files.read, io.Folder.remove]
+  claim before io.Folder.remove(_, name, _) {
+    name == @name_at(number) and last LogFiles.is_same_file_as_next(_, number) returned true
+  }
+
+  if @is_same_file_as_next(number) { @folder.remove(@name_at(number)) }
 }
 
 // The log becomes copy 1 by a hard link, so that its own name is never missing. A writer that opens
@@ -76,7 +86,7 @@ const draft_name = "fresh"
 
 // Makes an empty file in `drafts`, with the owner and permissions of the file at `number`.
 pub fn LogFiles.draft_fresh(self, drafts: io.Folder, number: Int) {
-  drafts.remove(draft_name, durable: false)
+  discard_draft(drafts)
   draft = drafts.create_new(draft_name, @name_at(number), replacing_in: @folder)
   owner = file_details.metadata_in(@folder, @name_at(number))?.user
 
@@ -88,10 +98,29 @@ pub fn LogFiles.draft_fresh(self, drafts: io.Folder, number: Int) {
 // Gives the log's name to a new, empty file, unless the writer has made one already.
 pub fn LogFiles.install_fresh(self, drafts: io.Folder) {
   @draft_fresh(drafts, 1)
-  if @is_same_file_as_next(0) { return drafts.rename(draft_name, @name, into: @folder) }
+  if @replace_linked_log(drafts) { return }
   drafts.rename_new(draft_name, @name, into: @folder) catch io.Error { reason: :exists, .. } {
-    drafts.remove(draft_name)
+    discard_draft(drafts)
   }
+}
+
+// Renames the draft over the log, if the log is copy 1 too. Returns whether it did.
+fn LogFiles.replace_linked_log(self, drafts: io.Folder) -> Bool {
+  claim never uses files except [files.read, io.Folder.rename]
+  claim before io.Folder.rename(_, _, name, _, _) {
+    name == @name and last LogFiles.is_same_file_as_next(_, 0) returned true
+  }
+
+  if not @is_same_file_as_next(0) { return false }
+  drafts.rename(draft_name, @name, into: @folder)
+  true
+}
+
+fn discard_draft(drafts: io.Folder) {
+  claim never uses files except [io.Folder.remove]
+  claim before io.Folder.remove(_, name, _) { name == draft_name }
+
+  drafts.remove(draft_name, durable: false)
 }
 
 // Whether any process has a file open for writing. The kernel says so for every process and every
@@ -108,6 +137,7 @@ pub fn LogFiles.writers(self, number: Int) -> Writers {
 
 // Deletes a surplus copy if nobody has it open for writing, and returns who has.
 pub fn LogFiles.delete_if_closed(self, extra: Surplus) -> Writers {
+  claim never uses files except [files.read, io.Folder.remove]
   claim before io.Folder.remove(_, name, _) {
     name == @name_at(extra.number)
       and last io.Folder.is_open_for_writing(_, name) returned some(false)

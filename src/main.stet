@@ -4,15 +4,36 @@
 // Exits with 0 if all went well, 1 if something went wrong with a log, and 2 if the command line or
 // the policy is wrong.
 import cli
+import file_details
 import io
 import settings
 import system
 import ./journal
+import ./log_files
 import ./plan
 import ./policy { Policy }
 import ./preview
 import ./report { Report }
 import ./rotation
+
+// These are the only calls that change the disk. The first group can't destroy a file, and each
+// function in the second has claims about the one that it may remove or replace.
+claim never uses files except [
+  files.read,
+  io.Folder.open_to_edit,
+  io.Folder.make_folders,
+  io.Folder.lock,
+  io.Folder.create_new,
+  io.Folder.rename_new,
+  file_details.make_hard_link_in,
+  io.Folder.sync,
+  io.File.sync,
+  journal.Journal.save,
+  log_files.discard_draft,
+  log_files.LogFiles.unlink_old_name,
+  log_files.LogFiles.replace_linked_log,
+  log_files.LogFiles.delete_if_closed,
+]
 
 // Rotates logs by size and age, and completes any rotation that was interrupted.
 data Options { command: Command }

@@ -1,5 +1,6 @@
 // Explains what a run would do.
 import io
+import unix
 import ./expiry { Surplus }
 import ./journal { Journal, Record }
 import ./log_files { LogFiles }
@@ -10,6 +11,7 @@ import ./writer { Writer }
 // Returns the explanation for one log.
 pub fn preview(log: Policy) -> List<Text> {
   claim never uses files except [files.read, io.Folder.lock]
+  claim never uses ProcessControl
 
   files = LogFiles.new(io.Folder.open_to_read(log.folder), log.name)
   loop {

@@ -10,6 +10,11 @@ import ./writer { Writer }
 
 // Rotates the log if it's due, or completes its last rotation, and then deletes surplus copies.
 pub fn run(log: Policy, edit report: Report) {
+  // Nothing moves until the shift is in the journal.
+  claim before LogFiles.perform(_, _) {
+    last Journal.save(_, latest) returned _ and latest.shift is not none
+  }
+
   files = LogFiles.new(io.Folder.open_to_edit(log.folder), log.name)
   journal = Journal.open_to_edit(files)
   var saved = journal.load()
