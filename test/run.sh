@@ -1,6 +1,22 @@
 #!/bin/sh
-# Tests the exit codes of the built program, $PROGRAM. It runs in an empty folder.
+# Tests the built program, $PROGRAM, on a real disk. It runs in an empty folder.
 set -eu
+
+set_policy() {
+  printf '{"logs": [{"path": "logs/app.log", %s}]}' "$1" > policy.json
+}
+
+# Runs a command of the program's, and checks that it prints this text.
+expect_output() {
+  "$PROGRAM" "$1" policy.json > out
+  grep -qF -- "$2" out || { echo "$1: expected '$2', but got: $(cat out)"; exit 1; }
+}
+
+start_over() {
+  rm -rf logs
+  mkdir logs
+  echo line > logs/app.log
+}
 
 "$PROGRAM" --help | grep -q usage
 
@@ -8,3 +24,60 @@ code=0
 "$PROGRAM" preview absent.json 2> err || code=$?
 test "$code" = 2
 grep -q 'no such file or folder' err
+
+echo 'A preview leaves no trace, and a rotation keeps the inode and the mode.'
+start_over
+set_policy '"size": "5", "copies": 1'
+chmod 640 logs/app.log
+inode=$(stat -c %i logs/app.log)
+expect_output preview 'due: its size of 5 bytes has reached 5 bytes'
+test "$(ls -A logs)" = app.log
+expect_output run rotated
+test "$(stat -c '%i %h' logs/app.log.1)" = "$inode 1"
+test "$(stat -c '%a %s' logs/app.log)" = '640 0'
+
+echo 'A copy that is open for writing is kept, and one that is only being read is not.'
+exec 3>> logs/app.log.1 4< logs/app.log.1
+echo line > logs/app.log
+expect_output run 'kept app.log.2, which is open for writing'
+test "$(stat -c %i logs/app.log.2)" = "$inode"
+exec 3>&-
+expect_output run 'deleted app.log.2'
+exec 4<&-
+
+echo 'A log comes due by age.'
+start_over
+set_policy '"age": "1s", "copies": 1'
+"$PROGRAM" run policy.json > /dev/null
+sleep 1.1
+echo line >> logs/app.log
+expect_output run 'due: its age of'
+
+echo 'A log in a folder that everyone can write to is rotated.'
+start_over
+chmod 1777 logs
+set_policy '"size": 1, "copies": 1'
+expect_output run rotated
+test "$(cat logs/app.log.1)" = line
+test -f logs/app.log
+
+echo 'A stale pid file gets nobody killed.'
+start_over
+set_policy '"size": 1, "copies": 1, "pid_file": "app.pid"'
+sleep 60 &
+bystander=$!
+trap 'kill "$bystander"' EXIT
+echo "$bystander" > app.pid
+touch -d '1 hour ago' app.pid
+expect_output run 'sent no signal'
+kill -0 "$bystander"
+
+echo 'A huge log is renamed without being read, along with many copies.'
+start_over
+set_policy '"size": "100G", "copies": 365'
+truncate -s 100G logs/app.log
+for number in $(seq 400); do echo "$number" > "logs/app.log.$number"; done
+expect_output run 'deleted app.log.366'
+test "$(cat logs/app.log.365)" = 364
+test "$(ls logs | wc -l)" = 366
+rm -r logs
