@@ -1,5 +1,6 @@
 // Which copies the real main deletes.
-import server/scenarios { day, move_clock, read_file, write_file }
+import sim
+import server/scenarios { day, main_host, move_clock, read_file, write_file }
 import ./scenes { log_contents, preview, rotate, says, set_policy, while_open, with_log }
 
 with scenarios
@@ -79,5 +80,45 @@ test "whatever fails, the copies that the policy keeps are kept" {
     _ = simulate(rotate)
     expect rotate().exit_code == 0
     expect log_contents() == ["", "a", "b"]
+  })
+}
+
+test "a log that the writer creates during a rotation isn't overwritten" {
+  operation = each(1..=150)
+  with_log(keep_two, ["a"], () => {
+    main_host().edit_disk(disk => disk.supports_links = false)
+    (result, was_created) = sim.pause_at_file_operation(operation, 1m, rotate, _ => {
+      is_missing = read_file("logs/app.log") is none
+      if is_missing { write_file("logs/app.log", "mine") }
+      is_missing
+    })
+
+    if operation == 150 { expect was_created is none }  // So no operation was left out.
+    expect result.exit_code == 0
+    expect log_contents() == [if was_created == true { "mine" } else { "" }, "a"]
+  })
+}
+
+test "a file that has taken a surplus copy's name isn't deleted" {
+  with_log(keep_two, ["", "mine"], () => {
+    main_host().run_function(() => {
+      files = LogFiles.new(io.Folder.open_to_edit("logs") catch e { panic("{e}") }, "app.log")
+      expect files.delete_if_closed(Surplus {
+        number: 1,
+        file: FileId { inode: -1 },
+      }) fails io.Error { reason: :changed, .. }
+    })
+
+    expect log_contents() == ["", "mine"]
+  })
+}
+
+test "no fresh log is made that couldn't be given to the old one's owner" {
+  with_log(keep_two, ["a"], () => {
+    main_host().edit_disk(disk => disk.user = 1000)
+    main_host().run_function(() => {
+      files = LogFiles.new(io.Folder.open_to_edit("logs") catch e { panic("{e}") }, "app.log")
+      expect files.draft_fresh(files.folder, 0) fails io.Error { reason: :denied, .. }
+    })
   })
 }

@@ -105,6 +105,8 @@ test "a signal that couldn't be sent is tried again until it is" {
     expect rotate().stderr == "rotate: logs/app.log: app.pid doesn't hold a process id above 1\n"
     expect not has_reopened()
 
+    expect preview().stdout.contains("would fail to signal the writer: app.pid doesn't hold")
+
     write_file("app.pid", pid_line)
     expect rotate().stdout.contains("sent SIGUSR1")
     expect has_reopened()
@@ -116,6 +118,7 @@ test "a writer that isn't running needs no signal" {
   on_machine(() => {
     write_file("logs/app.log", "a")
     if pid_line is some(line) { write_file("app.pid", line) }
+    expect preview().stdout.ends_with("would send no signal, since the writer isn't running\n")
     result = rotate()
     expect result.exit_code == 0 and result.stdout.ends_with("since the writer isn't running\n")
     expect rotate() == says([])
