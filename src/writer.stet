@@ -50,6 +50,8 @@ pub fn Writer.ask_to_reopen(self, process: Recipient) -> Bool {
   }
 }
 
+const pid_line_bytes = 64
+
 // Returns the pid on the file's first line, and when it was written. A writer that isn't running
 // may have removed the file or emptied it.
 fn Writer.read_pid_file(self) -> (Pid, Moment)? {
@@ -57,7 +59,8 @@ fn Writer.read_pid_file(self) -> (Pid, Moment)? {
     return none
   }
 
-  contents = file.read_all()
+  // The writer owns this file, and mustn't be able to exhaust our memory with a huge one.
+  contents = file.read_exact(0, min(file.size(), pid_line_bytes)) else fail file.error(:changed)
   line = contents.cut('\n').0.trim()
   if line.is_empty() { return none }
   pid = Pid.of(line.parse_digits(10) else 0)

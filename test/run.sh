@@ -72,6 +72,14 @@ touch -d '1 hour ago' app.pid
 expect_output run 'sent no signal'
 kill -0 "$bystander"
 
+echo 'Only the start of a pid file is read.'
+start_over
+set_policy '"size": 1, "copies": 1, "pid_file": "app.pid", "signal": "WINCH"'
+echo "$bystander" > app.pid
+truncate -s 100G app.pid
+expect_output run "sent SIGWINCH to process $bystander"
+rm app.pid
+
 echo 'A huge log is renamed without being read, along with many copies.'
 start_over
 set_policy '"size": "100G", "copies": 365'
