@@ -30,6 +30,12 @@ pub fn preview(log: Policy) -> List<Text> {
 fn describe(log: Policy, files: LogFiles, record: Record) -> List<Text> {
   plan = Plan.make(log, files, record, Clock.now())
   var lines: List<Text> = [plan.explain(files)]
+
+  // A writer that ignores its signal leaves the log empty, and so never due, while the copy grows.
+  if plan.shift is none and files.writers(1) is :somebody {
+    lines.push("{files.name_at(1)} is still open for writing")
+  }
+
   for step in plan.steps {
     (:move(number) | :unlink(number)) = step
     lines.push("would move {files.name_at(number)} to {files.name_at(number + 1)}")

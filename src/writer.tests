@@ -104,6 +104,7 @@ test "a signal that couldn't be sent is tried again until it is" {
     write_file("app.pid", each("0", "1", "-1", "nginx", "99999999999"))
     expect rotate().stderr == "rotate: logs/app.log: app.pid doesn't hold a process id above 1\n"
     expect not has_reopened()
+    expect preview().stdout.contains("app.log.1 is still open for writing")
 
     expect preview().stdout.contains("would fail to signal the writer: app.pid doesn't hold")
 
