@@ -150,5 +150,13 @@ pub fn LogFiles.delete_if_closed(self, extra: Surplus) -> Writers {
 }
 
 fn LogFiles.is_same_file_as_next(self, number: Int) -> Bool {
+  claim if succeeds and result {
+    any LogFiles.find(_, here) returned file {
+      any LogFiles.find(_, above) returned next {
+        here == number and above == number + 1 and file is not none and file?.id == next?.id
+      }
+    }
+  }
+
   @find(number) is some(file) and @find(number + 1)?.id == file.id
 }
