@@ -83,10 +83,6 @@ pub fn Shift.remainder(self, found: [FileId?]) -> Remainder {
   for number in reverse 0..@files.size {
     invariant slots.size == found.size and every n in 0..number { slots[n] == found[n] }
     invariant are_safe(found, steps) and slots == replay(found, steps)
-    invariant every n in number..found.size { is_kept(found, slots, n) }
-    invariant every step in steps {
-      if step is :move(n) { n < @files.size and found[n] == @files[n] }
-    }
 
     invariant every left: Int {
       if @has_distinct_files() and @is_stopped_at(found, left) {
