@@ -18,3 +18,31 @@
 5. A copy is deleted only when I have as many newer ones as I asked for.
 6. My writer is asked to reopen its log after every rotation, even an interrupted one.
 7. A preview changes nothing, and says why each log is due and what a run would do.
+
+## Other rules that a user would notice
+
+- An empty log is never due, and a missing one is passed over. A missing folder is an error.
+- A run rotates each log at most once. One that completes an interrupted rotation begins no other.
+- A log's age counts from its creation, or on a disk that doesn't record that, from the first run
+  that saw it. If the clock is set back to before then, the age starts again.
+- A fresh log has the old one's owner, group and mode. If it can't have that owner, nothing moves.
+- The log's name is never missing, except for a moment (or after a kill, until the next run) on a
+  disk with no hard links or in a folder such as /tmp. A log that the writer creates then is kept.
+- A shift ends at the first free number, so it fills a gap and leaves the copies after it in place.
+- A numbered file is a copy if it's joined to the set with no gap, or the set has had that number
+  before. So `app.log.20270106` and `app.log.2.gz` are left alone.
+- Surplus copies are deleted at every run, so lowering `copies` takes effect at once. It may be 0.
+- Only a process that has a copy open for writing keeps it from being deleted, and a reader doesn't.
+  If the system can't tell, as on NFS, the copy is kept and the run exits with 1.
+- A log is left alone, with an error, if it or a copy isn't a regular file, if two of its numbers
+  are hard links to one file, if a stranger's file is in the gap of an interrupted shift, or if its
+  journal is damaged or is in a folder that belongs to another user.
+- After an interruption the writer may be signaled twice. A signal that can't be sent is an error,
+  and each later run tries again. Process 1 can't be signaled.
+- If the pid file is missing or empty, or its process has gone, no signal is sent. That's an error
+  only if the old log is still open for writing.
+- A process that started after the pid file was written is signaled only if the old log may still be
+  open for writing. Otherwise the pid file is trusted, whoever owns it.
+- Runs take turns at each log, and wait for as long as that takes.
+- A policy is refused as a whole if it lists a log twice, or lists a log and one of its copies.
+- A symbolic link inside one log's folder isn't followed out of it, so name the real folder.
