@@ -40,8 +40,8 @@
 - After an interruption the writer may be signaled twice. A signal that can't be sent is an error,
   and each later run tries again. Process 1 can't be signaled.
 - If the pid file is missing or empty, or its process has gone, no signal is sent. That's an error
-  only if the old log is still open for writing.
-- A process that started after the pid file was written is signaled only if the old log may still be
+  only if any copy is still open for writing.
+- A process that started after the pid file was written is signaled only if a copy may still be
   open for writing. Otherwise the pid file is trusted, whoever owns it.
 - Runs take turns at each log, and wait for as long as that takes.
 - A policy is refused as a whole if it lists a log twice, or lists a log and one of its copies.

@@ -6,7 +6,7 @@ import ./journal { Journal, Record }
 import ./log_files { LogFiles }
 import ./plan { Plan }
 import ./policy { Policy }
-import ./writer { Writer }
+import ./writer { OldLogs, Writer }
 
 // Returns the explanation for one log.
 pub fn preview(log: Policy) -> List<Text> {
@@ -43,16 +43,16 @@ fn describe(log: Policy, files: LogFiles, record: Record) -> List<Text> {
 
   if plan.needs_fresh_log() { lines.push("would create a fresh {files.name}") }
   if plan.needs_signal and log.writer is some(writer) {
-    old_log = if plan.steps.last() == :move(0) { 0 } else { 1 }
-    lines.push(describe_signal(writer, files, old_log))
+    first = if plan.steps.last() == :move(0) { 0 } else { 1 }
+    lines.push(describe_signal(writer, files, OldLogs { first, end: plan.slots.size }))
   }
 
   for extra in reverse plan.surplus { lines.push(describe_deletion(files, extra)) }
   lines
 }
 
-fn describe_signal(writer: Writer, files: LogFiles, old_log: Int) -> Text {
-  found = writer.find(files, old_log) catch e {
+fn describe_signal(writer: Writer, files: LogFiles, old_logs: OldLogs) -> Text {
+  found = writer.find(files, old_logs) catch e {
     return "would fail to signal the writer: {e.reason}"
   }
 

@@ -6,7 +6,7 @@ import ./log_files { LogFiles }
 import ./plan { Plan }
 import ./policy { Policy }
 import ./report { Report }
-import ./writer { Writer }
+import ./writer { OldLogs, Writer }
 
 // Rotates the log if it's due, or completes its last rotation, and then deletes surplus copies.
 pub fn run(log: Policy, edit report: Report) {
@@ -37,8 +37,9 @@ pub fn run(log: Policy, edit report: Report) {
   }
 
   // The shift stays in the journal until this has been tried, so a kill can't lose the signal.
-  owes_signal =
-    plan.needs_signal and log.writer is some(process) and not signal(process, files, edit report)
+  owes_signal = plan.needs_signal
+    and log.writer is some(process)
+    and not signal(process, files, OldLogs { first: 1, end: plan.slots.size }, edit report)
   record = Record {
     shift: none,
     owes_signal,
@@ -51,9 +52,9 @@ pub fn run(log: Policy, edit report: Report) {
 }
 
 // Returns false if the writer may still need the signal.
-fn signal(writer: Writer, files: LogFiles, edit report: Report) -> Bool {
+fn signal(writer: Writer, files: LogFiles, old_logs: OldLogs, edit report: Report) -> Bool {
   {
-    if writer.find(files, 1) is some(process) and writer.ask_to_reopen(process) {
+    if writer.find(files, old_logs) is some(process) and writer.ask_to_reopen(process) {
       report.lines.push("sent {writer.signal_name()} to process {process.pid}")
     } else {
       report.lines.push("sent no signal, since the writer isn't running")

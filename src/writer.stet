@@ -13,28 +13,33 @@ pub data Recipient { pid: Pid, start_time: Int }
 // The runtime can't signal pid 1.
 pub type Pid = Int where 1 < it <= 0x7fff_ffff
 
+// The numbers, `first..end`, of the files that a writer has to let go of. That's every copy and not
+// just the newest, since a writer that has missed a signal stays on its file as that's shifted.
+pub data OldLogs { first: Size, end: Size }
+
 pub data Unreachable { reason: Text }
 
 pub fn Writer.signal_name(self) -> Text { "SIG{@signal.name.upper_ascii()}" }
 
-// Returns the process to signal, or none if the writer isn't running. `old_log` is the number of
-// the file that it has to let go of.
-pub fn Writer.find(self, files: LogFiles, old_log: Int) -> Recipient? {
-  @look_up(files, old_log) catch io.Error(error) { fail Unreachable { reason: error.unquoted() } }
+// Returns the process to signal, or none if the writer isn't running.
+pub fn Writer.find(self, files: LogFiles, old_logs: OldLogs) -> Recipient? {
+  @look_up(files, old_logs) catch io.Error(error) { fail Unreachable { reason: error.unquoted() } }
 }
 
-fn Writer.look_up(self, files: LogFiles, old_log: Int) -> Recipient? {
+fn Writer.look_up(self, files: LogFiles, old_logs: OldLogs) -> Recipient? {
   if @read_pid_file() is some((pid, written)) and running_process(pid) is some(process) {
     // A process that's younger than the pid file has only inherited the pid, and the signal could
     // kill it. A step of the clock can make the real writer look so too, but that one has the log.
-    if not process.started_after(written) or files.writers(old_log) is not :nobody {
-      return process
+    if not process.started_after(written) { return process }
+    for number in old_logs.first..old_logs.end {
+      if files.writers(number) is not :nobody { return process }
     }
   }
 
-  if files.writers(old_log) is :somebody {
+  for number in old_logs.first..old_logs.end {
+    if files.writers(number) is not :somebody { continue }
     fail Unreachable {
-      reason: "{files.name_at(old_log)} is open, but {@pid_file.display()} names no running process",
+      reason: "{files.name_at(number)} is open, but {@pid_file.display()} names no running process",
     }
   }
 

@@ -39,9 +39,11 @@ fn other_program(name: Str) -> u8 {
   0
 }
 
+const writer_fields = `"pid_file": "app.pid", "signal": "USR1"`
+
 fn on_machine(scene: fn()) {
   scenarios.run(main.main, autostart: false, other_programs: other_program, () => {
-    set_policy(`"size": 1, "copies": 9, "pid_file": "app.pid", "signal": "USR1"`)
+    set_policy("\"size\": 1, \"copies\": 9, {writer_fields}")
     write_file("logs/app.log", "")
     scene()
   })
@@ -107,6 +109,30 @@ test "a signal that couldn't be sent is tried again until it is" {
     expect preview().stdout.contains("app.log.1 is still open for writing")
 
     expect preview().stdout.contains("would fail to signal the writer: app.pid doesn't hold")
+
+    write_file("app.pid", pid_line)
+    expect rotate().stdout.contains("sent SIGUSR1")
+    expect has_reopened()
+  })
+}
+
+test "a signal is still owed after later rotations have moved the writer's file along" {
+  copies = each(9, 0)  // With none kept, there's a gap before the writer's file.
+  on_machine(() => {
+    set_policy("\"size\": 1, \"copies\": {copies}, {writer_fields}")
+    _ = start_other("writer")
+    pid_line = read_file("app.pid") else panic("the writer has started")
+    remove_file("app.pid")
+    expect rotate().exit_code == 1
+
+    write_file("logs/app.log", "from another process")
+    problem = "app.log.2 is open, but app.pid names no running process\n"
+    expect preview().stdout.contains("would fail to signal the writer: app.log.1 is open")
+    for _ in 0..2 {
+      result = rotate()
+      expect (result.exit_code, result.stderr) == (1, "rotate: logs/app.log: {problem}")
+      expect preview().stdout.contains("would fail to signal the writer: {problem}")
+    }
 
     write_file("app.pid", pid_line)
     expect rotate().stdout.contains("sent SIGUSR1")
