@@ -41,8 +41,10 @@
   and each later run tries again. Process 1 can't be signaled.
 - If the pid file is missing or empty, or its process has gone, no signal is sent. That's an error
   only if any copy is still open for writing.
-- A process that started after the pid file was written is signaled only if a copy may still be
-  open for writing. Otherwise the pid file is trusted, whoever owns it.
+- A process that started after the pid file was written is signaled only if /proc shows that it has
+  a copy open for writing itself. That takes Linux 5.14 and the same mounts as the rotator's, so
+  after a jump of the clock, a writer in a container needs its pid file touched. Otherwise such a
+  process counts as gone. For an older process the pid file is trusted, whoever owns it.
 - Runs take turns at each log, and wait for as long as that takes.
 - A policy is refused as a whole if it lists a log twice, or lists a log and one of its copies.
 - A symbolic link inside one log's folder isn't followed out of it, so name the real folder.

@@ -7,7 +7,7 @@ import ./shift { FileId, Step }
 
 pub program_only type LogFiles { pub readonly folder: io.Folder, pub readonly name: Text }
 
-pub data Found { id: FileId, size: Int }
+pub data Found { id: FileId, size: Int, mount: Int? }
 
 pub fn LogFiles.new(take folder: io.Folder, name: Str) -> LogFiles { LogFiles { folder, name } }
 
@@ -19,14 +19,15 @@ pub fn LogFiles.name_at(self, number: Int) -> Text {
 pub fn LogFiles.find(self, number: Int) -> Found? {
   name = @name_at(number)
   file = @folder.open(name) catch io.Error { reason: :missing, .. } { return none }
-  born = match FileInfo.id_of(file.handle) {
-    :ok(identity) => identity.created
+  identity: unix.FileIdentity? = match FileInfo.id_of(file.handle) {
+    :ok(reported) => reported
     :unsupported => none
     :failed(reason) => fail @folder.error(name, reason)
   }
 
   metadata = file_details.metadata_of(file)
-  Found { id: FileId { inode: metadata.inode, born }, size: metadata.size }
+  id = FileId { inode: metadata.inode, born: identity?.created }
+  Found { id, size: metadata.size, mount: identity?.mount }
 }
 
 // Returns the slots up to number `through`, and on from there to the first free number. So a name

@@ -2,6 +2,7 @@
 import file_details
 import io
 import unix
+import ./descriptors { OpenFile }
 import ./log_files { LogFiles }
 
 pub data Writer { pid_file: Path, signal: unix.SignalKind }
@@ -27,19 +28,18 @@ pub fn Writer.find(self, files: LogFiles, old_logs: OldLogs) -> Recipient? {
 }
 
 fn Writer.look_up(self, files: LogFiles, old_logs: OldLogs) -> Recipient? {
+  var fault = "names no running process"
   if @read_pid_file() is some((pid, written)) and running_process(pid) is some(process) {
     // A process that's younger than the pid file has only inherited the pid, and the signal could
     // kill it. A step of the clock can make the real writer look so too, but that one has the log.
-    if not process.started_after(written) { return process }
-    for number in old_logs.first..old_logs.end {
-      if files.writers(number) is not :nobody { return process }
-    }
+    if not process.started_after(written) or process.writes_to(files, old_logs) { return process }
+    fault = "is older than process {process.pid}, which may not be the writer"
   }
 
   for number in old_logs.first..old_logs.end {
     if files.writers(number) is not :somebody { continue }
     fail Unreachable {
-      reason: "{files.name_at(number)} is open, but {@pid_file.display()} names no running process",
+      reason: "{files.name_at(number)} is open, but {@pid_file.display()} {fault}",
     }
   }
 
@@ -92,4 +92,15 @@ const file_time_error = 2s
 fn Recipient.started_after(self, moment: Moment) -> Bool {
   boot = Clock.now() - 1us * (Process.read_clock(:since_boot) / 1000)
   boot + 10ms * @start_time > moment + file_time_error
+}
+
+// Whether this very process can be seen to have one of the old logs open for writing.
+fn Recipient.writes_to(self, files: LogFiles, old_logs: OldLogs) -> Bool {
+  written = descriptors.written_by(@pid)
+  for number in old_logs.first..old_logs.end {
+    file = files.find(number) else continue
+    if written.has(OpenFile { inode: file.id.inode, mount: file.mount }) { return true }
+  }
+
+  false
 }

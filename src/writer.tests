@@ -166,9 +166,43 @@ test "a process that has only inherited the writer's pid isn't signaled" {
 test "a writer that has the log open is signaled, even if the clock has jumped" {
   on_machine(() => {
     _ = start_other("writer")
+    show_log_in_proc("flags:\t01")
     backdate_pid_file()
     expect rotate().exit_code == 0 and has_reopened()
   })
+}
+
+test "a process that has inherited the pid isn't signaled just because the writer has the log" {
+  // The bystander is hidden, reads the log, or writes to a file with its inode on another disk.
+  descriptor: Text? = each(none, "flags:\t00", "flags:\t01\nmnt_id:\t77")
+  on_machine(() => {
+    _ = start_other("writer")
+    pid_line = read_file("app.pid") else panic("the writer has started")
+    bystander = start_other("bystander")
+    write_file("app.pid", bystander.stdout())
+    if descriptor is some(fields) { show_log_in_proc(fields) }
+    backdate_pid_file()
+
+    problem = "is open, but app.pid is older than process {bystander.stdout().trim()}"
+    expect preview().stdout.contains("would fail to signal the writer: app.log {problem}")
+    result = rotate()
+    expect result.exit_code == 1 and result.stderr.contains("app.log.1 {problem}")
+    expect bystander.wait_for_exit(1s) is none
+
+    write_file("app.pid", pid_line)
+    expect rotate() == says(["sent SIGUSR1 to process {pid_line.trim()}"])
+    expect has_reopened()
+  })
+}
+
+// The simulated machine has no /proc. This adds an entry with these fields, which says that the
+// process in the pid file has a file with the log's inode open. test/run.sh tries the real /proc.
+fn show_log_in_proc(fields: Str) {
+  pid_line = read_file("app.pid") else panic("there's a pid file")
+  log = main_host()
+      .run_function(() => file_details.metadata("logs/app.log", false) catch _ { none })
+    else panic("there's a log")
+  write_file("/proc/{pid_line.trim()}/fdinfo/3", "{fields}\nino:\t{log.inode}\n")
 }
 
 fn backdate_pid_file() {

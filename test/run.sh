@@ -72,6 +72,33 @@ touch -d '1 hour ago' app.pid
 expect_output run 'sent no signal'
 kill -0 "$bystander"
 
+echo 'Nor does it while another process writes to the log, even if the bystander reads the log.'
+start_over
+exec 3>> logs/app.log 4< logs/app.log
+sh -c 'touch ready; exec sleep 60' 3>&- &
+reader=$!
+trap 'kill "$bystander" "$reader"' EXIT
+until [ -e ready ]; do sleep 0.01; done
+echo "$reader" > app.pid
+touch -d '1 day ago' app.pid
+code=0
+"$PROGRAM" run policy.json > out 2> err || code=$?
+test "$code" = 1
+grep -qF "app.log.1 is open, but app.pid is older than process $reader" err
+kill -0 "$reader"
+
+echo 'A process that does write to the old log gets the signal, however old its pid file looks.'
+sleep 60 &
+writer=$!
+exec 3>&- 4<&-
+echo "$writer" > app.pid
+touch -d '1 day ago' app.pid
+set_policy '"size": 1, "copies": 1, "pid_file": "app.pid", "signal": "TERM"'
+expect_output run "sent SIGTERM to process $writer"
+code=0
+wait "$writer" || code=$?
+test "$code" = 143
+
 echo 'Only the start of a pid file is read.'
 start_over
 set_policy '"size": 1, "copies": 1, "pid_file": "app.pid", "signal": "WINCH"'
