@@ -38,9 +38,10 @@
   are hard links to one file, if a stranger's file is in the gap of an interrupted shift, or if its
   journal is damaged or is in a folder that belongs to another user.
 - After an interruption the writer may be signaled twice. A signal that can't be sent is an error,
-  and each later run tries again. Process 1 can't be signaled.
+  and each later run tries again until it's sent. If the writer stops meanwhile, runs are quiet
+  about it, and the next writer gets that signal. Process 1 can't be signaled.
 - If the pid file is missing or empty, or its process has gone, no signal is sent. That's an error
-  only if any copy is still open for writing.
+  only if any copy is still open for writing, or the system can't tell.
 - A process that started after the pid file was written is signaled only if /proc shows that it has
   a copy open for writing itself. That takes Linux 5.14 and the same mounts as the rotator's, so
   after a jump of the clock, a writer in a container needs its pid file touched. Otherwise such a

@@ -6,7 +6,7 @@ import ./journal { Journal, Record }
 import ./log_files { LogFiles }
 import ./plan { Plan }
 import ./policy { Policy }
-import ./writer { OldLogs, Writer }
+import ./writer { OldLogs, Unreachable, Writer }
 
 // Returns the explanation for one log.
 pub fn preview(log: Policy) -> List<Text> {
@@ -53,7 +53,12 @@ fn describe(log: Policy, files: LogFiles, record: Record) -> List<Text> {
 
 fn describe_signal(writer: Writer, files: LogFiles, old_logs: OldLogs) -> Text {
   found = writer.find(files, old_logs) catch e {
-    return "would fail to signal the writer: {e.reason}"
+    reason = match e {
+      io.Error(error) => error.unquoted()
+      Unreachable(unreachable) => unreachable.reason
+    }
+
+    return "would fail to signal the writer: {reason}"
   }
 
   process = found else return "would send no signal, since the writer isn't running"

@@ -6,7 +6,7 @@ import ./log_files { LogFiles }
 import ./plan { Plan }
 import ./policy { Policy }
 import ./report { Report }
-import ./writer { OldLogs, Writer }
+import ./writer { OldLogs, Unreachable, Writer }
 
 // Rotates the log if it's due, or completes its last rotation, and then deletes surplus copies.
 pub fn run(log: Policy, edit report: Report) {
@@ -39,7 +39,7 @@ pub fn run(log: Policy, edit report: Report) {
   // The shift stays in the journal until this has been tried, so a kill can't lose the signal.
   owes_signal = plan.needs_signal
     and log.writer is some(process)
-    and not signal(process, files, OldLogs { first: 1, end: plan.slots.size }, edit report)
+    and not signal(process, files, plan, saved.owes_signal, edit report)
   record = Record {
     shift: none,
     owes_signal,
@@ -52,19 +52,33 @@ pub fn run(log: Policy, edit report: Report) {
 }
 
 // Returns false if the writer may still need the signal.
-fn signal(writer: Writer, files: LogFiles, old_logs: OldLogs, edit report: Report) -> Bool {
-  {
-    if writer.find(files, old_logs) is some(process) and writer.ask_to_reopen(process) {
-      report.lines.push("sent {writer.signal_name()} to process {process.pid}")
-    } else {
-      report.lines.push("sent no signal, since the writer isn't running")
-    }
-  } catch e {
-    report.problems.push(e.reason)
+fn signal(
+  writer: Writer,
+  files: LogFiles,
+  plan: Plan,
+  is_overdue: Bool,
+  edit report: Report,
+) -> Bool {
+  signaled = writer.ask_to_reopen(files, OldLogs { first: 1, end: plan.slots.size }) catch e {
+    report.problems.push(match e {
+      io.Error(error) => error.unquoted()
+      Unreachable { reason } => reason
+    })
+
     return false
   }
 
-  true
+  if signaled is some(process) {
+    report.lines.push("sent {writer.signal_name()} to process {process.pid}")
+    return true
+  }
+
+  if plan.shift is not none {
+    report.lines.push("sent no signal, since the writer isn't running")
+  }
+
+  // A writer that has missed a signal only seems to have stopped if its file was moved away since.
+  not is_overdue
 }
 
 fn delete(files: LogFiles, extra: Surplus, edit report: Report) {

@@ -22,12 +22,18 @@ pub data Unreachable { reason: Text }
 
 pub fn Writer.signal_name(self) -> Text { "SIG{@signal.name.upper_ascii()}" }
 
-// Returns the process to signal, or none if the writer isn't running.
-pub fn Writer.find(self, files: LogFiles, old_logs: OldLogs) -> Recipient? {
-  @look_up(files, old_logs) catch io.Error(error) { fail Unreachable { reason: error.unquoted() } }
+// Signals the writer and returns its process, or none if it isn't running.
+pub fn Writer.ask_to_reopen(self, files: LogFiles, old_logs: OldLogs) -> Recipient? {
+  process = try @find(files, old_logs)
+  if @send_signal(process) { return process }
+
+  // It has just exited, but may have handed its log on to another process.
+  @confirm_stopped(files, old_logs, "names no running process")
+  none
 }
 
-fn Writer.look_up(self, files: LogFiles, old_logs: OldLogs) -> Recipient? {
+// Returns the process to signal, or none if the writer isn't running.
+pub fn Writer.find(self, files: LogFiles, old_logs: OldLogs) -> Recipient? {
   var fault = "names no running process"
   if @read_pid_file() is some((pid, written)) and running_process(pid) is some(process) {
     // A process that's younger than the pid file has only inherited the pid, and the signal could
@@ -36,18 +42,27 @@ fn Writer.look_up(self, files: LogFiles, old_logs: OldLogs) -> Recipient? {
     fault = "is older than process {process.pid}, which may not be the writer"
   }
 
-  for number in old_logs.first..old_logs.end {
-    if files.writers(number) is not :somebody { continue }
-    fail Unreachable {
-      reason: "{files.name_at(number)} is open, but {@pid_file.display()} {fault}",
-    }
-  }
-
+  @confirm_stopped(files, old_logs, fault)
   none
 }
 
+// Fails unless all the old logs are known to be closed. `fault` is what's wrong with the pid file.
+fn Writer.confirm_stopped(self, files: LogFiles, old_logs: OldLogs, fault: Str) {
+  for number in old_logs.first..old_logs.end {
+    state = match files.writers(number) {
+      :nobody => continue
+      :somebody => "is open"
+      :unknown => "may be open"
+    }
+
+    fail Unreachable {
+      reason: "{files.name_at(number)} {state}, but {@pid_file.display()} {fault}",
+    }
+  }
+}
+
 // Returns false if the process has exited since it was found.
-pub fn Writer.ask_to_reopen(self, process: Recipient) -> Bool {
+fn Writer.send_signal(self, process: Recipient) -> Bool {
   match ProcessControl.signal_exact(process.pid, process.start_time, @signal) {
     :done => true
     :failed(:missing) => false

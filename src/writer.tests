@@ -140,6 +140,46 @@ test "a signal is still owed after later rotations have moved the writer's file 
   })
 }
 
+test "a signal is still owed after the writer's file has been moved out of the set" {
+  on_machine(() => {
+    _ = start_other("writer")
+    pid_line = read_file("app.pid") else panic("the writer has started")
+    remove_file("app.pid")
+    expect rotate().exit_code == 1
+
+    main_host().run_function(() => io.rename("logs/app.log.1", "kept") catch e { panic("{e}") })
+    expect rotate() == says([])
+
+    write_file("app.pid", pid_line)
+    expect rotate() == says(["sent SIGUSR1 to process {pid_line.trim()}"])
+    expect has_reopened()
+  })
+}
+
+test "a signal that's refused, or whose process exits and leaves the log open, is sent later" {
+  reason: system.FsError = each(:denied, :missing)
+  on_machine(() => {
+    _ = start_other("writer")
+    ProcessControl.signal_exact.answer_next(:failed(reason))
+    expect rotate().exit_code == 1 and not has_reopened()
+    expect rotate().exit_code == 0 and has_reopened()
+  })
+}
+
+test "a writer isn't taken for stopped if the system can't say whether a copy is open" {
+  on_machine(() => {
+    _ = start_other("writer")
+    pid_line = read_file("app.pid") else panic("the writer has started")
+    remove_file("app.pid")
+    FileInfo.has_writer_in.answer_next(:unknown)
+    expect rotate().stderr
+      == "rotate: logs/app.log: app.log.1 may be open, but app.pid names no running process\n"
+
+    write_file("app.pid", pid_line)
+    expect rotate().exit_code == 0 and has_reopened()
+  })
+}
+
 test "a writer that isn't running needs no signal" {
   pid_line: Text? = each(none, "", "12345\n")
   on_machine(() => {
