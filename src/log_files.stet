@@ -129,6 +129,10 @@ fn discard_draft(drafts: io.Folder) {
 pub type Writers = nobody | somebody | unknown
 
 pub fn LogFiles.writers(self, number: Int) -> Writers {
+  claim if succeeds and result is :nobody {
+    last io.Folder.is_open_for_writing(_, @name_at(number)) returned some(false)
+  }
+
   match @folder.is_open_for_writing(@name_at(number)) {
     some(false) => :nobody
     some(true) => :somebody

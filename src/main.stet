@@ -15,6 +15,7 @@ import ./policy { Policy }
 import ./preview
 import ./report { Report }
 import ./rotation
+import ./writer
 
 // These are the only calls that change the disk. The first group can't destroy a file, and each
 // function in the second has claims about the one that it may remove or replace.
@@ -34,6 +35,9 @@ claim never uses files except [
   log_files.LogFiles.replace_linked_log,
   log_files.LogFiles.delete_if_closed,
 ]
+
+// This is the only way to signal a process, and it has claims about which one.
+claim never uses ProcessControl except [writer.Writer.ask_to_reopen]
 
 // Rotates logs by size and age, and completes any rotation that was interrupted.
 data Options { command: Command }

@@ -24,12 +24,39 @@ pub fn Writer.signal_name(self) -> Text { "SIG{@signal.name.upper_ascii()}" }
 
 // Signals the writer and returns its process, or none if it isn't running.
 pub fn Writer.ask_to_reopen(self, files: LogFiles, old_logs: OldLogs) -> Recipient? {
+  // It succeeds only if the kernel took the signal, or said that every old log is closed.
+  claim if succeeds {
+    match result {
+      some(sent) => ProcessControl.signal_exact(sent.pid, sent.start_time, @signal) returned :done
+      none => were_found_closed(old_logs)
+    }
+  }
+
+  // The signal could kill a bystander, so it goes only to the process in the pid file, and only if
+  // that's no younger than the file or has been seen writing to an old log.
+  claim before ProcessControl.signal_exact(pid, start_time, signal) {
+    signal == @signal
+      and Pid.of(pid) is some(id)
+      and was_identified(Recipient { pid: id, start_time })
+  }
+
   process = try @find(files, old_logs)
   if @send_signal(process) { return process }
 
   // It has just exited, but may have handed its log on to another process.
   @confirm_stopped(files, old_logs, "names no running process")
   none
+}
+
+pub spec fn were_found_closed(old_logs: OldLogs) -> Bool {
+  every number in old_logs.first..old_logs.end { LogFiles.writers(_, number) returned :nobody }
+}
+
+spec fn was_identified(process: Recipient) -> Bool {
+  last Writer.read_pid_file returned some((pid, written))
+    and pid == process.pid
+    and (Recipient.started_after(process, written) returned false
+      or Recipient.writes_to(process, _, _) returned true)
 }
 
 // Returns the process to signal, or none if the writer isn't running.
@@ -48,6 +75,8 @@ pub fn Writer.find(self, files: LogFiles, old_logs: OldLogs) -> Recipient? {
 
 // Fails unless all the old logs are known to be closed. `fault` is what's wrong with the pid file.
 fn Writer.confirm_stopped(self, files: LogFiles, old_logs: OldLogs, fault: Str) {
+  claim if succeeds { were_found_closed(old_logs) }
+
   for number in old_logs.first..old_logs.end {
     state = match files.writers(number) {
       :nobody => continue
@@ -111,6 +140,13 @@ fn Recipient.started_after(self, moment: Moment) -> Bool {
 
 // Whether this very process can be seen to have one of the old logs open for writing.
 fn Recipient.writes_to(self, files: LogFiles, old_logs: OldLogs) -> Bool {
+  claim if succeeds and result {
+    last descriptors.written_by(@pid) returned open_files
+      and last LogFiles.find(_, at) returned some(old_log)
+      and old_logs.first <= at < old_logs.end
+      and open_files.has(OpenFile { inode: old_log.id.inode, mount: old_log.mount })
+  }
+
   written = descriptors.written_by(@pid)
   for number in old_logs.first..old_logs.end {
     file = files.find(number) else continue
