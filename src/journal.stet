@@ -70,7 +70,11 @@ pub fn Journal.load(self) -> Record {
 
 pub fn Journal.save(self, record: Record) {
   claim never uses files except [io.Folder.save]
-  claim before io.Folder.save(_, name, _, _, _) { name == record_name }
+  claim before io.Folder.save(_, name, contents, _, durable) {
+    name == record_name and contents == json.encode(record).bytes and durable
+  }
+
+  claim if succeeds { io.Folder.save returned _ }
 
   @folder.save(record_name, json.encode(record))
 }

@@ -36,6 +36,11 @@ claim never uses files except [
   log_files.LogFiles.delete_if_closed,
 ]
 
+// No other code can get around the order that `rotation.run` claims for these calls.
+claim never uses journal.Journal.save except [rotation.run]
+claim never uses log_files.LogFiles.perform except [rotation.run]
+claim never uses log_files.LogFiles.install_fresh except [rotation.run]
+
 // This is the only way to signal a process, and it has claims about which one.
 claim never uses ProcessControl except [writer.Writer.ask_to_reopen]
 

@@ -27,6 +27,27 @@ pub data Stuck { reason: Text }
 pub fn Plan.make(log: Policy, files: LogFiles, record: Record, now: Moment) -> Plan {
   claim never uses files except [files.read]
 
+  // An interrupted shift is never dropped or replaced by another.
+  claim if succeeds and record.shift is not none { result.shift == record.shift }
+
+  // Any other is begun exactly when the log is due.
+  claim if succeeds and record.shift is none {
+    if result.status is :measured(measured) and measured.is_due() {
+      last Shift.begin returned begun and result.shift == begun
+    } else {
+      result.shift is none
+    }
+  }
+
+  // The steps are the ones that this shift still needs, given the files that were found.
+  claim if succeeds {
+    last LogFiles.survey returned listed
+      and last Shift.remainder(planned, listed) returned rest
+      and planned.files == (result.shift?.files else [])
+      and result.steps == rest.steps
+      and result.slots == rest.slots
+  }
+
   status = if record.shift is none { measure(log, files, record, now) } else { :interrupted }
   is_due = status is :measured(reading) and reading.is_due()
   shift = if is_due { begin_shift(files) } else { record.shift }

@@ -10,9 +10,24 @@ import ./writer { OldLogs, Unreachable, Writer }
 
 // Rotates the log if it's due, or completes its last rotation, and then deletes surplus copies.
 pub fn run(log: Policy, edit report: Report) {
-  // Nothing moves until the shift is in the journal.
-  claim before LogFiles.perform(_, _) {
-    last Journal.save(_, latest) returned _ and latest.shift is not none
+  // A run has one plan, which is made from this log's policy and from what the journal held.
+  claim Plan.make.calls.size <= 1
+  claim before Plan.make(policy, _, record, _) {
+    (policy.copies, policy.limits) == (log.copies, log.limits)
+      and last Journal.load returned loaded
+      and record == loaded
+  }
+
+  // The steps that are taken are the plan's, in order, and its shift is in the journal meanwhile.
+  claim before LogFiles.perform(_, step) {
+    last Plan.make returned planned
+      and is_in_journal(planned)
+      and LogFiles.perform never failed
+      and planned.steps.get(LogFiles.perform.calls.size) == step
+  }
+
+  claim before LogFiles.install_fresh(_, _) {
+    last Plan.make returned planned and is_in_journal(planned) and has_taken_all_steps(planned)
   }
 
   files = LogFiles.new(io.Folder.open_to_edit(log.folder), log.name)
@@ -49,6 +64,14 @@ pub fn run(log: Policy, edit report: Report) {
 
   if record != saved { journal.save(record) }
   for extra in reverse plan.surplus { delete(files, extra, edit report) }
+}
+
+spec fn is_in_journal(plan: Plan) -> Bool {
+  plan.shift is not none and last Journal.save(_, latest) returned _ and latest.shift == plan.shift
+}
+
+spec fn has_taken_all_steps(plan: Plan) -> Bool {
+  LogFiles.perform.calls.size == plan.steps.size and LogFiles.perform never failed
 }
 
 // Returns false if the writer may still need the signal.
