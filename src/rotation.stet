@@ -30,6 +30,34 @@ pub fn run(log: Policy, edit report: Report) {
     last Plan.make returned planned and is_in_journal(planned) and has_taken_all_steps(planned)
   }
 
+  // A shift leaves the journal only once it's complete, and the signal is settled or saved as owed.
+  claim before Journal.save(_, record) {
+    last Plan.make(_, _, loaded, _) returned planned
+      and if record.shift is none {
+        is_complete(planned)
+          and (record.owes_signal or log.writer is none or is_signal_settled(planned, loaded))
+      } else {
+        record.shift == planned.shift and record.owes_signal == loaded.owes_signal
+      }
+  }
+
+  // A writer that reopened any sooner would get the old log again.
+  claim before Writer.ask_to_reopen(_, _, _) {
+    last Plan.make returned planned and is_complete(planned)
+  }
+
+  // A run that gets to its end has completed its shift, and tried any signal that's needed.
+  claim if succeeds {
+    last Plan.make(_, _, loaded, _) returned planned
+      and is_complete(planned)
+      and (log.writer is none
+        or (planned.shift is none and not loaded.owes_signal)
+        or Writer.ask_to_reopen called)
+  }
+
+  // A signal that fails is reported.
+  claim if succeeds and Writer.ask_to_reopen failed _ { not report.problems.is_empty() }
+
   files = LogFiles.new(io.Folder.open_to_edit(log.folder), log.name)
   journal = Journal.open_to_edit(files)
   var saved = journal.load()
@@ -72,6 +100,25 @@ spec fn is_in_journal(plan: Plan) -> Bool {
 
 spec fn has_taken_all_steps(plan: Plan) -> Bool {
   LogFiles.perform.calls.size == plan.steps.size and LogFiles.perform never failed
+}
+
+// Whether every step has succeeded, and so has the fresh log if the shift freed the log's number.
+spec fn is_complete(plan: Plan) -> Bool {
+  needs_fresh_log = plan.slots.size > 1 and plan.slots[0] is none and plan.slots[1] is not none
+  plan.shift is none
+    or (has_taken_all_steps(plan) and (not needs_fresh_log or LogFiles.install_fresh returned _))
+}
+
+// A signal that was already owed has to be sent. A new one needn't be, if every copy is closed.
+spec fn is_signal_settled(plan: Plan, loaded: Record) -> Bool {
+  Writer.ask_to_reopen returned some(_)
+    or (not loaded.owes_signal and (plan.shift is none or was_found_stopped(plan)))
+}
+
+spec fn was_found_stopped(plan: Plan) -> Bool {
+  any Writer.ask_to_reopen(_, _, old_logs) returned none {
+    old_logs.first <= 1 and old_logs.end >= plan.slots.size
+  }
 }
 
 // Returns false if the writer may still need the signal.
