@@ -2,17 +2,12 @@
 import ./shift { FileId }
 
 // A copy that the policy no longer keeps. It's deleted once nobody is writing to it.
-pub data Surplus { number: Size, file: FileId }
+pub data Surplus { number: Size, file: FileId } where number > 0
 
 // Returns the surplus copies, newest first. It counts copies and ignores their numbers, so a gap in
 // the numbers doesn't cost a copy.
 pub fn surplus(slots: [FileId?], copies: Size) -> List<Surplus> {
-  // A copy is given up only if enough newer ones exist, and the log itself never is.
-  claim every extra in result {
-    0 < extra.number < slots.size
-      and slots[extra.number] == extra.file
-      and copies_before(slots, extra.number) >= copies
-  }
+  claim every extra in result { extra.is_surplus_in(slots, copies) }
 
   // Exactly as many go as there are too many, and none is listed twice.
   claim result.size == max(copies_before(slots, slots.size) - copies, 0)
@@ -28,6 +23,11 @@ pub fn surplus(slots: [FileId?], copies: Size) -> List<Surplus> {
   }
 
   extras
+}
+
+// A copy is given up only if enough newer ones exist, and the log itself never is.
+pub spec fn Surplus.is_surplus_in(self, slots: [FileId?], copies: Int) -> Bool {
+  0 < @number < slots.size and slots[@number] == @file and copies_before(slots, @number) >= copies
 }
 
 // How many copies have a lower number than this.

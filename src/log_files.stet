@@ -12,11 +12,22 @@ pub data Found { id: FileId, size: Int, mount: Int? }
 pub fn LogFiles.new(take folder: io.Folder, name: Str) -> LogFiles { LogFiles { folder, name } }
 
 pub fn LogFiles.name_at(self, number: Int) -> Text {
+  claim (result == @name) == (number == 0)
+
   if number == 0 { @name } else { "{@name}.{number}" }
 }
 
 // Returns the file that has this number, and fails if it's anything but a regular file.
 pub fn LogFiles.find(self, number: Int) -> Found? {
+  claim before io.Folder.open(_, opened) { opened == @name_at(number) }
+  claim if succeeds {
+    match result {
+      some(found) =>
+        last file_details.metadata_of returned details and found.id.inode == details.inode
+      none => any io.Folder.open(_, _) failed error { error.reason is :missing }
+    }
+  }
+
   name = @name_at(number)
   file = @folder.open(name) catch io.Error { reason: :missing, .. } { return none }
   identity: unix.FileIdentity? = match FileInfo.id_of(file.handle) {
@@ -143,8 +154,13 @@ pub fn LogFiles.writers(self, number: Int) -> Writers {
 // Deletes a surplus copy if nobody has it open for writing, and returns who has.
 pub fn LogFiles.delete_if_closed(self, extra: Surplus) -> Writers {
   claim never uses files except [files.read, io.Folder.remove]
+
+  // The name isn't the log's, and it still has the file that was found surplus, which is closed.
   claim before io.Folder.remove(_, name, _) {
     name == @name_at(extra.number)
+      and name != @name
+      and last LogFiles.find(_, extra.number) returned some(found)
+      and found.id == extra.file
       and last io.Folder.is_open_for_writing(_, name) returned some(false)
   }
 

@@ -48,6 +48,11 @@ pub fn Plan.make(log: Policy, files: LogFiles, record: Record, now: Moment) -> P
       and result.slots == rest.slots
   }
 
+  // Copies are counted as they'll be after those steps, against this log's policy.
+  claim if succeeds {
+    every extra in result.surplus { extra.is_surplus_in(result.slots, log.copies) }
+  }
+
   status = if record.shift is none { measure(log, files, record, now) } else { :interrupted }
   is_due = status is :measured(reading) and reading.is_due()
   shift = if is_due { begin_shift(files) } else { record.shift }

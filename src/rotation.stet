@@ -46,13 +46,20 @@ pub fn run(log: Policy, edit report: Report) {
     last Plan.make returned planned and is_complete(planned)
   }
 
-  // A run that gets to its end has completed its shift, and tried any signal that's needed.
-  claim if succeeds {
-    last Plan.make(_, _, loaded, _) returned planned
+  // Only the plan's surplus copies are deleted, and only once they have the numbers that it gave.
+  claim before LogFiles.delete_if_closed(_, extra) {
+    last Plan.make returned planned
       and is_complete(planned)
-      and (log.writer is none
-        or (planned.shift is none and not loaded.owes_signal)
-        or Writer.ask_to_reopen called)
+      and planned.surplus.has(extra)
+      and extra.is_surplus_in(planned.slots, log.copies)
+  }
+
+  // A run that gets to its end has completed its shift, and tried any signal that's needed.
+  claim if succeeds { last Plan.make returned planned and is_complete(planned) }
+  claim if succeeds and log.writer is not none {
+    last Plan.make(_, _, loaded, _) returned planned
+      and Writer.ask_to_reopen.calls.size
+        == if planned.shift is not none or loaded.owes_signal { 1 } else { 0 }
   }
 
   // A signal that fails is reported.
