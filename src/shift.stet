@@ -79,6 +79,27 @@ pub fn Shift.remainder(self, found: [FileId?]) -> Remainder {
     }
   }
 
+  // A file that the earlier run moved isn't moved again.
+  claim every left: Int {
+    if succeeds and @has_distinct_files() and @is_stopped_at(found, left) {
+      every step in result.steps {
+        if step is :move(n) { n < left }
+      }
+    }
+  }
+
+  // If this run dies too, between two steps or inside one, it leaves another such set.
+  claim every left: Int {
+    if succeeds and @has_distinct_files() and @is_stopped_at(found, left) {
+      @stays_resumable(found, result.steps) and @is_stopped_at(result.slots, 0)
+    }
+  }
+
+  // The log's number ends up free if the old log still had it, so a fresh one is called for.
+  claim if succeeds and @files.size > 0 and found[0] == @files[0] {
+    result.slots[0] is none and result.slots[1] == @files[0]
+  }
+
   var slots = copy found, steps = List<Step>()
   for number in reverse 0..@files.size {
     invariant slots.size == found.size and every n in 0..number { slots[n] == found[n] }
@@ -89,6 +110,10 @@ pub fn Shift.remainder(self, found: [FileId?]) -> Remainder {
         (every n in min(number, left)..@files.size { slots[n + 1] == @files[n] })
           and (number == 0 or number > left or slots[number] is none)
       }
+    }
+
+    invariant every left: Int {
+      if @has_distinct_files() and @is_stopped_at(found, left) { @stays_resumable(found, steps) }
     }
 
     file = slots[number] else continue
@@ -111,6 +136,31 @@ pub proof fn each_move_can_be_resumed(shift: Shift, slots: [FileId?], left: Size
   require left > 0, shift.is_stopped_at(slots, left)
 
   claim shift.is_stopped_at(after_step(slots, :move(left - 1)), left - 1)
+}
+
+// So does one that dies after a hard link. The log moves by one, and so does every file on a disk
+// that has no exclusive rename.
+pub proof fn each_link_can_be_resumed(shift: Shift, slots: [FileId?], left: Size) {
+  require left > 0, shift.is_stopped_at(slots, left)
+
+  claim shift.is_stopped_at(after_link(slots, left - 1), left - 1)
+}
+
+// So does one that dies after it has removed the old name of a file that had both.
+pub proof fn each_unlink_can_be_resumed(shift: Shift, slots: [FileId?], left: Size, number: Size) {
+  require shift.has_distinct_files(), shift.is_stopped_at(slots, left)
+  require number < shift.files.size, slots[number] is not none, slots[number] == slots[number + 1]
+
+  claim shift.is_stopped_at(after_step(slots, :unlink(number)), left)
+}
+
+// Once every file has moved, the log's name may be free, still be linked to the old log, or have
+// been given to a fresh one. Whichever it is, the next run succeeds and moves nothing.
+pub proof fn replacing_the_log_can_be_resumed(shift: Shift, before: [FileId?], after: [FileId?]) {
+  require shift.is_stopped_at(before, 0)
+  require after.size == before.size, every n in 1..before.size { after[n] == before[n] }
+
+  claim shift.is_stopped_at(after, 0)
 }
 
 spec fn Shift.has_distinct_files(self) -> Bool {
@@ -143,6 +193,30 @@ spec fn after_step(slots: [FileId?], step: Step) -> [FileId?] {
     :move(n) => if at == n { none } else if at == n + 1 { slots[n] } else { slots[at] }
     :unlink(n) => if at == n { none } else { slots[at] }
   })
+}
+
+// The slots once the file at this number has the next one too.
+spec fn after_link(slots: [FileId?], number: Int) -> [FileId?] {
+  claim result.size == slots.size
+
+  range_list(0, slots.size)
+    .map(at => if at > 0 and at - 1 == number { slots[at - 1] } else { slots[at] })
+}
+
+// Whether the slots are a stopping point after each step, and also after a link that starts a move.
+spec fn Shift.stays_resumable(self, slots: [FileId?], steps: [Step]) -> Bool {
+  last = steps.last() else return true
+  earlier = steps[..steps.size - 1]
+  before = replay(slots, earlier)
+  @stays_resumable(slots, earlier) and @is_resumable_step(before, last)
+}
+
+spec fn Shift.is_resumable_step(self, before: [FileId?], step: Step) -> Bool {
+  match step {
+    :move(n) =>
+      @is_stopped_at(after_link(before, n), n) and @is_stopped_at(after_step(before, step), n)
+    :unlink(n) => @is_stopped_at(after_step(before, step), n)
+  }
 }
 
 spec fn replay(slots: [FileId?], steps: [Step]) -> [FileId?] {
