@@ -56,12 +56,43 @@ pub fn LogFiles.survey(self, through: Int) -> List<FileId?> {
 
 // Takes one step of a shift, and makes it durable. It fails if the next number is taken.
 pub fn LogFiles.perform(self, step: Step) {
+  // These are the changes that src/shift.stet proves can be resumed.
+  claim before io.Folder.rename_new(_, from, to, durable, _) {
+    @is_move(step, from, to) and durable
+  }
+
+  claim before file_details.make_hard_link_in(_, from, to) { @is_move(step, from, to) }
+  claim before LogFiles.unlink_old_name(_, number) {
+    number > 0 and step is :unlink(n) and n == number
+  }
+
+  claim never uses files except [
+    files.read,
+    io.Folder.rename_new,
+    file_details.make_hard_link_in,
+    io.Folder.sync,
+    LogFiles.unlink_old_name,
+  ]
+
+  // A move isn't reported as made unless it was.
+  claim if succeeds and step is :move(_) {
+    io.Folder.rename_new returned _ or file_details.make_hard_link_in returned _
+  }
+
+  claim if succeeds {
+    after file_details.make_hard_link_in(_, _, _) returned _ { io.Folder.sync returned _ }
+  }
+
   match step {
     :move(0) => @make_log_first_copy()
     :move(number) => @folder.rename_new(@name_at(number), @name_at(number + 1))
     :unlink(0) => {}  // The log keeps its name until `install_fresh` replaces it.
     :unlink(number) => @unlink_old_name(number)
   }
+}
+
+spec fn LogFiles.is_move(self, step: Step, from: Str, to: Str) -> Bool {
+  step is :move(number) and from == @name_at(number) and to == @name_at(number + 1)
 }
 
 // Where a disk renames by a link and an unlink, a kill can leave a file with both names.
@@ -109,6 +140,20 @@ pub fn LogFiles.draft_fresh(self, drafts: io.Folder, number: Int) {
 
 // Gives the log's name to a new, empty file, unless the writer has made one already.
 pub fn LogFiles.install_fresh(self, drafts: io.Folder) {
+  claim before io.Folder.rename_new(_, from, to, durable, _) {
+    from == draft_name and to == @name and durable and LogFiles.draft_fresh returned _
+  }
+
+  claim before io.Folder.rename(_, from, to, durable, _) {
+    from == draft_name and to == @name and durable and LogFiles.draft_fresh returned _
+  }
+
+  claim if succeeds {
+    io.Folder.rename returned _
+      or io.Folder.rename_new returned _
+      or any io.Folder.rename_new(_, _, _, _, _) failed error { error.reason is :exists }
+  }
+
   @draft_fresh(drafts, 1)
   if @replace_linked_log(drafts) { return }
   drafts.rename_new(draft_name, @name, into: @folder) catch io.Error { reason: :exists, .. } {
