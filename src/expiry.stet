@@ -25,6 +25,29 @@ pub fn surplus(slots: [FileId?], copies: Size) -> List<Surplus> {
   extras
 }
 
+// Returns a file that has more than one number, if there is one.
+pub fn repeated_file(slots: [FileId?]) -> FileId? {
+  claim (result is none) == are_distinct(slots)
+
+  var seen = Set<FileId>()
+  for number, slot in slots {
+    invariant are_distinct(slots[..number])
+    invariant every known: FileId { seen.has(known) == slots[..number].has(known) }
+
+    file = slot else continue
+    if seen.has(file) { return file }
+    seen.add(file)
+  }
+
+  none
+}
+
+pub spec fn are_distinct(slots: [FileId?]) -> Bool {
+  every a in 0..slots.size {
+    every b in 0..a { slots[a] is none or slots[a] != slots[b] }
+  }
+}
+
 // A copy is given up only if enough newer ones exist, and the log itself never is.
 pub spec fn Surplus.is_surplus_in(self, slots: [FileId?], copies: Int) -> Bool {
   0 < @number < slots.size and slots[@number] == @file and copies_before(slots, @number) >= copies

@@ -28,6 +28,21 @@ test "a gap in the numbers doesn't cost a copy" {
   })
 }
 
+test "two names for one file don't count as two newer copies" {
+  log = each("", "a")  // The log isn't due, or it is but its shift ends before the links.
+  with_log(`"size": 1, "copies": 3`, [log, "-", "b", "-", "c", "d"], () => {
+    write_file("logs/.app.log.rotate/journal.json", `{"reach": 5}`)
+    main_host().run_function(() => {
+      file_details.make_hard_link("logs/app.log.2", "logs/app.log.3") catch e { panic("{e}") }
+    })
+
+    result = rotate()
+    expect log_contents() == [log, "-", "b", "b", "c", "d"]
+    expect result.stderr
+      == "rotate: logs/app.log: app.log.2 and app.log.3 are one file, so remove a name\n"
+  })
+}
+
 test "a file with a date in its name isn't a copy" {
   with_log(keep_two, ["a", "b", "c"], () => {
     write_file("logs/app.log.20270106", "mine")

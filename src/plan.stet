@@ -53,6 +53,8 @@ pub fn Plan.make(log: Policy, files: LogFiles, record: Record, now: Moment) -> P
     every extra in result.surplus { extra.is_surplus_in(result.slots, log.copies) }
   }
 
+  claim if succeeds { expiry.are_distinct(result.slots) }
+
   status = if record.shift is none { measure(log, files, record, now) } else { :interrupted }
   is_due = status is :measured(reading) and reading.is_due()
   shift = if is_due { begin_shift(files) } else { record.shift }
@@ -62,6 +64,12 @@ pub fn Plan.make(log: Policy, files: LogFiles, record: Record, now: Moment) -> P
   found = files.survey(max(record.reach, moving.files.size + 1))
   Remainder { steps, slots } = moving.remainder(found) catch InTheWay { number } {
     fail Stuck { reason: "{files.name_at(number)} is in the way of a shift, so move it elsewhere" }
+  }
+
+  // Two names for one file would count as two copies, and cost a real one.
+  if expiry.repeated_file(slots) is some(file) {
+    first = found.find(file) else panic("a shift only moves files that were found")
+    fail same_file(files, first, found.find_last_where(slot => slot == file) else first)
   }
 
   surplus = expiry.surplus(slots, log.copies)
@@ -87,9 +95,13 @@ fn measure(log: Policy, files: LogFiles, record: Record, now: Moment) -> Status 
 
 fn begin_shift(files: LogFiles) -> Shift {
   Shift.begin(files.survey(0)) catch SameFile { first, second } {
-    fail Stuck {
-      reason: "{files.name_at(first)} and {files.name_at(second)} are one file, so remove a name",
-    }
+    fail same_file(files, first, second)
+  }
+}
+
+fn same_file(files: LogFiles, first: Int, second: Int) -> Stuck {
+  Stuck {
+    reason: "{files.name_at(first)} and {files.name_at(second)} are one file, so remove a name",
   }
 }
 
