@@ -1,8 +1,7 @@
 // Compares the real main with a plain list of files, over generated histories.
 import io
-import sim
-import server/scenarios { main_host, remove_file, start_command, write_file }
-import ./scenes { log_contents, path_at, preview, rotate, set_policy, with_log }
+import server/scenarios { main_host, remove_file, write_file }
+import ./scenes { kill_run_at, log_contents, path_at, preview, rotate, set_policy, with_log }
 
 with scenarios
 
@@ -36,16 +35,6 @@ fn Model.rotate(edit self) {
 
 fn Model.contents(self) -> List<Text> {
   copy @files[..(@files.find_last_where(file => file != "-") else 0) + 1]
-}
-
-fn kill_run_at(operation: Operation) {
-  run = start_command("run policy.json")
-  _ = sim.pause_at_file_operation(
-    operation,
-    1m,
-    () => run.wait_for_exit(1m),
-    _ => run.signal(:kill),
-  )
 }
 
 // Returns the names that a command's output puts after these words.

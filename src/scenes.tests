@@ -1,6 +1,7 @@
 // Helpers for the tests that run the real main on a simulated machine.
 import io
-import server/scenarios { CommandResult, main_host, run_command, write_file }
+import sim
+import server/scenarios { CommandResult, main_host, run_command, start_command, write_file }
 import ./main
 
 // Runs a scene in which logs/app.log has this policy. `contents` are those of the log and its
@@ -38,6 +39,17 @@ pub fn log_contents() -> List<Text> {
 }
 
 pub fn rotate() -> CommandResult { run_command("run policy.json") }
+
+// Starts a run, and kills it at this file operation if it gets that far.
+pub fn kill_run_at(operation: Int) {
+  run = start_command("run policy.json")
+  _ = sim.pause_at_file_operation(
+    operation,
+    1m,
+    () => run.wait_for_exit(1m),
+    _ => run.signal(:kill),
+  )
+}
 
 pub fn preview() -> CommandResult { run_command("preview policy.json") }
 

@@ -8,7 +8,7 @@ import unix
 import server/scenarios {
   HostProcess, main_host, read_file, remove_file, start_command, wait, write_file,
 }
-import ./scenes { log_contents, preview, rotate, says, set_policy, while_open }
+import ./scenes { kill_run_at, log_contents, preview, rotate, says, set_policy, while_open }
 import ./main
 
 with scenarios
@@ -92,6 +92,20 @@ test "wherever a run is killed, the writer ends up on the fresh log" {
     expect rotate().exit_code == 0
     expect has_reopened()
     expect log_contents().reversed().join("") == writer.stdout()
+  })
+}
+
+// The recipient uses no files, so every fault hits the rotator. The signal ends it.
+test "whatever fails, the signal is sent by that run or the next" {
+  on_machine(() => {
+    write_file("logs/app.log", "a")
+    recipient = start_other("bystander")
+    write_file("app.pid", recipient.stdout())
+
+    // A crash could end the recipient too. The test above kills just the run.
+    _ = simulate(except: [:crash, :power_loss, :process_crash], rotate)
+    expect rotate().exit_code == 0
+    expect recipient.wait_for_exit(1s) == 138 and log_contents() == ["", "a"]
   })
 }
 
@@ -249,5 +263,42 @@ fn backdate_pid_file() {
   long_ago = system.FileTime.from_seconds(0)
   main_host().run_function(() => file_details.set_times("app.pid", long_ago, long_ago) catch e {
     panic("{e}")
+  })
+}
+
+type PidFile = right | missing | empty | exited | inherited
+type Operation = Int where 1 <= it <= 200
+
+// Before each run, another process may add to the log, and an earlier run may be killed.
+data Turn { pid_file: PidFile, adds_line: Bool, kill_at: Operation? }
+type Turns = List<Turn> where it.size <= 6
+
+test "a run exits with 0 only if the writer is on the log, and kills nobody" (turns: Turns) {
+  set_time_limit(120s)
+  on_machine(() => {
+    set_policy("\"size\": 1, \"copies\": 1, {writer_fields}")
+    writer = start_other("writer")
+    pid_line = read_file("app.pid") else panic("the writer has started")
+    bystander = start_other("bystander")
+    for turn in turns {
+      match turn.pid_file {
+        :right => write_file("app.pid", pid_line)
+        :missing => if read_file("app.pid") is not none { remove_file("app.pid") }
+        :empty => write_file("app.pid", "")
+        :exited => write_file("app.pid", "12345\n")
+        :inherited => {
+          write_file("app.pid", bystander.stdout())
+          backdate_pid_file()
+        }
+      }
+
+      if turn.adds_line and log_contents()[0] == "" { write_file("logs/app.log", "other\n") }
+      if turn.kill_at is some(operation) { kill_run_at(operation) }
+      exit_code = rotate().exit_code
+      wait(2s)
+      is_on_log = log_contents()[0].lines().last() == writer.stdout().lines().last()
+      expect (exit_code, is_on_log) == if turn.pid_file is :right { (0, true) } else { (1, false) }
+      expect bystander.exit_code() is none
+    }
   })
 }
