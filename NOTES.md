@@ -8,6 +8,9 @@
   journal fails before it moves anything, so somebody has to free a few kilobytes first.
 - **What happens to a surplus copy once its writer closes it?** The next run deletes it, even if
   lines were added to it a moment before.
+- **May a writer be taken for stopped when that can't be confirmed?** No. If the pid file names no
+  writer and the system can't say whether a copy is open, as on NFS, the signal stays owed and each
+  run exits with 1 until it's sent.
 
 ## Rules that must always hold
 
@@ -18,6 +21,7 @@
 5. A copy is deleted only when I have as many newer ones as I asked for.
 6. My writer is asked to reopen its log after every rotation, even an interrupted one.
 7. A preview changes nothing, and says why each log is due and what a run would do.
+8. A process that has only inherited my writer's pid is never signaled.
 
 ## Other rules that a user would notice
 
@@ -42,10 +46,10 @@
   about it, and the next writer gets that signal. Process 1 can't be signaled.
 - If the pid file is missing or empty, or its process has gone, no signal is sent. That's an error
   only if any copy is still open for writing, or the system can't tell.
-- A process that started after the pid file was written is signaled only if /proc shows that it has
-  a copy open for writing itself. That takes Linux 5.14 and the same mounts as the rotator's, so
-  after a jump of the clock, a writer in a container needs its pid file touched. Otherwise such a
-  process counts as gone. For an older process the pid file is trusted, whoever owns it.
+- A process that started over 2 seconds after the pid file was written counts as gone, unless /proc
+  shows that it has a copy open for writing itself. That takes Linux 5.14 and the same mounts as the
+  rotator's, so after a jump of the clock, a writer in a container needs its pid file touched. For
+  any other process the pid file is trusted, whoever owns it.
 - Runs take turns at each log, and wait for as long as that takes.
 - A policy is refused as a whole if it lists a log twice, or lists a log and one of its copies.
 - A symbolic link inside one log's folder isn't followed out of it, so name the real folder.
