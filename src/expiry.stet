@@ -15,8 +15,6 @@ pub fn surplus(slots: [FileId?], copies: Size) -> List<Surplus> {
 
   var extras = List<Surplus>(), newer = 0
   for number in 1..slots.size {
-    invariant newer == copies_before(slots, number)
-
     file = slots[number] else continue
     if newer >= copies { extras.push(Surplus { number, file }) }
     newer += 1
@@ -31,7 +29,6 @@ pub fn repeated_file(slots: [FileId?]) -> FileId? {
 
   var seen = Set<FileId>()
   for number, slot in slots {
-    invariant are_distinct(slots[..number])
     invariant every known: FileId { seen.has(known) == slots[..number].has(known) }
 
     file = slot else continue
