@@ -21,7 +21,7 @@
 5. A copy is deleted only when I have as many newer ones as I asked for.
 6. My writer is asked to reopen its log after every rotation, even an interrupted one.
 7. A preview changes nothing, and says why each log is due and what a run would do.
-8. A process that has only inherited my writer's pid is never signaled.
+8. A pid file that's plainly older than the process it names never gets a bystander signaled.
 
 ## Other rules that a user would notice
 

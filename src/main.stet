@@ -41,6 +41,7 @@ claim never uses journal.Journal.save except [rotation.run]
 claim never uses log_files.LogFiles.perform except [rotation.run]
 claim never uses log_files.LogFiles.install_fresh except [rotation.run]
 claim never uses log_files.LogFiles.delete_if_closed except [rotation.run]
+claim never uses writer.Writer.ask_to_reopen except [rotation.run]
 
 // This is the only way to signal a process, and it has claims about which one.
 claim never uses ProcessControl except [writer.Writer.ask_to_reopen]
