@@ -28,6 +28,7 @@ pub data InTheWay { number: Size }
 // Starts a rotation. It covers the files up to the first free number, since those after a gap are
 // already out of the way.
 pub fn Shift.begin(slots: [FileId?]) -> Shift {
+  claim if succeeds { result.files.size == (slots.find(none) else slots.size) }
   claim if succeeds { result.has_distinct_files() }
   claim if succeeds {
     result.is_stopped_at(slots, result.files.size) or not slots.has(none)
