@@ -249,6 +249,26 @@ test "a process that has inherited the pid isn't signaled just because the write
   })
 }
 
+test "a writer that rewrites a stale pid file during a run gets no bystander signaled" {
+  operation = each(1..=200)
+  on_machine(() => {
+    _ = start_other("writer")
+    pid_line = read_file("app.pid") else panic("the writer has started")
+    bystander = start_other("bystander")
+    write_file("app.pid", bystander.stdout())
+    backdate_pid_file()
+
+    (_, rewritten) = sim.pause_at_file_operation(operation, 1m, rotate, _ => {
+      write_file("app.pid", pid_line)
+      true
+    })
+
+    if operation == 200 { expect rewritten is none }  // So no operation was left out.
+    expect bystander.wait_for_exit(1s) is none
+    expect rotate().exit_code == 0 and has_reopened()
+  })
+}
+
 // The simulated machine has no /proc. This adds an entry with these fields, which says that the
 // process in the pid file has a file with the log's inode open. test/run.sh tries the real /proc.
 fn show_log_in_proc(fields: Str) {
