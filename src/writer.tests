@@ -269,6 +269,47 @@ test "a writer that rewrites a stale pid file during a run gets no bystander sig
   })
 }
 
+// What a pid file may hold. Only `stale` has the bystander's whole pid, and it's plainly too old.
+type PidText = writers | stale | blank | longer_pid | padded_longer_pid
+
+fn write_pid_text(text: PidText, writer: Str, bystander: Str) {
+  write_file("app.pid", match text {
+    :writers => "{writer}\n"
+    :stale => "{bystander}\n"
+    :blank => " ".repeat(bystander.size)
+    :longer_pid => "{bystander}7\n"
+    :padded_longer_pid => "{bystander.pad_start(pid_line_bytes)}7\n"
+  })
+
+  if text is :stale { backdate_pid_file() }
+}
+
+test "whatever the pid file holds and whenever that changes, only the writer is signaled" {
+  set_time_limit(120s)
+  before = each(PidText.all)
+  after = each(PidText.all.filter(text => text is not :stale))  // A change gives it a new time.
+  operation = each(1..=130)
+  on_machine(() => {
+    _ = start_other("writer")
+    pid_line = read_file("app.pid") else panic("the writer has started")
+    bystander = start_other("bystander")
+    bystander_line = bystander.stdout()
+    write_pid_text(before, pid_line.trim(), bystander_line.trim())
+
+    (result, changed) = sim.pause_at_file_operation(operation, 1m, rotate, _ => {
+      write_pid_text(after, pid_line.trim(), bystander_line.trim())
+      true
+    })
+
+    if operation == 130 { expect changed is none }  // So no operation was left out.
+    expect bystander.wait_for_exit(1s) is none
+    expect (result.exit_code == 0) == has_reopened()
+
+    write_file("app.pid", pid_line)
+    expect rotate().exit_code == 0 and has_reopened()
+  })
+}
+
 // The simulated machine has no /proc. This adds an entry with these fields, which says that the
 // process in the pid file has a file with the log's inode open. test/run.sh tries the real /proc.
 fn show_log_in_proc(fields: Str) {
