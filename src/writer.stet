@@ -109,13 +109,20 @@ fn Writer.read_pid_file(self) -> (Pid, Moment)? {
   }
 
   // The writer owns this file, and mustn't be able to exhaust our memory with a huge one.
-  contents = file.read_exact(0, min(file.size(), pid_line_bytes)) else fail file.error(:changed)
-  line = contents.cut('\n').0.trim()
-  if line.is_empty() { return none }
-  pid = Pid.of(line.parse_digits(10) else 0)
-    else fail Unreachable { reason: "{@pid_file.display()} doesn't hold a process id above 1" }
+  version = file.stat()
+  start = file.read_exact(0, min(version.size, pid_line_bytes)) else fail file.error(:changed)
 
-  (pid, file_details.metadata_of(file).modified.moment())
+  // A rewrite meanwhile could cut the pid short, or make a stale one look new.
+  if file.stat() != version { fail file.error(:changed) }
+
+  (line, rest) = start.cut('\n')
+  is_whole_line = rest is not none or start.size == version.size
+  if is_whole_line and line.trim().is_empty() { return none }
+  if is_whole_line and Pid.of(line.trim().parse_digits(10) else 0) is some(pid) {
+    return (pid, version.modified.moment())
+  }
+
+  fail Unreachable { reason: "{@pid_file.display()} doesn't hold a process id above 1" }
 }
 
 fn running_process(pid: Pid) -> Recipient? {

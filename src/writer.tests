@@ -265,6 +265,7 @@ test "a writer that rewrites a stale pid file during a run gets no bystander sig
 
     if operation == 200 { expect rewritten is none }  // So no operation was left out.
     expect bystander.wait_for_exit(1s) is none
+    if rewritten is none { write_file("app.pid", pid_line) }
     expect rotate().exit_code == 0 and has_reopened()
   })
 }
