@@ -19,6 +19,10 @@ fn use_disk(kind: DiskKind) {
   })
 }
 
+fn set_folder_mode(mode: Int) {
+  main_host().run_function(() => file_details.chmod("logs", mode) catch e { panic("{e}") })
+}
+
 // Starts a run, and kills it as soon as the files have these contents.
 fn kill_run_at(contents: List<Text>) {
   set_disk_fault(:slow(1s))
@@ -93,6 +97,17 @@ test "a log that the writer created since the crash is kept" {
     write_file("logs/app.log", "newer")
     expect rotate().exit_code == 0
     expect log_contents() == ["newer", "new", "old"]
+  })
+}
+
+// There the log moves by a rename, which a disk such as NFS makes of a link and an unlink.
+test "a log that was left with both names in a folder such as /tmp is replaced" {
+  with_log(keep_three, ["new", "old"], () => {
+    kill_run_at(["new", "new", "old"])
+    set_folder_mode(0o1777)
+    expect rotate()
+      == says(["interrupted: the last run stopped before creating a fresh log", "rotated"])
+    expect log_contents() == ["", "new", "old"]
   })
 }
 
