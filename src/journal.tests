@@ -10,14 +10,21 @@ with scenarios
 const keep_three = `"size": 3, "copies": 3`
 
 // Each of these takes a different route through a rotation.
-type DiskKind = ordinary | without_links | without_exclusive_renames
+table DiskKind              | has_links: Bool | has_exclusive_renames: Bool {
+  ordinary                  | true            | true
+  without_links             | false           | true
+  without_exclusive_renames | true            | false
+  without_either            | false           | false
+}
 
 fn use_disk(kind: DiskKind) {
   main_host().edit_disk(disk => {
-    disk.supports_links = kind is not :without_links
-    disk.supports_new_renames = kind is not :without_exclusive_renames
+    disk.supports_links = kind.has_links
+    disk.supports_new_renames = kind.has_exclusive_renames
   })
 }
+
+const like_tmp = 0o1777
 
 fn set_folder_mode(mode: Int) {
   main_host().run_function(() => file_details.chmod("logs", mode) catch e { panic("{e}") })
@@ -35,28 +42,32 @@ fn kill_run_at(contents: List<Text>) {
 
 test "whatever fails, each file is shifted exactly once" {
   kind = each(DiskKind.all)
+  mode = each(0o755, 0o777, 0o1775, like_tmp)
   with_log(keep_three, ["new", "mid", "old"], () => {
     use_disk(kind)
+    set_folder_mode(mode)
     _ = simulate(rotate)
-    expect_recovery(kind)
+    expect_recovery(may_lack_log: not kind.has_links or mode == like_tmp)
   })
 }
 
 test "whatever fails in a recovery, each file is still shifted exactly once" {
   halfway: List<Text> = each(["new", "mid", "-", "old"], ["new", "new", "mid", "old"])
+  mode = each(0o755, like_tmp)
   with_log(keep_three, ["new", "mid", "old"], () => {
     kill_run_at(halfway)
+    set_folder_mode(mode)
     _ = simulate(rotate)
-    expect_recovery(:ordinary)
+    expect_recovery(may_lack_log: mode == like_tmp)
   })
 }
 
-fn expect_recovery(kind: DiskKind) {
+fn expect_recovery(may_lack_log: Bool) {
   // Even a half-shifted set has every file, in order, and a log to write to.
   var kept = log_contents().filter(text => text is not ("" | "-"))
   kept.dedup()
   expect kept == ["new", "mid", "old"]
-  expect kind is :without_links or log_contents()[0] != "-"
+  expect may_lack_log or log_contents()[0] != "-"
 
   expect rotate().exit_code == 0
   power_loss()
@@ -104,7 +115,7 @@ test "a log that the writer created since the crash is kept" {
 test "a log that was left with both names in a folder such as /tmp is replaced" {
   with_log(keep_three, ["new", "old"], () => {
     kill_run_at(["new", "new", "old"])
-    set_folder_mode(0o1777)
+    set_folder_mode(like_tmp)
     expect rotate()
       == says(["interrupted: the last run stopped before creating a fresh log", "rotated"])
     expect log_contents() == ["", "new", "old"]
