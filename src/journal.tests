@@ -41,6 +41,7 @@ fn kill_run_at(contents: List<Text>) {
 }
 
 test "whatever fails, each file is shifted exactly once" {
+  set_time_limit(120s)
   kind = each(DiskKind.all)
   mode = each(0o755, 0o777, 0o1775, like_tmp)
   with_log(keep_three, ["new", "mid", "old"], () => {

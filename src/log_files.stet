@@ -63,7 +63,9 @@ pub fn LogFiles.perform(self, step: Step) {
 
   claim before file_details.make_hard_link_in(_, from, to) { @is_move(step, from, to) }
   claim before LogFiles.unlink_old_name(_, number) {
-    number > 0 and step is :unlink(n) and n == number
+    step is :unlink(n)
+      and n == number
+      and (number > 0 or LogFiles.is_in_public_folder returned true)
   }
 
   claim never uses files except [
@@ -86,8 +88,8 @@ pub fn LogFiles.perform(self, step: Step) {
   match step {
     :move(0) => @make_log_first_copy()
     :move(number) => @folder.rename_new(@name_at(number), @name_at(number + 1))
-    :unlink(0) => {}  // The log keeps its name until `install_fresh` replaces it.
-    :unlink(number) => @unlink_old_name(number)
+    // Where it can, the log keeps its name until `install_fresh` replaces it.
+    :unlink(number) => if number > 0 or @is_in_public_folder() { @unlink_old_name(number) }
   }
 }
 
@@ -108,11 +110,7 @@ fn LogFiles.unlink_old_name(self, number: Int) {
 // The log becomes copy 1 by a hard link, so that its own name is never missing. A writer that opens
 // it for each line, and may not create it, would lose lines in such a gap.
 fn LogFiles.make_log_first_copy(self) {
-  // In a folder such as /tmp, the runtime refuses to replace a file that has two names.
-  sticky_and_public = 0o1002
-  if (file_details.metadata_of(@folder).mode & sticky_and_public) == sticky_and_public {
-    return @folder.rename_new(@name, @name_at(1))
-  }
+  if @is_in_public_folder() { return @folder.rename_new(@name, @name_at(1)) }
 
   file_details.make_hard_link_in(
     @folder,
@@ -123,6 +121,12 @@ fn LogFiles.make_log_first_copy(self) {
   }
 
   @folder.sync()
+}
+
+// In a folder such as /tmp, the runtime refuses to replace a file that has two names.
+fn LogFiles.is_in_public_folder(self) -> Bool {
+  sticky_and_public = 0o1002
+  (file_details.metadata_of(@folder).mode & sticky_and_public) == sticky_and_public
 }
 
 const draft_name = "fresh"
