@@ -1,5 +1,6 @@
 import file_details
-import server/scenarios { day, main_host, move_clock, write_file }
+import unix
+import server/scenarios { CommandResult, day, main_host, move_clock, write_file }
 import ./scenes { log_contents, preview, rotate, says, with_log }
 
 with scenarios
@@ -25,16 +26,39 @@ test "a log that's small or missing is left alone" {
 
 test "the fresh log has the old one's owner and mode" {
   with_log(keep_five, ["new"], () => {
-    main_host().run_function(() => {
-      file_details.chown("logs/app.log", 33, 4) catch e { panic("{e}") }
-      file_details.chmod("logs/app.log", 0o640) catch e { panic("{e}") }
-    })
-
+    set_log_permissions(33, 4, 0o640)
     expect rotate().exit_code == 0
     fresh =
       main_host().run_function(() => file_details.metadata("logs/app.log", false) catch _ { none })
     expect fresh is some(file)
       and (file.size, file.user, file.group, file.mode) == (0, 33, 4, 0o640)
+  })
+}
+
+fn set_log_permissions(user: Int, group: Int, mode: Int) {
+  main_host().run_function(() => {
+    file_details.chown("logs/app.log", user, group) catch e { panic("{e}") }
+    file_details.chmod("logs/app.log", mode) catch e { panic("{e}") }
+  })
+}
+
+// Runs as a user who owns the log's folder, and whose only group has the same number.
+fn rotate_as(user: Int) -> CommandResult {
+  main_host().run_function(() => file_details.chown("logs", user, user) catch e { panic("{e}") })
+  main_host().edit_disk(disk => {
+    disk.user = user
+    disk.group = user
+  })
+
+  Process.user.answer_next(user)
+  rotate()
+}
+
+test "a log isn't rotated by an owner who can't give the fresh one its group" {
+  with_log(keep_five, ["new", "old"], () => {
+    set_log_permissions(33, 4, 0o660)
+    expect rotate_as(33).exit_code == 1
+    expect log_contents() == ["new", "old"]
   })
 }
 
