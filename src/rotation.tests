@@ -62,6 +62,33 @@ test "a log isn't rotated by an owner who can't give the fresh one its group" {
   })
 }
 
+// Returns the permission bits that the log gives to a user who is in just this group.
+fn rights_to_log(user: Int, group: Int) -> Int {
+  log = main_host()
+      .run_function(() => file_details.metadata("logs/app.log", false) catch _ { none })
+    else panic("there's a log")
+  (log.mode >> if user == log.user { 6 } else if group == log.group { 3 } else { 0 }) & 0o7
+}
+
+test "whoever rotates a log, everybody keeps exactly the rights that they had to it" {
+  runner = each(0, 33)
+  (owner, group) = (each(33, 34), each(4, 33))
+  (group_rights, others_rights) = (each(0, 4, 6), each(0, 4, 6))
+  people = [(33, 33), (34, 34), (50, 4), (50, 33), (50, 50)]
+  with_log(keep_five, ["new", "old"], () => {
+    set_log_permissions(owner, group, 0o600 + 8 * group_rights + others_rights)
+    before = people.map(((user, member_of)) => rights_to_log(user, member_of))
+    exit_code = rotate_as(runner).exit_code
+    expect people.map(((user, member_of)) => rights_to_log(user, member_of)) == before
+
+    // It's only refused if that couldn't be done.
+    can_keep =
+      runner == 0 or (runner == owner and (runner == group or group_rights == others_rights))
+    expect exit_code == if can_keep { 0 } else { 1 }
+    expect log_contents() == if can_keep { ["", "new", "old"] } else { ["new", "old"] }
+  })
+}
+
 test "a symbolic link among the copies stops the rotation before anything moves" {
   with_log(keep_five, ["new", "-", "old"], () => {
     main_host().run_function(() => {
