@@ -29,7 +29,8 @@
 - A run rotates each log at most once. One that completes an interrupted rotation begins no other.
 - A log's age counts from its creation, or on a disk that doesn't record that, from the first run
   that saw it. If the clock is set back to before then, the age starts again.
-- A fresh log has the old one's owner, group and mode. If it can't have that owner, nothing moves.
+- A fresh log has the old one's owner, group and mode. If it can't, nothing moves, unless the only
+  difference is a group that has the same rights as everybody else.
 - The log's name is never missing, except for a moment (or after a kill, until the next run) on a
   disk with no hard links or in a folder such as /tmp. A log that the writer creates then is kept.
 - A shift ends at the first free number, so it fills a gap and leaves the copies after it in place.

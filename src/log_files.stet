@@ -131,15 +131,30 @@ fn LogFiles.is_in_public_folder(self) -> Bool {
 
 const draft_name = "fresh"
 
+// This user can't make a fresh log that the same people could use.
+pub data WouldChangeRights { reason: Text }
+
 // Makes an empty file in `drafts`, with the owner and permissions of the file at `number`.
 pub fn LogFiles.draft_fresh(self, drafts: io.Folder, number: Int) {
+  name = @name_at(number)
   discard_draft(drafts)
-  draft = drafts.create_new(draft_name, @name_at(number), replacing_in: @folder)
-  owner = file_details.metadata_in(@folder, @name_at(number))?.user
+  draft = drafts.create_new(draft_name, name, replacing_in: @folder)
+  original = file_details.metadata_in(@folder, name) else fail @folder.error(name, :missing)
 
-  // Only root can give a file away, and the writer may be locked out of one that isn't its own.
-  if owner != file_details.metadata_of(draft).user { fail @folder.error(@name_at(number), :denied) }
+  // Only root can give a file to any owner and group. For others, `create_new` does what it can
+  // and narrows the mode, which could lock the writer out.
+  if not gives_same_rights(original, file_details.metadata_of(draft)) {
+    fail WouldChangeRights { reason: "can't give a fresh log the owner, group and mode of {name}" }
+  }
+
   draft.sync()
+}
+
+// The group doesn't matter if it has the same rights as everybody else.
+fn gives_same_rights(a: unix.Metadata, b: unix.Metadata) -> Bool {
+  a.user == b.user
+    and (a.mode & 0o777) == (b.mode & 0o777)
+    and (a.group == b.group or ((a.mode >> 3) & 0o7) == (a.mode & 0o7))
 }
 
 // Gives the log's name to a new, empty file, unless the writer has made one already.

@@ -133,7 +133,7 @@ test "no fresh log is made that couldn't be given to the old one's owner" {
     main_host().edit_disk(disk => disk.user = 1000)
     main_host().run_function(() => {
       files = LogFiles.new(io.Folder.open_to_edit("logs") catch e { panic("{e}") }, "app.log")
-      expect files.draft_fresh(files.folder, 0) fails io.Error { reason: :denied, .. }
+      expect files.draft_fresh(files.folder, 0) fails WouldChangeRights { .. }
     })
   })
 }

@@ -79,6 +79,7 @@ fn handle(command: Command, log: Policy) -> Report {
     report.problems.push(match e {
       io.Error(error) => error.unquoted()
       journal.Unusable { reason } | plan.Stuck { reason } => reason
+      log_files.WouldChangeRights { reason } => reason
     })
   }
 

@@ -57,7 +57,9 @@ fn rotate_as(user: Int) -> CommandResult {
 test "a log isn't rotated by an owner who can't give the fresh one its group" {
   with_log(keep_five, ["new", "old"], () => {
     set_log_permissions(33, 4, 0o660)
-    expect rotate_as(33).exit_code == 1
+    result = rotate_as(33)
+    expect result.exit_code == 1
+      and result.stderr.ends_with("can't give a fresh log the owner, group and mode of app.log\n")
     expect log_contents() == ["new", "old"]
   })
 }
