@@ -1,5 +1,5 @@
 // These tests run the real main on a simulated machine.
-import server/scenarios { CommandResult, run_command, write_file }
+import server/scenarios { CommandResult, main_host, read_file, run_command, write_file }
 
 with scenarios
 
@@ -83,5 +83,33 @@ test "a preview says why each log is due, and goes on past one that it can't exa
         """,
       stderr: "rotate: ../logs/folder: etc/../logs/folder: it's a folder\n",
     }
+  })
+}
+
+// The first log's writer owns the folders `first` and `run`. Both logs are due.
+fn set_up_two_logs() {
+  write_file("first/app.log", "a")
+  write_file("run/other", "")
+  write_file("logs/app.log", "b")
+  write_file(
+    "policy.json",
+    """
+      \{"logs": [
+        \{"path": "first/app.log", "size": 1, "copies": 1, "pid_file": "run/app.pid"},
+        \{"path": "logs/app.log", "size": 1, "copies": 1}
+      ]}
+      """,
+  )
+}
+
+test "a pid file that's a link to the policy is only its own log's trouble" {
+  on_machine(() => {
+    set_up_two_logs()
+    main_host().run_function(() => {
+      file_details.make_symlink("../policy.json", "run/app.pid") catch e { panic("{e}") }
+    })
+
+    result = run_command("run policy.json")
+    expect (result.exit_code, read_file("logs/app.log.1")) == (1, "b")
   })
 }
