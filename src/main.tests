@@ -113,3 +113,32 @@ test "a pid file that's a link to the policy is only its own log's trouble" {
     expect (result.exit_code, read_file("logs/app.log.1")) == (1, "b")
   })
 }
+
+const writers_names: List<Text> = [
+  "run/app.pid", "first/app.log", "first/app.log.1", "first/.app.log.rotate",
+]
+
+// The rest are the targets of symbolic links.
+const planted: List<Text> = [
+  "pipe", "folder", "/", "..", "../policy.json", "../logs", "../logs/app.log", "../run/app.pid",
+  "absent",
+]
+
+test "whatever a writer puts in place of its own files, the next log is rotated" {
+  (name, thing) = (each(writers_names), each(planted))
+  on_machine(() => {
+    set_up_two_logs()
+    main_host().run_function(() => plant(thing, system.any_path(name)) catch e { panic("{e}") })
+    expect run_command("run policy.json").stdout.ends_with("logs/app.log: rotated\n")
+    expect (read_file("logs/app.log"), read_file("logs/app.log.1")) == ("", "b")
+  })
+}
+
+fn plant(thing: Str, at: Path) {
+  io.remove(at)
+  match thing {
+    "pipe" => file_details.make_pipe(at, 0o644)
+    "folder" => io.make_folders(at)
+    else => file_details.make_symlink(system.any_path(thing), at)
+  }
+}
