@@ -111,6 +111,10 @@ test "a pid file that's a link to the policy is only its own log's trouble" {
 
     result = run_command("run policy.json")
     expect (result.exit_code, read_file("logs/app.log.1")) == (1, "b")
+
+    // The signal stays owed.
+    expect run_command("run policy.json").stderr
+      == "rotate: first/app.log: run/app.pid can't be used, or leads to the policy\n"
   })
 }
 

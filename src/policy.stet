@@ -6,7 +6,7 @@ import settings
 import time
 import unix
 import ./due
-import ./writer { Writer }
+import ./writer { PidFile, Writer }
 
 // What to do with one log. `path` is as the administrator wrote it, and names the log in messages.
 pub data Policy {
@@ -88,14 +88,14 @@ pub fn read(file: cli.File) -> List<Policy> {
   for entry in entries {
     (folder, name) = split_path(entry.path)
     writer: Writer? = if entry.pid_file is some(pid_file) {
-      Writer { pid_file: place(home, pid_file), signal: entry.signal?.kind else :hup }
+      Writer { pid_file: pid_file_at(place(home, pid_file)), signal: entry.signal?.kind else :hup }
     } else {
       none
     }
 
     policies.push(Policy {
       path: entry.path,
-      folder: place(home, folder),
+      folder: folder_at(place(home, folder)),
       name,
       limits: due.Limits { size: entry.size?.bytes, age: entry.age?.age },
       copies: entry.copies,
@@ -113,11 +113,17 @@ fn split_path(path: Str) -> (Str, Str) {
 }
 
 // A relative path starts from `home`, the policy file's folder, so it means the same under cron.
-fn place(home: Str, path: Str) -> Path {
+fn place(home: Str, path: Str) -> Text {
   full = if path.starts_with("/") { "{path}" } else { "{home}{path}" }
-  shown = if full.is_empty() { "./" } else { full }
-  Path.read(shown) else fail Invalid { reason: "{shown} can't be used, or holds the policy itself" }
+  if full.is_empty() { "./" } else { full }
 }
+
+fn folder_at(name: Str) -> Path {
+  Path.read(name) else fail Invalid { reason: "{name} can't be used, or holds the policy itself" }
+}
+
+// The writer decides what's at this name, so a bad one mustn't get the whole policy refused.
+fn pid_file_at(name: Str) -> PidFile { PidFile { name, path: Path.read(name) } }
 
 // Fails if two policies govern one file, however its folder is spelled, since the stricter would
 // delete what the other keeps.

@@ -5,7 +5,10 @@ import unix
 import ./descriptors { OpenFile }
 import ./log_files { LogFiles }
 
-pub data Writer { pid_file: Path, signal: unix.SignalKind }
+pub data Writer { pid_file: PidFile, signal: unix.SignalKind }
+
+// `path` is none if the runtime won't give access to that name, as when it's a link to the policy.
+pub data PidFile { name: Text, path: Path? }
 
 // `start_time` is in hundredths of a second since the machine booted. It keeps a signal from
 // reaching a later process with the same pid.
@@ -84,9 +87,7 @@ fn Writer.confirm_stopped(self, files: LogFiles, old_logs: OldLogs, fault: Str) 
       :unknown => "may be open"
     }
 
-    fail Unreachable {
-      reason: "{files.name_at(number)} {state}, but {@pid_file.display()} {fault}",
-    }
+    fail Unreachable { reason: "{files.name_at(number)} {state}, but {@pid_file.name} {fault}" }
   }
 }
 
@@ -104,7 +105,9 @@ const pid_line_bytes = 64
 // Returns the pid on the file's first line, and when it was written. A writer that isn't running
 // may have removed the file or emptied it.
 fn Writer.read_pid_file(self) -> (Pid, Moment)? {
-  file = file_details.open_regular_file(@pid_file) catch io.Error { reason: :missing, .. } {
+  path = @pid_file.path
+    else fail Unreachable { reason: "{@pid_file.name} can't be used, or leads to the policy" }
+  file = file_details.open_regular_file(path) catch io.Error { reason: :missing, .. } {
     return none
   }
 
@@ -122,7 +125,7 @@ fn Writer.read_pid_file(self) -> (Pid, Moment)? {
     return (pid, version.modified.moment())
   }
 
-  fail Unreachable { reason: "{@pid_file.display()} doesn't hold a process id above 1" }
+  fail Unreachable { reason: "{@pid_file.name} doesn't hold a process id above 1" }
 }
 
 fn running_process(pid: Pid) -> Recipient? {

@@ -328,11 +328,11 @@ fn backdate_pid_file() {
   })
 }
 
-type PidFile = right | missing | empty | exited | inherited
+type PidState = right | missing | empty | exited | inherited
 type Operation = Int where 1 <= it <= 200
 
 // Before each run, another process may add to the log, and an earlier run may be killed.
-data Turn { pid_file: PidFile, adds_line: Bool, kill_at: Operation? }
+data Turn { pid_file: PidState, adds_line: Bool, kill_at: Operation? }
 type Turns = List<Turn> where it.size <= 6
 
 test "a run exits with 0 only if the writer is on the log, and kills nobody" (turns: Turns) {
