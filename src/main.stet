@@ -43,6 +43,9 @@ claim never uses log_files.LogFiles.install_fresh except [rotation.run]
 claim never uses log_files.LogFiles.delete_if_closed except [rotation.run]
 claim never uses writer.Writer.ask_to_reopen except [rotation.run]
 
+// Nor can any get around `handle`, which claims that a preview isn't a run.
+claim never uses rotation.run except [handle]
+
 // This is the only way to signal a process, and it has claims about which one.
 claim never uses ProcessControl except [writer.Writer.ask_to_reopen]
 
@@ -69,6 +72,9 @@ fn load_policies() -> List<Policy> {
 
 // Nothing is printed until this returns, so a slow reader can't hold up a rotation halfway.
 fn handle(command: Command, log: Policy) -> Report {
+  // A preview changes nothing.
+  claim if command is :preview(_) { rotation.run never called }
+
   var report = Report {}
   {
     match command {

@@ -39,6 +39,9 @@ pub fn Plan.make(log: Policy, files: LogFiles, record: Record, now: Moment) -> P
     }
   }
 
+  // It's measured against this log's own limits.
+  claim if succeeds and result.status is :measured(measured) { measured.limits == log.limits }
+
   // The steps are the ones that this shift still needs, given the files that were found.
   claim if succeeds {
     last LogFiles.survey returned listed
@@ -88,6 +91,8 @@ pub fn Plan.highest_number(self) -> Size { @slots.find_last_where(slot => slot i
 pub fn Plan.needs_fresh_log(self) -> Bool { @shift is not none and @slots is [none, some(_), ..] }
 
 fn measure(log: Policy, files: LogFiles, record: Record, now: Moment) -> Status {
+  claim if succeeds and result is :measured(reading) { reading.limits == log.limits }
+
   found = files.find(0) else return :missing
   age = now - record.start_of(found.id, now)
   :measured(due.Reading { size: found.size, age, limits: log.limits })

@@ -12,6 +12,7 @@ import ./writer { OldLogs, Unreachable, Writer }
 pub fn preview(log: Policy) -> List<Text> {
   claim never uses files except [files.read, io.Folder.lock]
   claim never uses ProcessControl
+  claim before io.Folder.lock(_, _, is_shared) { is_shared }
 
   files = LogFiles.new(io.Folder.open_to_read(log.folder), log.name)
   loop {
