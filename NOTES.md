@@ -2,10 +2,24 @@
 
 ## Open questions about the spec
 
+- **May a pid file name any process?** For now it may, unless it's plainly older than that process.
+  So a service that can write its pid file can have root signal, and perhaps kill, any process but
+  process 1. A stale pid file does that by accident if it's dated in the future, or within 2 seconds
+  of the process's start. Signaling only a process that has the log open would stop both, but would
+  fail for a writer in a container, or one whose children hold the log.
+- **Are a service's folders and links trusted?** For now they are. One that can replace its log's
+  folder with a link can send the rotation elsewhere, or get the whole policy refused. One that
+  makes its pid file a link to a folder can block any log that's named through a link in there. And
+  anyone who can read a journal's folder, as after `chmod -R a+rX`, can hold its lock and stall that
+  log and all those after it. A time limit on the lock would end such a stall with an error.
+- **Should a run complain when the writer ignores its signal?** For now it exits with 0, while the
+  log stays empty and the writer's copy grows without limit. Only a preview says so, and only while
+  that's the newest copy. An error would need a rule for how long a writer may take.
 - **Is the age when a log is rotated, or how long copies are kept?** It's taken as when a log is
   rotated, like the size. Only the number of copies decides what is deleted.
 - **May a copy be deleted early to make room on a full disk?** No. A rotation that can't save its
-  journal fails before it moves anything, so somebody has to free a few kilobytes first.
+  journal fails before it moves or deletes anything, even if `copies` has been lowered to make room.
+  So somebody has to free a few kilobytes first.
 - **What happens to a surplus copy once its writer closes it?** The next run deletes it, even if
   lines were added to it a moment before.
 - **May a writer be taken for stopped when that can't be confirmed?** No. If the pid file names no
@@ -25,7 +39,8 @@
 
 ## Other rules that a user would notice
 
-- An empty log is never due, and a missing one is passed over. A missing folder is an error.
+- An empty log is never due, and a missing one is passed over. A missing folder is an error. A path
+  has no wildcards, so `*.log` is just a missing log.
 - A run rotates each log at most once. One that completes an interrupted rotation begins no other.
 - A log's age counts from its creation, or on a disk that doesn't record that, from the first run
   that saw it. If the clock is set back to before then, the age starts again.
@@ -33,10 +48,13 @@
   difference is a group that has the same rights as everybody else.
 - The log's name is never missing, except for a moment (or after a kill, until the next run) on a
   disk with no hard links or in a folder such as /tmp. A log that the writer creates then is kept.
+- In a folder such as /tmp, a log that belongs to another user or has a second hard link is left
+  alone with an error, even by root. A preview doesn't foresee that, or any other refused change.
 - A shift ends at the first free number, so it fills a gap and leaves the copies after it in place.
 - A numbered file is a copy if it's joined to the set with no gap, or the set has had that number
   before. So `app.log.20270106` and `app.log.2.gz` are left alone.
-- Surplus copies are deleted at every run, so lowering `copies` takes effect at once. It may be 0.
+- Surplus copies are deleted even if the log isn't due, so lowering `copies` takes effect at once.
+  It may be 0. A run that fails to rotate the log or to save its journal deletes nothing.
 - Only a process that has a copy open for writing keeps it from being deleted, and a reader doesn't.
   If the system can't tell, as on NFS, the copy is kept and the run exits with 1.
 - A log is left alone, with an error, if it or a copy isn't a regular file, if two of its numbers
@@ -47,6 +65,8 @@
   about it, and the next writer gets that signal. Process 1 can't be signaled.
 - If the pid file is missing or empty, or its process has gone, no signal is sent. That's an error
   only if any copy is still open for writing, or the system can't tell.
+- A pid file that changes while it's read, or that leads to the policy or a folder above it, is an
+  error for its own log alone. The log is rotated, and the signal stays owed.
 - A process that started over 2 seconds after the pid file was written counts as gone, unless /proc
   shows that it has a copy open for writing itself. That takes Linux 5.14 and the same mounts as the
   rotator's, so after a jump of the clock, a writer in a container needs its pid file touched. For
