@@ -7,24 +7,12 @@
   process 1. A stale pid file does that by accident if it's dated in the future, or within 2 seconds
   of the process's start. Signaling only a process that has the log open would stop both, but would
   fail for a writer in a container, or one whose children hold the log.
-- **Are a service's folders and links trusted?** For now they are. One that can replace its log's
-  folder with a link can send the rotation elsewhere, or get the whole policy refused. One that
-  makes its pid file a link to a folder can block any log that's named through a link in there. And
-  anyone who can read a journal's folder, as after `chmod -R a+rX`, can hold its lock and stall that
-  log and all those after it. A time limit on the lock would end such a stall with an error.
 - **Should a run complain when the writer ignores its signal?** For now it exits with 0, while the
   log stays empty and the writer's copy grows without limit. Only a preview says so, and only while
   that's the newest copy. An error would need a rule for how long a writer may take.
-- **Is the age when a log is rotated, or how long copies are kept?** It's taken as when a log is
-  rotated, like the size. Only the number of copies decides what is deleted.
 - **May a copy be deleted early to make room on a full disk?** No. A rotation that can't save its
   journal fails before it moves or deletes anything, even if `copies` has been lowered to make room.
   So somebody has to free a few kilobytes first.
-- **What happens to a surplus copy once its writer closes it?** The next run deletes it, even if
-  lines were added to it a moment before.
-- **May a writer be taken for stopped when that can't be confirmed?** No. If the pid file names no
-  writer and the system can't say whether a copy is open, as on NFS, the signal stays owed and each
-  run exits with 1 until it's sent.
 
 ## Rules that must always hold
 
@@ -42,14 +30,15 @@
 - An empty log is never due, and a missing one is passed over. A missing folder is an error. A path
   has no wildcards, so `*.log` is just a missing log.
 - A run rotates each log at most once. One that completes an interrupted rotation begins no other.
+- The age says when a log is rotated. Only the number of copies decides what is deleted.
 - A log's age counts from its creation, or on a disk that doesn't record that, from the first run
   that saw it. If the clock is set back to before then, the age starts again.
 - A fresh log has the old one's owner, group and mode. If it can't, nothing moves, unless the only
   difference is a group that has the same rights as everybody else.
 - The log's name is never missing, except for a moment (or after a kill, until the next run) on a
   disk with no hard links or in a folder such as /tmp. A log that the writer creates then is kept.
-- In a folder such as /tmp, a log that belongs to another user or has a second hard link is left
-  alone with an error, even by root. A preview doesn't foresee that, or any other refused change.
+- In a folder such as /tmp, a log that has a second hard link is refused, as another user's is. A
+  preview doesn't foresee that, or any other refused change.
 - A shift ends at the first free number, so it fills a gap and leaves the copies after it in place.
 - A numbered file is a copy if it's joined to the set with no gap, or the set has had that number
   before. So `app.log.20270106` and `app.log.2.gz` are left alone.
@@ -57,14 +46,16 @@
   It may be 0. A run that fails to rotate the log or to save its journal deletes nothing.
 - Only a process that has a copy open for writing keeps it from being deleted, and a reader doesn't.
   If the system can't tell, as on NFS, the copy is kept and the run exits with 1.
+- A surplus copy goes at the first run after it's closed, even if it has just had lines added.
 - A log is left alone, with an error, if it or a copy isn't a regular file, if two of its numbers
   are hard links to one file, if a stranger's file is in the gap of an interrupted shift, or if its
   journal is damaged or is in a folder that belongs to another user.
 - After an interruption the writer may be signaled twice. A signal that can't be sent is an error,
   and each later run tries again until it's sent. If the writer stops meanwhile, runs are quiet
   about it, and the next writer gets that signal. Process 1 can't be signaled.
-- If the pid file is missing or empty, or its process has gone, no signal is sent. That's an error
-  only if any copy is still open for writing, or the system can't tell.
+- If the pid file is missing or empty, or its process has gone, no signal is sent. If any copy is
+  open for writing, or the system can't tell, as on NFS, the writer can't be confirmed stopped. Then
+  the signal stays owed, and each run exits with 1.
 - A pid file that changes while it's read, or that leads to the policy or a folder above it, is an
   error for its own log alone. The log is rotated, and the signal stays owed.
 - A process that started over 2 seconds after the pid file was written counts as gone, unless /proc
