@@ -1,5 +1,6 @@
 // These tests run the real main on a simulated machine.
 import server/scenarios { CommandResult, main_host, read_file, run_command, write_file }
+import ./scenes { preview, rotate, says, set_policies, with_log }
 
 with scenarios
 
@@ -145,4 +146,38 @@ fn plant(thing: Str, at: Path) {
     "folder" => io.make_folders(at)
     else => file_details.make_symlink(system.any_path(thing), at)
   }
+}
+
+const keep_one = `"size": 1, "copies": 1`
+const due = "due: its size of 4 bytes has reached 1 byte"
+
+test "a log is cut down to one copy, and a late line in that copy is no trouble" {
+  with_log(keep_one, ["new\n", "one\n", "two\n", "three\n"], () => {
+    expect rotate()
+      == says([due, "rotated", "deleted app.log.4", "deleted app.log.3", "deleted app.log.2"])
+    expect preview() == says(["not due: it's empty"])
+
+    write_file("logs/app.log.1", "new\nlate\n")
+    expect rotate() == says([])
+  })
+}
+
+test "a pid file that names no process is no trouble if every copy is closed" {
+  with_log(`"size": 1, "copies": 2, "pid_file": "run/app.pid"`, ["new\n"], () => {
+    write_file("run/app.pid", "2147483647\n")
+    expect rotate() == says([due, "rotated", "sent no signal, since the writer isn't running"])
+  })
+}
+
+test "a folder among one log's copies doesn't hold up the next log" {
+  with_log(keep_one, ["new\n", "one\n", "two\n"], () => {
+    write_file("logs/app.log.3/note", "a folder\n")
+    write_file("logs/web.log", "get\n")
+    set_policies(["logs/app.log", "logs/web.log"], keep_one)
+    expect rotate() == CommandResult {
+      exit_code: 1,
+      stdout: "logs/web.log: {due}\nlogs/web.log: rotated\n",
+      stderr: "rotate: logs/app.log: logs/app.log.3: it's a folder\n",
+    }
+  })
 }

@@ -17,8 +17,12 @@ pub fn with_log(policy: Str, contents: [Str], scene: fn()) {
   })
 }
 
-pub fn set_policy(policy: Str) {
-  write_file("policy.json", "\{\"logs\": [\{\"path\": \"logs/app.log\", {policy}}]}")
+pub fn set_policy(policy: Str) { set_policies(["logs/app.log"], policy) }
+
+// Gives each of these logs the same policy.
+pub fn set_policies(paths: [Str], policy: Str) {
+  entries = paths.map(path => "\{\"path\": \"{path}\", {policy}}")
+  write_file("policy.json", "\{\"logs\": [{entries.join(", ")}]}")
 }
 
 pub fn path_at(number: Int) -> Path {
