@@ -29,6 +29,7 @@ fn write_log(signals: sockets.SignalQueue) {
 
 // The scene's other programs are the writer, and a bystander that SIGUSR1 would kill.
 fn other_program(name: Str) -> u8 {
+  show_user_in_proc(Process.pid(), 0)
   if name == "writer" {
     sockets.receive_signals([:usr1], write_log) catch e { panic("{e}") }
   } else {
@@ -311,8 +312,54 @@ test "whatever the pid file holds and whenever that changes, only the writer is 
   })
 }
 
-// The simulated machine has no /proc. This adds an entry with these fields, which says that the
-// process in the pid file has a file with the log's inode open. test/run.sh tries the real /proc.
+const nobody = 65_534
+
+test "a pid file that somebody could have planted gets no bystander signaled" {
+  trick = each("owner", "link", "mode", "date")
+  on_machine(() => {
+    write_file("logs/app.log", "a")
+    bystander = start_other("bystander")
+    write_file("app.pid", bystander.stdout())
+    main_host()
+      .run_function(
+        () => match trick {
+          "owner" => file_details.chown("app.pid", nobody, none)
+          "link" => make_pid_file_a_link()
+          "mode" => file_details.chmod("app.pid", 0o666)
+          else => date_pid_file(Clock.now() + 24h)
+        } catch e {
+          panic("{e}")
+        }
+      )
+
+    result = rotate()
+    expect bystander.wait_for_exit(1s) is none
+    expect result.exit_code == 0 and log_contents() == ["", "a"]
+  })
+}
+
+fn make_pid_file_a_link() {
+  io.rename("app.pid", "other.pid")
+  file_details.make_symlink("other.pid", "app.pid")
+}
+
+fn date_pid_file(moment: Moment) {
+  file_details.set_times("app.pid", system.FileTime.of(moment), system.FileTime.of(moment))
+}
+
+// The simulated machine has no /proc, so this and the next function add entries. test/run.sh tries
+// the real one. Only the first of these four users is the real user.
+fn show_user_in_proc(pid: Int, user: Int) {
+  {
+    io.make_folders("/proc/{pid}")
+    io.save("/proc/{pid}/status", "Name:\tapp\nUid:\t{user}\t{nobody}\t{nobody}\t{nobody}\n")
+  } catch e {
+    panic("{e}")
+  }
+}
+
+// Adds an entry with these fields, which says that the process in the pid file has a file with the
+// log's inode open.
 fn show_log_in_proc(fields: Str) {
   pid_line = read_file("app.pid") else panic("there's a pid file")
   log = main_host()
@@ -322,10 +369,7 @@ fn show_log_in_proc(fields: Str) {
 }
 
 fn backdate_pid_file() {
-  long_ago = system.FileTime.from_seconds(0)
-  main_host().run_function(() => file_details.set_times("app.pid", long_ago, long_ago) catch e {
-    panic("{e}")
-  })
+  main_host().run_function(() => date_pid_file(Moment.epoch()) catch e { panic("{e}") })
 }
 
 type PidState = right | missing | empty | exited | inherited
