@@ -338,6 +338,87 @@ test "a pid file that somebody could have planted gets no bystander signaled" {
   })
 }
 
+// Who has the log open for writing: the process that the pid file names, or another.
+type Holder = no_process | named_process | other_process
+
+test "a process is signaled exactly if its pid file is beyond doubt, or it writes to a copy" {
+  set_time_limit(120s)
+  owner = each(0, 33, nobody)
+  real_user: Int? = each(0, 33, none)
+  (is_link, mode, ahead) = (each(false, true), each(0o644, 0o664, 0o602), each(0s, 2s, 3s))
+  holder = each(Holder.all)
+
+  var doubts = List<Text>()
+  if real_user is none { doubts.push("whose user can't be learned") }
+  if owner != 0 and owner != real_user { doubts.push("belongs to user {owner}") }
+  if is_link { doubts.push("is a symbolic link") }
+  if mode != 0o644 { doubts.push("can be written by its group or others") }
+  if ahead > 2s { doubts.push("is dated in the future") }
+
+  on_machine(() => {
+    write_file("logs/app.log", "a")
+    process = start_other("bystander")
+    pid = process.stdout().trim().to_int() else panic("it prints its pid")
+    write_file("app.pid", "{pid}\n")
+    if holder is :named_process { show_log_in_proc("flags:\t01") }
+    main_host()
+      .run_function(
+        () => {
+          if real_user is some(user) {
+            show_user_in_proc(pid, user)
+          } else {
+            io.remove("/proc/{pid}/status")
+          }
+
+          file_details.chmod("app.pid", mode)
+          file_details.chown("app.pid", owner, none)
+          date_pid_file(Clock.now() + ahead)
+          if is_link { make_pid_file_a_link() }
+        } catch e {
+          panic("{e}")
+        }
+      )
+
+    if doubts.is_empty() or holder is :named_process {
+      expect preview().stdout.ends_with("would send SIGUSR1 to process {pid}\n")
+      expect rotate().exit_code == 0 and process.wait_for_exit(1s) == 138
+    } else if holder is :no_process {
+      expect preview().stdout.ends_with("would send no signal, since the writer isn't running\n")
+      expect rotate().exit_code == 0 and process.wait_for_exit(1s) is none
+    } else {
+      while_open(0, () => expect_signal_withheld(process, doubts))
+    }
+
+    expect log_contents() == ["", "a"]
+  })
+}
+
+// Expects an error that gives one of these reasons, and a signal once the pid file is put right.
+fn expect_signal_withheld(process: HostProcess, doubts: [Text]) {
+  forecast = preview().stdout
+  expect forecast.contains("would fail to signal the writer: app.log is open, but app.pid ")
+  expect doubts.any(doubt => forecast.contains(doubt))
+
+  result = rotate()
+  expect result.exit_code == 1 and result.stderr.contains("app.log.1 is open, but app.pid ")
+  expect doubts.any(doubt => result.stderr.contains(doubt))
+  expect process.wait_for_exit(1s) is none
+
+  pid = process.stdout().trim().to_int() else panic("it prints its pid")
+  main_host()
+    .run_function(
+      () => {
+        show_user_in_proc(pid, 0)
+        io.remove("app.pid")
+        io.save("app.pid", "{pid}\n")
+      } catch e {
+        panic("{e}")
+      }
+    )
+
+  expect rotate() == says(["sent SIGUSR1 to process {pid}"])
+}
+
 fn make_pid_file_a_link() {
   io.rename("app.pid", "other.pid")
   file_details.make_symlink("other.pid", "app.pid")
