@@ -2,11 +2,9 @@
 
 ## Open questions about the spec
 
-- **May a pid file name any process?** For now it may, unless it's plainly older than that process.
-  So a service that can write its pid file can have root signal, and perhaps kill, any process but
-  process 1. A stale pid file does that by accident if it's dated in the future, or within 2 seconds
-  of the process's start. Signaling only a process that has the log open would stop both, but would
-  fail for a writer in a container, or one whose children hold the log.
+- **Should a pid file be doubted for more reasons?** One that's dated in the future is trusted once
+  the clock has caught up with it. And a service that can write in its pid file's folder can rename
+  or hard-link one of root's pid files into its place. Either can still get a bystander signaled.
 - **Should a run complain when the writer ignores its signal?** For now it exits with 0, while the
   log stays empty and the writer's copy grows without limit. Only a preview says so, and only while
   that's the newest copy. An error would need a rule for how long a writer may take.
@@ -24,6 +22,7 @@
 6. My writer is asked to reopen its log after every rotation, even an interrupted one.
 7. A preview changes nothing, and says why each log is due and what a run would do.
 8. A pid file that's plainly older than the process it names never gets a bystander signaled.
+9. A doubtful pid file never gets a process signaled unless that process is writing one of my copies.
 
 ## Other rules that a user would notice
 
@@ -58,10 +57,12 @@
   the signal stays owed, and each run exits with 1.
 - A pid file that changes while it's read, or that leads to the policy or a folder above it, is an
   error for its own log alone. The log is rotated, and the signal stays owed.
-- A process that started over 2 seconds after the pid file was written counts as gone, unless /proc
-  shows that it has a copy open for writing itself. That takes Linux 5.14 and the same mounts as the
-  rotator's, so after a jump of the clock, a writer in a container needs its pid file touched. For
-  any other process the pid file is trusted, whoever owns it.
+- The process in a stale or doubtful pid file counts as gone, unless /proc shows that it has a copy
+  open for writing itself. That takes Linux 5.14 and the same mounts as the rotator's, so a writer
+  in a container, or one whose children hold the log, needs a pid file that's beyond doubt.
+- If a process's real user can't be learned, even a pid file of root's is doubtful. That's when its
+  status in /proc is missing or denied. Any other failure to read it is an error, and the signal
+  stays owed.
 - Runs take turns at each log, and wait for as long as that takes.
 - A policy is refused as a whole if it lists a log twice, or lists a log and one of its copies.
 - A symbolic link inside one log's folder isn't followed out of it, so name the real folder.

@@ -2,13 +2,17 @@
 import file_details
 import io
 import unix
-import ./descriptors { OpenFile }
+import ./processes { OpenFile }
 import ./log_files { LogFiles }
 
 pub data Writer { pid_file: PidFile, signal: unix.SignalKind }
 
 // `path` is none if the runtime won't give access to that name, as when it's a link to the policy.
 pub data PidFile { name: Text, path: Path? }
+
+// The pid that a pid file holds, and what the disk says of that file. `is_link` is about its name,
+// and the rest is about the file that the name leads to.
+data PidEntry { pid: Pid, written: Moment, owner: Int, mode: Int, is_link: Bool }
 
 // `start_time` is in hundredths of a second since the machine booted. It keeps a signal from
 // reaching a later process with the same pid.
@@ -36,7 +40,7 @@ pub fn Writer.ask_to_reopen(self, files: LogFiles, old_logs: OldLogs) -> Recipie
   }
 
   // The signal could kill a bystander, so it goes only to the process in the pid file, and only if
-  // that's no younger than the file or has been seen writing to an old log.
+  // the file is beyond doubt or the process has been seen writing to an old log.
   claim before ProcessControl.signal_exact(pid, start_time, signal) {
     signal == @signal
       and Pid.of(pid) is some(id)
@@ -56,23 +60,54 @@ pub spec fn were_found_closed(old_logs: OldLogs) -> Bool {
 }
 
 spec fn was_identified(process: Recipient) -> Bool {
-  last Writer.read_pid_file returned some((pid, written))
-    and pid == process.pid
-    and (Recipient.started_after(process, written) returned false
-      or Recipient.writes_to(process, _, _) returned true)
+  last Writer.read_pid_file returned some(entry)
+    and entry.pid == process.pid
+    and (was_beyond_doubt(entry, process) or Recipient.writes_to(process, _, _) returned true)
+}
+
+// Only root or the process's own user could have put the pid there, and the file's date is neither
+// before the process nor in the future.
+spec fn was_beyond_doubt(entry: PidEntry, process: Recipient) -> Bool {
+  last processes.real_user(process.pid) returned some(user)
+    and (entry.owner == 0 or entry.owner == user)
+    and not entry.is_link
+    and (entry.mode & 0o022) == 0
+    and Recipient.started_after(process, entry.written) returned false
+    and any Clock.now returned now { entry.written <= now + 2s }
 }
 
 // Returns the process to signal, or none if the writer isn't running.
 pub fn Writer.find(self, files: LogFiles, old_logs: OldLogs) -> Recipient? {
   var fault = "names no running process"
-  if @read_pid_file() is some((pid, written)) and running_process(pid) is some(process) {
-    // A process that's younger than the pid file has only inherited the pid, and the signal could
-    // kill it. A step of the clock can make the real writer look so too, but that one has the log.
-    if not process.started_after(written) or process.writes_to(files, old_logs) { return process }
-    fault = "is older than process {process.pid}, which may not be the writer"
+  if @read_pid_file() is some(entry) and running_process(entry.pid) is some(process) {
+    // The real writer's file can be in doubt too, as after a step of the clock, but it has the log.
+    fault = entry.doubt_about(process) else return process
+    if process.writes_to(files, old_logs) { return process }
   }
 
   @confirm_stopped(files, old_logs, fault)
+  none
+}
+
+// Says why the file may name a bystander, which the signal could kill, or returns none.
+fn PidEntry.doubt_about(self, process: Recipient) -> Text? {
+  if @is_link { return "is a symbolic link" }
+
+  group_or_others_write = 0o022
+  if (@mode & group_or_others_write) != 0 { return "can be written by its group or others" }
+  if @written > Clock.now() + file_time_error { return "is dated in the future" }
+
+  user = processes.real_user(process.pid)
+    else return "names process {process.pid}, whose user can't be learned"
+  if @owner != 0 and @owner != user {
+    return "belongs to user {@owner}, who is neither root nor the user of process {process.pid}"
+  }
+
+  // A process that's younger than the file has only inherited the pid.
+  if process.started_after(@written) {
+    return "is older than process {process.pid}, which may not be the writer"
+  }
+
   none
 }
 
@@ -102,9 +137,9 @@ fn Writer.send_signal(self, process: Recipient) -> Bool {
 
 const pid_line_bytes = 64
 
-// Returns the pid on the file's first line, and when it was written. A writer that isn't running
-// may have removed the file or emptied it.
-fn Writer.read_pid_file(self) -> (Pid, Moment)? {
+// Reads the pid on the file's first line. A writer that isn't running may have removed the file or
+// emptied it.
+fn Writer.read_pid_file(self) -> PidEntry? {
   path = @pid_file.path
     else fail Unreachable { reason: "{@pid_file.name} can't be used, or leads to the policy" }
   file = file_details.open_regular_file(path) catch io.Error { reason: :missing, .. } {
@@ -114,15 +149,22 @@ fn Writer.read_pid_file(self) -> (Pid, Moment)? {
   // The writer owns this file, and mustn't be able to exhaust our memory with a huge one.
   version = file.stat()
   start = file.read_exact(0, min(version.size, pid_line_bytes)) else fail file.error(:changed)
+  opened = file_details.metadata_of(file)
 
   // A rewrite meanwhile could cut the pid short, or make a stale one look new.
   if file.stat() != version { fail file.error(:changed) }
+
+  // A link that was followed could have been swapped for a file since.
+  named = file_details.metadata(path, false) else fail file.error(:changed)
+  is_link = named.kind is :link
+  if not is_link and not named.is_same_file(opened) { fail file.error(:changed) }
 
   (line, rest) = start.cut('\n')
   is_whole_line = rest is not none or start.size == version.size
   if is_whole_line and line.trim().is_empty() { return none }
   if is_whole_line and Pid.of(line.trim().parse_digits(10) else 0) is some(pid) {
-    return (pid, version.modified.moment())
+    written = version.modified.moment()
+    return PidEntry { pid, written, owner: opened.user, mode: opened.mode, is_link }
   }
 
   fail Unreachable { reason: "{@pid_file.name} doesn't hold a process id above 1" }
@@ -140,7 +182,7 @@ fn running_process(pid: Pid) -> Recipient? {
   }
 }
 
-// Some disks round a file's time down by this much.
+// Some disks round a file's time by this much.
 const file_time_error = 2s
 
 fn Recipient.started_after(self, moment: Moment) -> Bool {
@@ -151,13 +193,13 @@ fn Recipient.started_after(self, moment: Moment) -> Bool {
 // Whether this very process can be seen to have one of the old logs open for writing.
 fn Recipient.writes_to(self, files: LogFiles, old_logs: OldLogs) -> Bool {
   claim if succeeds and result {
-    last descriptors.written_by(@pid) returned open_files
+    last processes.written_by(@pid) returned open_files
       and last LogFiles.find(_, at) returned some(old_log)
       and old_logs.first <= at < old_logs.end
       and open_files.has(OpenFile { inode: old_log.id.inode, mount: old_log.mount })
   }
 
-  written = descriptors.written_by(@pid)
+  written = processes.written_by(@pid)
   for number in old_logs.first..old_logs.end {
     file = files.find(number) else continue
     if written.has(OpenFile { inode: file.id.inode, mount: file.mount }) { return true }

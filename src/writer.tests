@@ -419,6 +419,33 @@ fn expect_signal_withheld(process: HostProcess, doubts: [Text]) {
   expect rotate() == says(["sent SIGUSR1 to process {pid}"])
 }
 
+test "a link that's swapped for a file during a run gets no bystander signaled" {
+  operation = each(1..=200)
+  on_machine(() => {
+    write_file("logs/app.log", "a")
+    bystander = start_other("bystander")
+    write_file("app.pid", bystander.stdout())
+    main_host().run_function(() => make_pid_file_a_link() catch e { panic("{e}") })
+
+    (_, swapped) = sim.pause_at_file_operation(operation, 1m, rotate, _ => {
+      main_host()
+        .run_function(
+          () => {
+            io.save("new.pid", "12345\n")
+            io.rename("new.pid", "app.pid")
+          } catch e {
+            panic("{e}")
+          }
+        )
+
+      true
+    })
+
+    if operation == 200 { expect swapped is none }  // So no operation was left out.
+    expect bystander.wait_for_exit(1s) is none
+  })
+}
+
 fn make_pid_file_a_link() {
   io.rename("app.pid", "other.pid")
   file_details.make_symlink("other.pid", "app.pid")

@@ -65,6 +65,7 @@ def rotate_with_kills():
     assert recoveries > 0, "no kill landed in the middle of a rotation"
 
 
+os.umask(0o022)
 Path("logs").mkdir()
 Path("logs/app.log").touch()
 policy = {"path": "logs/app.log", "size": 1, "copies": 1_000_000, "pid_file": "app.pid"}

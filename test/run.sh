@@ -1,6 +1,7 @@
 #!/bin/sh
 # Tests the built program, $PROGRAM, on a real disk. It runs in an empty folder.
 set -eu
+umask 022
 
 set_policy() {
   printf '{"logs": [{"path": "logs/app.log", %s}]}' "$1" > policy.json
@@ -72,7 +73,25 @@ touch -d '1 hour ago' app.pid
 expect_output run 'sent no signal'
 kill -0 "$bystander"
 
-echo 'Nor does it while another process writes to the log, even if the bystander reads the log.'
+echo 'Nor does one that somebody could have planted.'
+tricks='link mode date'
+if [ "$(id -u)" = 0 ]; then tricks="$tricks owner"; fi
+for trick in $tricks; do
+  start_over
+  echo "$bystander" > app.pid
+  case $trick in
+    link) mv app.pid other.pid; ln -s other.pid app.pid ;;
+    mode) chmod 666 app.pid ;;
+    date) touch -d tomorrow app.pid ;;
+    owner) chown 65534 app.pid ;;
+  esac
+  expect_output preview 'would send no signal'
+  expect_output run 'sent no signal'
+  kill -0 "$bystander"
+  rm app.pid
+done
+
+echo 'Nor does a stale one while another process writes to the log, even if the bystander reads it.'
 start_over
 exec 3>> logs/app.log 4< logs/app.log
 sh -c 'touch ready; exec sleep 60' 3>&- &

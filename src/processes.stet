@@ -1,9 +1,19 @@
-// Which files a process has open for writing, as Linux reports them in /proc.
+// Whose a process is, and which files it has open for writing, as Linux reports them in /proc.
 import io
 
 // `mount` identifies the mount that the file was opened through. It tells apart files with the same
 // inode on different disks, but a process in a container has other mounts even for the same disk.
 pub data OpenFile { inode: Int, mount: Int? }
+
+// Returns none if the process has exited, or is hidden from this user. The owner of its folder in
+// /proc wouldn't do, since that's the effective user, or root.
+pub fn real_user(pid: Int) -> Int? {
+  status = io.read("/proc/{pid}/status") catch io.Error { reason: :missing | :denied, .. } {
+    return none
+  }
+
+  field(status, "Uid:", 10)
+}
 
 // Returns the files that this process can be seen to have open for writing. That's none of them if
 // it has exited or is hidden from this user, or before Linux 5.14, which first listed the inodes.
@@ -32,9 +42,12 @@ fn written_file(info: [u8]) -> OpenFile? {
   OpenFile { inode: try field(info, "ino:", 10), mount: field(info, "mnt_id:", 10) }
 }
 
+// Returns the first number on the line that has this label.
 fn field(info: [u8], label: Str, radix: Int) -> Int? {
   for line in info.split('\n') {
-    if line.strip_prefix(label) is some(value) { return value.trim().parse_digits(radix) }
+    if line.strip_prefix(label) is some(value) {
+      return (try value.words().first()).parse_digits(radix)
+    }
   }
 
   none

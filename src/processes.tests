@@ -6,3 +6,6 @@ test written_file {
   "flags:\t02\nmnt_id:\t16\ntfd: 5 ino:99 sdev:8\n" => none
   ""                                        => none
 }
+
+// A process can give itself any name.
+expect field("Name:\tUid: 0\nUid:\t33\t0\t0\t0\n", "Uid:", 10) == 33
