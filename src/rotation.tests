@@ -1,7 +1,7 @@
 import file_details
 import unix
-import server/scenarios { CommandResult, day, main_host, move_clock, write_file }
-import ./scenes { log_contents, preview, rotate, says, with_log }
+import server/scenarios { CommandResult, day, main_host, move_clock, wait, write_file }
+import ./scenes { log_contents, preview, rotate, says, while_open, with_log }
 
 with scenarios
 
@@ -151,4 +151,22 @@ test "a clock that was set far ahead doesn't put off the next rotation" {
     move_clock(day * 7)
     expect rotate() == says(["due: its age of 7d has reached 7d", "rotated"])
   })
+}
+
+test "a writer that goes on filling a copy is reported" {
+  with_log(keep_five, ["new"], () => {
+    while_open(0, () => {
+      expect rotate().exit_code == 0
+      wait(6m)
+      write_file("logs/app.log.1", "new, and more")
+      expect rotate() == CommandResult { exit_code: 1, stderr: late_error(1) }
+    })
+
+    expect rotate() == says([])
+  })
+}
+
+fn late_error(number: Int) -> Text {
+  "rotate: logs/app.log: app.log.{number} is still open for writing, and was written to over "
+    + "5 minutes after app.log was started\n"
 }
