@@ -63,9 +63,13 @@ pub fn says(lines: [Str]) -> CommandResult {
 }
 
 // Runs `scene` while the file that has this number now is open for writing.
-pub fn while_open(number: Int, scene: fn()) {
-  var file: io.File? =
-    main_host().run_function(() => io.open_to_write(path_at(number)) catch e { panic("{e}") })
+pub fn while_open(number: Int, scene: fn()) { while_all_open([number], scene) }
+
+pub fn while_all_open(numbers: [Int], scene: fn()) {
+  var files = main_host().run_function(() => numbers.map(number => {
+    io.open_to_write(path_at(number)) catch e { panic("{e}") }
+  }))
+
   scene()
-  main_host().run_function(() => { _ = file.take() })
+  main_host().run_function(() => files.clear())
 }
