@@ -5,9 +5,6 @@
 - **Should a pid file be doubted for more reasons?** One that's dated in the future is trusted once
   the clock has caught up with it. And a service that can write in its pid file's folder can rename
   or hard-link one of root's pid files into its place. Either can still get a bystander signaled.
-- **Should a run complain when the writer ignores its signal?** For now it exits with 0, while the
-  log stays empty and the writer's copy grows without limit. Only a preview says so, and only while
-  that's the newest copy. An error would need a rule for how long a writer may take.
 - **May a copy be deleted early to make room on a full disk?** No. A rotation that can't save its
   journal fails before it moves or deletes anything, even if `copies` has been lowered to make room.
   So somebody has to free a few kilobytes first.
@@ -63,6 +60,9 @@
 - If a process's real user can't be learned, even a pid file of root's is doubtful. That's when its
   status in /proc is missing or denied. Any other failure to read it is an error, and the signal
   stays owed.
+- Late copies are looked for before an owed signal is tried, so the run that at last sends it can
+  still report one. They're reported too if a due log's rotation can't begin, but not if the log is
+  missing, busy or left alone for the state of its files, or while its shift is interrupted.
 - Runs take turns at each log, and wait for as long as that takes.
 - A policy is refused as a whole if it lists a log twice, or lists a log and one of its copies.
 - A symbolic link inside one log's folder isn't followed out of it, so name the real folder.

@@ -33,8 +33,12 @@ fn describe(log: Policy, files: LogFiles, record: Record) -> List<Text> {
   var lines: List<Text> = [plan.explain(files)]
 
   // A writer that ignores its signal leaves the log empty, and so never due, while the copy grows.
-  if plan.shift is none and files.writers(1) is :somebody {
-    lines.push("{files.name_at(1)} is still open for writing")
+  if plan.shift is none {
+    for number in 1..plan.slots.size {
+      if files.writers(number) is :somebody {
+        lines.push("{files.name_at(number)} is still open for writing")
+      }
+    }
   }
 
   for step in plan.steps {

@@ -70,15 +70,22 @@ pub fn run(log: Policy, edit report: Report) {
   var saved = journal.load()
   plan = Plan.make(log, files, saved, Clock.now())
 
-  if plan.shift is not none {
+  if plan.shift is none {
+    report_late_copies(files, plan, saved, edit report)
+  } else {
     report.lines.push(plan.explain(files))
+    {
+      // If no fresh log can be made, it's better to find that out before anything moves.
+      if saved.shift is none { files.draft_fresh(journal.folder, 0) }
 
-    // If no fresh log can be made, it's better to find that out before anything moves.
-    if saved.shift is none { files.draft_fresh(journal.folder, 0) }
+      // A recovery saves and syncs too, since what a killed run wrote last may not be durable yet.
+      journal.save(Record { ..saved, shift: plan.shift })
+    } catch e {
+      if saved.shift is none { report_late_copies(files, plan, saved, edit report) }
+      fail e
+    }
 
-    // A recovery saves and syncs too, since what a killed run wrote last may not be durable yet.
     saved.shift = plan.shift
-    journal.save(saved)
     files.folder.sync()
 
     for step in plan.steps { files.perform(step) }
@@ -125,6 +132,25 @@ spec fn is_signal_settled(plan: Plan, loaded: Record) -> Bool {
 spec fn was_found_stopped(plan: Plan) -> Bool {
   any Writer.ask_to_reopen(_, _, old_logs) returned none {
     old_logs.first <= 1 and old_logs.end >= plan.slots.size
+  }
+}
+
+// How long a writer may take to move to the fresh log.
+const minutes_to_reopen = 5
+
+// A writer that ignores its signal leaves the log empty, and so never due, while its copy grows.
+fn report_late_copies(files: LogFiles, plan: Plan, record: Record, edit report: Report) {
+  started = current_start(files, record) else return
+  for number in 1..plan.slots.size {
+    name = files.name_at(number)
+    modified = files.folder.stat(name)?.modified else continue
+    if modified.moment() > started.at + 1m * minutes_to_reopen
+        and files.writers(number) is :somebody {
+      report.problems.push(
+        "{name} is still open for writing, and was written to over {minutes_to_reopen} minutes "
+          + "after {files.name} was started"
+      )
+    }
   }
 }
 

@@ -13,6 +13,14 @@ expect_output() {
   grep -qF -- "$2" out || { echo "$1: expected '$2', but got: $(cat out)"; exit 1; }
 }
 
+# Likewise, but the command has to exit with 1 and have this text among its errors.
+expect_error() {
+  code=0
+  "$PROGRAM" "$1" policy.json > out 2> err || code=$?
+  test "$code" = 1
+  grep -qF -- "$2" err || { echo "$1: expected '$2', but got: $(cat err)"; exit 1; }
+}
+
 start_over() {
   rm -rf logs
   mkdir logs
@@ -100,10 +108,7 @@ trap 'kill "$bystander" "$reader"' EXIT
 until [ -e ready ]; do sleep 0.01; done
 echo "$reader" > app.pid
 touch -d '1 day ago' app.pid
-code=0
-"$PROGRAM" run policy.json > out 2> err || code=$?
-test "$code" = 1
-grep -qF "app.log.1 is open, but app.pid is older than process $reader" err
+expect_error run "app.log.1 is open, but app.pid is older than process $reader"
 kill -0 "$reader"
 
 echo 'A process that does write to the old log gets the signal, however old its pid file looks.'
@@ -117,6 +122,18 @@ expect_output run "sent SIGTERM to process $writer"
 code=0
 wait "$writer" || code=$?
 test "$code" = 143
+
+echo 'A writer that stays on its copy is reported, once it has had 5 minutes.'
+start_over
+set_policy '"size": 1, "copies": 1'
+exec 3>> logs/app.log
+expect_output run rotated
+touch -d '4 minutes' logs/app.log.1
+"$PROGRAM" run policy.json
+touch -d '6 minutes' logs/app.log.1
+expect_error run 'app.log.1 is still open for writing'
+exec 3>&-
+"$PROGRAM" run policy.json
 
 echo 'Only the start of a pid file is read.'
 start_over
