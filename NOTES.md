@@ -5,9 +5,6 @@
 - **Should a pid file be doubted for more reasons?** One that's dated in the future is trusted once
   the clock has caught up with it. And a service that can write in its pid file's folder can rename
   or hard-link one of root's pid files into its place. Either can still get a bystander signaled.
-- **May a copy be deleted early to make room on a full disk?** No. A rotation that can't save its
-  journal fails before it moves or deletes anything, even if `copies` has been lowered to make room.
-  So somebody has to free a few kilobytes first.
 
 ## Rules that must always hold
 
@@ -20,6 +17,7 @@
 7. A preview changes nothing, and says why each log is due and what a run would do.
 8. A pid file that's plainly older than the process it names never gets a bystander signaled.
 9. A doubtful pid file never gets a process signaled unless that process is writing one of my copies.
+10. Even on a full disk, no copy that my policy keeps, or that's open for writing, is deleted.
 
 ## Other rules that a user would notice
 
@@ -39,7 +37,13 @@
 - A numbered file is a copy if it's joined to the set with no gap, or the set has had that number
   before. So `app.log.20270106` and `app.log.2.gz` are left alone.
 - Surplus copies are deleted even if the log isn't due, so lowering `copies` takes effect at once.
-  It may be 0. A run that fails to rotate the log or to save its journal deletes nothing.
+  It may be 0. A run that fails to rotate the log or to save its journal deletes nothing, unless it
+  failed for lack of space or quota.
+- On a full disk, a shift counts as finished once every file has moved and the fresh log is in place,
+  even if the journal still lists it. The signal then waits for a run that has room.
+- A log's first run needs room for the journal's folder, or it has no lock and deletes nothing.
+- If a full disk leaves an open copy beyond a gap, at a number that no run has recorded, and there's
+  no room to record it even after the deletions, that file is no longer taken for a copy.
 - Only a process that has a copy open for writing keeps it from being deleted, and a reader doesn't.
   If the system can't tell, as on NFS, the copy is kept and the run exits with 1.
 - A surplus copy goes at the first run after it's closed, even if it has just had lines added.

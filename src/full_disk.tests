@@ -1,9 +1,10 @@
 // What the real main deletes when the disk is full.
+import file_details
 import sim
 import unix
 import server/scenarios { CommandResult, main_host, set_disk_fault, write_file }
 import ./scenes {
-  kill_run_at, log_contents, preview, rotate, says, set_policy, while_all_open, while_open,
+  kill_run_at, log_contents, path_at, preview, rotate, says, set_policy, while_all_open, while_open,
   with_log,
 }
 
@@ -124,6 +125,13 @@ test "an open copy that no journal knew of is still found beyond the gap that a 
 // The simulated disk has no quotas, so this has it refuse the owner, and gives that reason.
 test "surplus copies go if the fresh log can't be given to an owner who is over quota" {
   with_copies_changed(1, () => {
+    // The system only tells a file's owner whether it's open.
+    main_host().run_function(
+      () => for number in 1..=4 {
+        file_details.chown(path_at(number), 1000, 1000) catch e { panic("{e}") }
+      }
+    )
+
     main_host().edit_disk(disk => disk.user = 1000)
     FileControl.chown_in.answer_next(:failed(:full))
     result = rotate()

@@ -144,10 +144,21 @@ pub fn LogFiles.draft_fresh(self, drafts: io.Folder, number: Int) {
   // Only root can give a file to any owner and group. For others, `create_new` does what it can
   // and narrows the mode, which could lock the writer out.
   if not gives_same_rights(original, file_details.metadata_of(draft)) {
+    check_quota(draft, original)
     fail WouldChangeRights { reason: "can't give a fresh log the owner, group and mode of {name}" }
   }
 
   draft.sync()
+}
+
+// Fails with :full if a quota is why the draft can't have the original's owner and group.
+// `create_new` doesn't say, so this asks again.
+fn check_quota(draft: io.File, original: unix.Metadata) {
+  claim never uses files except [file_details.set_metadata]
+
+  file_details.set_metadata(draft, user: original.user, group: original.group) catch e {
+    if e.reason is :full { fail e }
+  }
 }
 
 // The group doesn't matter if it has the same rights as everybody else.

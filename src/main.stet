@@ -27,6 +27,7 @@ claim never uses files except [
   io.Folder.create_new,
   io.Folder.rename_new,
   file_details.make_hard_link_in,
+  log_files.check_quota,
   io.Folder.sync,
   io.File.sync,
   journal.Journal.save,
@@ -36,12 +37,19 @@ claim never uses files except [
   log_files.LogFiles.delete_if_closed,
 ]
 
-// No other code can get around the order that `rotation.run` claims for these calls.
-claim never uses journal.Journal.save except [rotation.run]
-claim never uses log_files.LogFiles.perform except [rotation.run]
-claim never uses log_files.LogFiles.install_fresh except [rotation.run]
-claim never uses log_files.LogFiles.delete_if_closed except [rotation.run]
-claim never uses writer.Writer.ask_to_reopen except [rotation.run]
+// No other code can get around the order that these two functions claim for their calls.
+claim never uses journal.Journal.save except [rotation.follow_plan, rotation.make_room]
+claim never uses log_files.LogFiles.perform except [rotation.follow_plan]
+claim never uses log_files.LogFiles.install_fresh except [rotation.follow_plan]
+
+claim never uses log_files.LogFiles.delete_if_closed except [
+  rotation.follow_plan,
+  rotation.make_room,
+]
+
+claim never uses writer.Writer.ask_to_reopen except [rotation.follow_plan]
+claim never uses rotation.follow_plan except [rotation.run]
+claim never uses rotation.make_room except [rotation.run]
 
 // Nor can any get around `handle`, which claims that a preview isn't a run.
 claim never uses rotation.run except [handle]

@@ -57,6 +57,9 @@ pub fn Plan.make(log: Policy, files: LogFiles, record: Record, now: Moment) -> P
   }
 
   claim if succeeds { expiry.are_distinct(result.slots) }
+  claim if succeeds {
+    result.needs_signal == (result.shift is not none or record.owes_signal)
+  }
 
   status = if record.shift is none { measure(log, files, record, now) } else { :interrupted }
   is_due = status is :measured(reading) and reading.is_due()

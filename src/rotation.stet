@@ -1,5 +1,6 @@
 // Carries out the plan for one log.
 import io
+import ./due
 import ./expiry { Surplus }
 import ./journal { Journal, Record, Started }
 import ./log_files { LogFiles }
@@ -8,9 +9,31 @@ import ./policy { Policy }
 import ./report { Report }
 import ./writer { OldLogs, Unreachable, Writer }
 
-// Rotates the log if it's due, or completes its last rotation, and then deletes surplus copies.
+// Does all that a run has to for one log, while it holds that log's lock.
 pub fn run(log: Policy, edit report: Report) {
-  // A run has one plan, which is made from this log's policy and from what the journal held.
+  claim follow_plan.calls.size <= 1
+  claim before follow_plan(policy, _, _, _) {
+    (policy.copies, policy.limits, policy.writer is none)
+      == (log.copies, log.limits, log.writer is none)
+  }
+
+  claim before make_room(policy, _, _, _) { policy.copies == log.copies }
+
+  // A rotation that fails is reported, even once room has been made.
+  claim if succeeds { follow_plan returned _ or not report.problems.is_empty() }
+
+  files = LogFiles.new(io.Folder.open_to_edit(log.folder), log.name)
+  journal = Journal.open_to_edit(files)
+  follow_plan(log, files, journal, edit report) catch io.Error(error) {
+    if error.reason is not :full { fail error }
+    report.problems.push(error.unquoted())
+    make_room(log, files, journal, edit report)
+  }
+}
+
+// Rotates the log if it's due, or completes its last rotation, and then deletes surplus copies.
+fn follow_plan(log: Policy, files: LogFiles, journal: Journal, edit report: Report) {
+  // It has one plan, which is made from this log's policy and from what the journal held.
   claim Plan.make.calls.size <= 1
   claim before Plan.make(policy, _, record, _) {
     (policy.copies, policy.limits) == (log.copies, log.limits)
@@ -65,8 +88,6 @@ pub fn run(log: Policy, edit report: Report) {
   // A signal that fails is reported.
   claim if succeeds and Writer.ask_to_reopen failed _ { not report.problems.is_empty() }
 
-  files = LogFiles.new(io.Folder.open_to_edit(log.folder), log.name)
-  journal = Journal.open_to_edit(files)
   var saved = journal.load()
   plan = Plan.make(log, files, saved, Clock.now())
 
@@ -108,6 +129,45 @@ pub fn run(log: Policy, edit report: Report) {
   for extra in reverse plan.surplus { delete(files, extra, edit report) }
 }
 
+// Deletes the copies that are surplus as the files stand, which takes no space. It looks at the
+// journal and the files afresh, since a change that failed may still have been made.
+fn make_room(log: Policy, files: LogFiles, journal: Journal, edit report: Report) {
+  // Nothing is deleted during an unfinished shift.
+  claim before LogFiles.delete_if_closed(_, _) {
+    last Journal.load returned loaded
+      and last Plan.make(_, _, record, _) returned planned
+      and record == loaded
+      and planned.steps.is_empty()
+      and (loaded.shift is none or not lacks_log(planned))
+  }
+
+  // The newer copies are on the disk now, so a rotation that never happened can't cost one.
+  claim before LogFiles.delete_if_closed(_, extra) {
+    last LogFiles.survey returned found
+      and expiry.are_distinct(found)
+      and extra.is_surplus_in(found, log.copies)
+  }
+
+  // The journal keeps its shift and any signal that's owed.
+  claim before Journal.save(_, record) {
+    last Journal.load returned loaded and record == Record { ..loaded, reach: record.reach }
+  }
+
+  saved = journal.load()
+  never_due = Policy { ..log, limits: due.Limits {} }
+  plan = Plan.make(never_due, files, saved, Clock.now())
+  if not plan.steps.is_empty() or plan.needs_fresh_log() { return }
+  for extra in reverse plan.surplus { delete(files, extra, edit report) }
+
+  // A copy that was kept may now be beyond a gap, and there may be room to record that.
+  if plan.highest_number() > saved.reach {
+    journal.save(Record {
+      ..saved,
+      reach: plan.highest_number(),
+    }) catch io.Error { reason: :full, .. } {}
+  }
+}
+
 spec fn is_in_journal(plan: Plan) -> Bool {
   plan.shift is not none and last Journal.save(_, latest) returned _ and latest.shift == plan.shift
 }
@@ -118,9 +178,12 @@ spec fn has_taken_all_steps(plan: Plan) -> Bool {
 
 // Whether every step has succeeded, and so has the fresh log if the shift freed the log's number.
 spec fn is_complete(plan: Plan) -> Bool {
-  needs_fresh_log = plan.slots.size > 1 and plan.slots[0] is none and plan.slots[1] is not none
   plan.shift is none
-    or (has_taken_all_steps(plan) and (not needs_fresh_log or LogFiles.install_fresh returned _))
+    or (has_taken_all_steps(plan) and (not lacks_log(plan) or LogFiles.install_fresh returned _))
+}
+
+spec fn lacks_log(plan: Plan) -> Bool {
+  plan.slots.size > 1 and plan.slots[0] is none and plan.slots[1] is not none
 }
 
 // A signal that was already owed has to be sent. A new one needn't be, if every copy is closed.
