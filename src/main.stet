@@ -54,6 +54,9 @@ claim never uses rotation.make_room except [rotation.run]
 // Nor can any get around `handle`, which claims that a preview isn't a run.
 claim never uses rotation.run except [handle]
 
+// No lock can hold up the other logs for over 10 seconds.
+claim before io.Folder.lock(_, wait, _) { wait <= 10s }
+
 // This is the only way to signal a process, and it has claims about which one.
 claim never uses ProcessControl except [writer.Writer.ask_to_reopen]
 
