@@ -67,6 +67,5 @@
 - Late copies are looked for before an owed signal is tried, so the run that at last sends it can
   still report one. They're reported too if a due log's rotation can't begin, but not if the log is
   missing, busy or left alone for the state of its files, or while its shift is interrupted.
-- Runs take turns at each log, and wait for as long as that takes.
 - A policy is refused as a whole if it lists a log twice, or lists a log and one of its copies.
 - A symbolic link inside one log's folder isn't followed out of it, so name the real folder.

@@ -38,24 +38,30 @@ pub fn Record.start_of(self, log: FileId, now: Moment) -> Moment {
 
 pub program_only type Journal { pub readonly folder: io.Folder, lock: io.Lock }
 
-// The journal can't be relied on, so its log is left alone.
+// The journal can't be locked or relied on, so its log is left alone.
 pub data Unusable { reason: Text }
 
 const record_name = "journal.json"
+const max_lock_wait = 10s
 
-// Waits until no other run is at work on this log, and keeps others out until it's dropped.
+// Waits a while for any other run at work on this log, and keeps others out until it's dropped.
 pub fn Journal.open_to_edit(files: LogFiles) -> Journal {
   files.folder.make_folders(folder_name(files), mode: 0o700)
-  folder = open_own_folder(files)
-  lock = folder.lock()
-  Journal { folder, lock }
+  open_locked(files, shared: false)
 }
 
 // Like `open_to_edit`, but it lets other readers in, and returns none if no run has made a journal.
 pub fn Journal.open_to_read(files: LogFiles) -> Journal? {
   if not Journal.exists(files) { return none }
+  open_locked(files, shared: true)
+}
+
+fn open_locked(files: LogFiles, shared: Bool) -> Journal {
   folder = open_own_folder(files)
-  lock = folder.lock(shared: true)
+  lock = folder.lock(max_lock_wait, shared) catch io.Error { reason: :busy, .. } {
+    fail Unusable { reason: "it's busy: {folder.name} is still locked after {max_lock_wait}" }
+  }
+
   Journal { folder, lock }
 }
 

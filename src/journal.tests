@@ -140,7 +140,7 @@ test "a file that was put in the gap isn't overwritten" {
 test "two commands at once act as if one ran after the other" {
   (first, second) = each(("run", "run"), ("run", "preview"), ("preview", "run"))
   with_log(keep_three, ["new", "old"], () => {
-    check_concurrent("{first} policy.json", "{second} policy.json")
+    check_concurrent("{first} policy.json", "{second} policy.json", busy: ["busy"])
   })
 }
 

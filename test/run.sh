@@ -135,6 +135,14 @@ expect_error run 'app.log.1 is still open for writing'
 exec 3>&-
 "$PROGRAM" run policy.json
 
+echo 'A run gives up on a log that another process keeps locked.'
+echo line > logs/app.log
+exec 3< logs/.app.log.rotate
+flock 3
+expect_error run "logs/app.log: it's busy"
+exec 3<&-
+expect_output run rotated
+
 echo 'Only the start of a pid file is read.'
 start_over
 set_policy '"size": 1, "copies": 1, "pid_file": "app.pid", "signal": "WINCH"'
