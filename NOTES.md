@@ -2,9 +2,10 @@
 
 ## Open questions about the spec
 
-- **Should a pid file be doubted for more reasons?** One that's dated in the future is trusted once
-  the clock has caught up with it. And a service that can write in its pid file's folder can rename
-  or hard-link one of root's pid files into its place. Either can still get a bystander signaled.
+- **Should a shift that began before `compress_from` was added be completed, if `.gz` files have its
+  numbers?** The ticket leaves a log alone if a number has both forms, but rules 2 and 6 outrank
+  that. So the rotation is completed as it began, ignoring `.gz` files, and the log is then left
+  alone with that error.
 
 ## Rules that must always hold
 
@@ -18,6 +19,10 @@
 8. A pid file that's plainly older than the process it names never gets a bystander signaled.
 9. A doubtful pid file never gets a process signaled unless that process is writing one of my copies.
 10. Even on a full disk, no copy that my policy keeps, or that's open for writing, is deleted.
+11. Compression loses no line, wherever a run dies: a plain copy gives way only when nobody has it
+    open for writing and all of it is safely on the disk in its `.gz`.
+12. No copy is counted or shifted twice because it has had two forms.
+13. A copy's `.gz` name never holds a partial file.
 
 ## Other rules that a user would notice
 
@@ -35,7 +40,9 @@
   preview doesn't foresee that, or any other refused change.
 - A shift ends at the first free number, so it fills a gap and leaves the copies after it in place.
 - A numbered file is a copy if it's joined to the set with no gap, or the set has had that number
-  before. So `app.log.20270106` and `app.log.2.gz` are left alone.
+  before. So `app.log.20270106` and `app.log.20270106.gz` are left alone.
+- A log's journal remembers that it has been run with `compress_from`, even by a run that left it
+  alone for the state of its files. A preview doesn't count, nor a run that can't save the journal.
 - Surplus copies are deleted even if the log isn't due, so lowering `copies` takes effect at once.
   It may be 0. A run that fails to rotate the log or to save its journal deletes nothing, unless it
   failed for lack of space or quota.
@@ -67,5 +74,14 @@
 - Late copies are looked for before an owed signal is tried, so the run that at last sends it can
   still report one. They're reported too if a due log's rotation can't begin, but not if the log is
   missing, busy or left alone for the state of its files, or while its shift is interrupted.
-- A policy is refused as a whole if it lists a log twice, or lists a log and one of its copies.
+- An interrupted compression is undone if the plain copy is still there, and neither a run nor a
+  preview mentions it. If either file has been replaced since, the number just has both forms. On a
+  disk with no creation times, a plain copy whose earlier lines have changed counts as replaced.
+- A copy whose owner, mode or times change while it's being compressed counts as still being written.
+- Copies are compressed even if the log is missing, or its signal or a deletion failed. They aren't
+  while the journal lists a shift.
+- A run takes a log's lock again to compress, and holds it until that log's copies are done. So
+  another command can find that log busy.
+- A policy is refused as a whole if it lists a log twice, or lists a log and one of its copies. That
+  includes a `.gz` name, if the log counts those.
 - A symbolic link inside one log's folder isn't followed out of it, so name the real folder.
