@@ -20,6 +20,8 @@ pub data Record {
   // The highest number that a copy has had. A copy that's held open can outlive those before it,
   // and this is how it's found beyond the gap.
   reach: Size = 0,
+  // The log has been run with `compress_from`, so its .gz files are copies from now on.
+  counts_gz: Bool = false,
 }
 
 pub data Started { file: FileId, at: Moment }

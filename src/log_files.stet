@@ -5,30 +5,63 @@ import unix
 import ./expiry { Surplus }
 import ./shift { FileId, Step }
 
-pub program_only type LogFiles { pub readonly folder: io.Folder, pub readonly name: Text }
+pub program_only type LogFiles {
+  pub readonly folder: io.Folder,
+  pub readonly name: Text,
+  // Whether a name such as app.log.3.gz is a copy's.
+  pub counts_gz: Bool = false,
+}
 
-pub data Found { id: FileId, size: Int, mount: Int? }
+pub table Form | ending: Str {
+  plain        | ""
+  gz           | ".gz"
+}
+
+pub data Found { id: FileId, form: Form, size: Int, mount: Int? }
 
 pub fn LogFiles.new(take folder: io.Folder, name: Str) -> LogFiles { LogFiles { folder, name } }
 
-pub fn LogFiles.name_at(self, number: Int) -> Text {
+pub fn LogFiles.name_as(self, number: Int, form: Form) -> Text {
   claim (result == @name) == (number == 0)
 
-  if number == 0 { @name } else { "{@name}.{number}" }
+  if number == 0 { @name } else { "{@name}.{number}{form.ending}" }
 }
+
+// Returns the form of the file that has this number now. A free number counts as plain.
+pub fn LogFiles.form_at(self, number: Int) -> Form {
+  claim if not @counts_gz { succeeds and result is :plain }
+
+  if @counts_gz and number > 0 and @folder.exists(@name_as(number, :gz)) { :gz } else { :plain }
+}
+
+pub fn LogFiles.name_at(self, number: Int) -> Text { @name_as(number, @form_at(number)) }
+
+// Returns the name that a shift gives to the file that has this number now.
+pub fn LogFiles.next_name(self, number: Int) -> Text { @name_as(number + 1, @form_at(number)) }
 
 // Returns the file that has this number, and fails if it's anything but a regular file.
 pub fn LogFiles.find(self, number: Int) -> Found? {
-  claim before io.Folder.open(_, opened) { opened == @name_at(number) }
+  claim if succeeds {
+    last LogFiles.form_at(_, number) returned form
+      and last LogFiles.find_as(_, number, form) returned found
+      and result == found
+  }
+
+  @find_as(number, @form_at(number))
+}
+
+pub fn LogFiles.find_as(self, number: Int, form: Form) -> Found? {
+  claim before io.Folder.open(_, opened) { opened == @name_as(number, form) }
   claim if succeeds {
     match result {
-      some(found) =>
-        last file_details.metadata_of returned details and found.id.inode == details.inode
+      some(found) => last file_details.metadata_of returned details
+        and found.id.inode == details.inode
+        and found.form == form
       none => any io.Folder.open(_, _) failed error { error.reason is :missing }
     }
   }
 
-  name = @name_at(number)
+  name = @name_as(number, form)
   file = @folder.open(name) catch io.Error { reason: :missing, .. } { return none }
   identity: unix.FileIdentity? = match FileInfo.id_of(file.handle) {
     :ok(reported) => reported
@@ -38,8 +71,11 @@ pub fn LogFiles.find(self, number: Int) -> Found? {
 
   metadata = file_details.metadata_of(file)
   id = FileId { inode: metadata.inode, born: identity?.created }
-  Found { id, size: metadata.size, mount: identity?.mount }
+  Found { id, form, size: metadata.size, mount: identity?.mount }
 }
+
+// A number has two files, and only the administrator can say which is the copy.
+pub data BothForms { reason: Text }
 
 // Returns the slots up to number `through`, and on from there to the first free number. So a name
 // such as app.log.20270106 isn't taken for a copy.
@@ -48,9 +84,17 @@ pub fn LogFiles.survey(self, through: Int) -> List<FileId?> {
 
   var slots = List<FileId?>()
   loop {
-    slot = @find(slots.size)?.id
-    slots.push(slot)
-    if slot is none and slots.size > through { return slots }
+    found = @find(slots.size)
+    if found?.form == :gz { @check_has_no_plain(slots.size) }
+    slots.push(found?.id)
+    if found is none and slots.size > through { return slots }
+  }
+}
+
+fn LogFiles.check_has_no_plain(self, number: Int) {
+  (plain, gz) = (@name_as(number, :plain), @name_as(number, :gz))
+  if @folder.exists(plain) {
+    fail BothForms { reason: "{plain} and {gz} have the same number, so move one elsewhere" }
   }
 }
 
@@ -87,21 +131,29 @@ pub fn LogFiles.perform(self, step: Step) {
 
   match step {
     :move(0) => @make_log_first_copy()
-    :move(number) => @folder.rename_new(@name_at(number), @name_at(number + 1))
+    :move(number) => {
+      form = @form_at(number)
+      @folder.rename_new(@name_as(number, form), @name_as(number + 1, form))
+    }
     // Where it can, the log keeps its name until `install_fresh` replaces it.
     :unlink(number) => if number > 0 or @is_in_public_folder() { @unlink_old_name(number) }
   }
 }
 
+// A file keeps its ending as it moves.
 spec fn LogFiles.is_move(self, step: Step, from: Str, to: Str) -> Bool {
-  step is :move(number) and from == @name_at(number) and to == @name_at(number + 1)
+  step is :move(number) and any form: Form {
+    from == @name_as(number, form) and to == @name_as(number + 1, form)
+  }
 }
 
 // Where a disk renames by a link and an unlink, a kill can leave a file with both names.
 fn LogFiles.unlink_old_name(self, number: Int) {
   claim never uses files except [files.read, io.Folder.remove]
   claim before io.Folder.remove(_, name, _) {
-    name == @name_at(number) and last LogFiles.is_same_file_as_next(_, number) returned true
+    last LogFiles.name_at(_, number) returned current
+      and name == current
+      and last LogFiles.is_same_file_as_next(_, number) returned true
   }
 
   if @is_same_file_as_next(number) { @folder.remove(@name_at(number)) }
@@ -110,14 +162,13 @@ fn LogFiles.unlink_old_name(self, number: Int) {
 // The log becomes copy 1 by a hard link, so that its own name is never missing. A writer that opens
 // it for each line, and may not create it, would lose lines in such a gap.
 fn LogFiles.make_log_first_copy(self) {
-  if @is_in_public_folder() { return @folder.rename_new(@name, @name_at(1)) }
+  first = @name_as(1, :plain)
+  if @is_in_public_folder() { return @folder.rename_new(@name, first) }
 
   file_details.make_hard_link_in(
-    @folder,
-    @name,
-    @name_at(1),
+    @folder, @name, first,
   ) catch io.Error { reason: :unsupported, .. } {
-    return @folder.rename_new(@name, @name_at(1))
+    return @folder.rename_new(@name, first)
   }
 
   @folder.sync()
@@ -216,10 +267,15 @@ pub type Writers = nobody | somebody | unknown
 
 pub fn LogFiles.writers(self, number: Int) -> Writers {
   claim if succeeds and result is :nobody {
-    last io.Folder.is_open_for_writing(_, @name_at(number)) returned some(false)
+    last LogFiles.name_at(_, number) returned name
+      and last io.Folder.is_open_for_writing(_, name) returned some(false)
   }
 
-  match @folder.is_open_for_writing(@name_at(number)) {
+  @writers_of(@name_at(number))
+}
+
+pub fn LogFiles.writers_of(self, name: Str) -> Writers {
+  match @folder.is_open_for_writing(name) {
     some(false) => :nobody
     some(true) => :somebody
     none => :unknown
@@ -232,16 +288,18 @@ pub fn LogFiles.delete_if_closed(self, extra: Surplus) -> Writers {
 
   // The name isn't the log's, and it still has the file that was found surplus, which is closed.
   claim before io.Folder.remove(_, name, _) {
-    name == @name_at(extra.number)
-      and name != @name
+    name != @name
       and last LogFiles.find(_, extra.number) returned some(found)
+      and name == @name_as(extra.number, found.form)
       and found.id == extra.file
       and last io.Folder.is_open_for_writing(_, name) returned some(false)
   }
 
-  if @find(extra.number)?.id != extra.file { fail @folder.error(@name_at(extra.number), :changed) }
-  writers = @writers(extra.number)
-  if writers is :nobody { @folder.remove(@name_at(extra.number)) }
+  found = @find(extra.number)
+  name = @name_as(extra.number, found?.form else :plain)
+  if found?.id != extra.file { fail @folder.error(name, :changed) }
+  writers = @writers_of(name)
+  if writers is :nobody { @folder.remove(name) }
   writers
 }
 

@@ -37,8 +37,13 @@ claim never uses files except [
   log_files.LogFiles.delete_if_closed,
 ]
 
-// No other code can get around the order that these two functions claim for their calls.
-claim never uses journal.Journal.save except [rotation.follow_plan, rotation.make_room]
+// No other code can get around the order that these functions claim for their calls.
+claim never uses journal.Journal.save except [
+  rotation.take_over_gz,
+  rotation.follow_plan,
+  rotation.make_room,
+]
+
 claim never uses log_files.LogFiles.perform except [rotation.follow_plan]
 claim never uses log_files.LogFiles.install_fresh except [rotation.follow_plan]
 
@@ -96,7 +101,7 @@ fn handle(command: Command, log: Policy) -> Report {
     report.problems.push(match e {
       io.Error(error) => error.unquoted()
       journal.Unusable { reason } | plan.Stuck { reason } => reason
-      log_files.WouldChangeRights { reason } => reason
+      log_files.WouldChangeRights { reason } | log_files.BothForms { reason } => reason
     })
   }
 

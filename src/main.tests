@@ -37,6 +37,14 @@ test "a wrong policy is refused, with the place and the reason" {
   })
 }
 
+test "compress_from has to be a whole number of 1 or more" {
+  value = each("0", "-1", "1.5", `"2"`, "true", "[1]")
+  on_machine(() => {
+    entry = `{"path": "logs/a", "size": 1, "copies": 3, "compress_from": ` + value + "}"
+    expect refusal(entry).starts_with(`"logs[0].compress_from": `)
+  })
+}
+
 test "the policy can't be in a log's folder, where a writer could change it" {
   on_machine(() => {
     expect refusal(`{"path": "app.log", "age": "1d", "copies": 1}`)

@@ -24,6 +24,24 @@ pub data Plan {
 // The files are in a state that only the administrator can sort out.
 pub data Stuck { reason: Text }
 
+// Whether this log's .gz files are copies.
+pub fn counts_gz(log: Policy, files: LogFiles, record: Record) -> Bool {
+  claim if record.counts_gz or record.shift is none or log.compress_from is none {
+    succeeds and result == (record.counts_gz or log.compress_from is not none)
+  }
+
+  if record.counts_gz { return true }
+  if log.compress_from is none { return false }
+
+  // A shift that began by ignoring them could never be completed if one had a number that it needs.
+  begun = record.shift else return true
+  for number in 1..=begun.files.size {
+    if files.folder.exists(files.name_as(number, :gz)) { return false }
+  }
+
+  true
+}
+
 pub fn Plan.make(log: Policy, files: LogFiles, record: Record, now: Moment) -> Plan {
   claim never uses files except [files.read]
 
@@ -124,8 +142,8 @@ pub fn Plan.explain(self, files: LogFiles) -> Text {
 
 fn Plan.stopping_point(self, files: LogFiles) -> Text {
   match @steps.first() {
-    some(:move(n)) => "before moving {files.name_at(n)} to {files.name_at(n + 1)}"
-    some(:unlink(n)) if n > 0 => "while moving {files.name_at(n)} to {files.name_at(n + 1)}"
+    some(:move(n)) => "before moving {files.name_at(n)} to {files.next_name(n)}"
+    some(:unlink(n)) if n > 0 => "while moving {files.name_at(n)} to {files.next_name(n)}"
     else => if @needs_fresh_log() { "before creating a fresh log" } else { "after the shift" }
   }
 }

@@ -15,8 +15,11 @@ pub data Policy {
   name: Text,
   limits: due.Limits,
   copies: Size,
+  compress_from: CopyNumber?,
   writer: Writer?,
 }
+
+pub type CopyNumber = Int where it >= 1, "must be 1 or more"
 
 pub data Invalid { reason: Text }
 
@@ -27,6 +30,7 @@ data Entry {
   size: SizeLimit?,
   age: AgeLimit?,
   copies: Size,
+  compress_from: CopyNumber?,
   pid_file: FilePath?,
   signal: SignalName?,
 }
@@ -99,6 +103,7 @@ pub fn read(file: cli.File) -> List<Policy> {
       name,
       limits: due.Limits { size: entry.size?.bytes, age: entry.age?.age },
       copies: entry.copies,
+      compress_from: entry.compress_from,
       writer,
     })
   }

@@ -3,9 +3,10 @@ import io
 import unix
 import ./expiry { Surplus }
 import ./journal { Journal, Record }
-import ./log_files { LogFiles }
-import ./plan { Plan }
+import ./log_files { LogFiles, Writers }
+import ./plan { Plan, counts_gz }
 import ./policy { Policy }
+import ./shift { FileId }
 import ./writer { OldLogs, Unreachable, Writer }
 
 // Returns the explanation for one log.
@@ -14,12 +15,14 @@ pub fn preview(log: Policy) -> List<Text> {
   claim never uses ProcessControl
   claim before io.Folder.lock(_, _, is_shared) { is_shared }
 
-  files = LogFiles.new(io.Folder.open_to_read(log.folder), log.name)
+  var files = LogFiles.new(io.Folder.open_to_read(log.folder), log.name)
   loop {
-    if Journal.open_to_read(files) is some(journal) { return describe(log, files, journal.load()) }
+    if Journal.open_to_read(files) is some(journal) {
+      return describe(log, edit files, journal.load())
+    }
 
     // There's nothing to lock before a log's first run, so look again if that began meanwhile.
-    lines = describe(log, files, Record {}) catch e {
+    lines = describe(log, edit files, Record {}) catch e {
       if Journal.exists(files) { continue }
       fail e
     }
@@ -28,7 +31,8 @@ pub fn preview(log: Policy) -> List<Text> {
   }
 }
 
-fn describe(log: Policy, files: LogFiles, record: Record) -> List<Text> {
+fn describe(log: Policy, edit files: LogFiles, record: Record) -> List<Text> {
+  files.counts_gz = counts_gz(log, files, record)
   plan = Plan.make(log, files, record, Clock.now())
   var lines: List<Text> = [plan.explain(files)]
 
@@ -43,7 +47,7 @@ fn describe(log: Policy, files: LogFiles, record: Record) -> List<Text> {
 
   for step in plan.steps {
     (:move(number) | :unlink(number)) = step
-    lines.push("would move {files.name_at(number)} to {files.name_at(number + 1)}")
+    lines.push("would move {files.name_at(number)} to {files.next_name(number)}")
   }
 
   if plan.needs_fresh_log() { lines.push("would create a fresh {files.name}") }
@@ -71,11 +75,16 @@ fn describe_signal(writer: Writer, files: LogFiles, old_logs: OldLogs) -> Text {
 }
 
 fn describe_deletion(files: LogFiles, extra: Surplus) -> Text {
-  name = files.name_at(extra.number)
-  has_moved = files.find(extra.number)?.id == extra.file
-  match files.writers(if has_moved { extra.number } else { extra.number - 1 }) {
+  (name, writers) = foresee(files, extra.number, extra.file)
+  match writers {
     :nobody => "would delete {name}"
     :somebody => "would keep {name} while it's open for writing"
     :unknown => "would keep {name}, since the system can't say whether it's open"
   }
+}
+
+// Returns the name of the file that will have this number after the shift, and who has it open now.
+fn foresee(files: LogFiles, number: Int, file: FileId) -> (Text, Writers) {
+  current = if files.find(number)?.id == file { number } else { number - 1 }
+  (files.name_as(number, files.form_at(current)), files.writers(current))
 }

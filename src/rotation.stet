@@ -4,7 +4,7 @@ import ./due
 import ./expiry { Surplus }
 import ./journal { Journal, Record, Started }
 import ./log_files { LogFiles }
-import ./plan { Plan }
+import ./plan { Plan, counts_gz }
 import ./policy { Policy }
 import ./report { Report }
 import ./writer { OldLogs, Unreachable, Writer }
@@ -22,12 +22,27 @@ pub fn run(log: Policy, edit report: Report) {
   // A rotation that fails is reported, even once room has been made.
   claim if succeeds { follow_plan returned _ or not report.problems.is_empty() }
 
-  files = LogFiles.new(io.Folder.open_to_edit(log.folder), log.name)
+  var files = LogFiles.new(io.Folder.open_to_edit(log.folder), log.name)
   journal = Journal.open_to_edit(files)
+  take_over_gz(log, edit files, journal)
   follow_plan(log, files, journal, edit report) catch io.Error(error) {
     if error.reason is not :full { fail error }
     report.problems.push(error.unquoted())
     make_room(log, files, journal, edit report)
+  }
+}
+
+// Decides whether .gz files are copies, and records it, whatever becomes of the rest of the run.
+fn take_over_gz(log: Policy, edit files: LogFiles, journal: Journal) {
+  claim before Journal.save(_, record) {
+    last Journal.load returned loaded and record == Record { ..loaded, counts_gz: true }
+  }
+
+  saved = journal.load()
+  files.counts_gz = counts_gz(log, files, saved)
+  if files.counts_gz and not saved.counts_gz {
+    // On a full disk, it's left to the run's next save.
+    journal.save(Record { ..saved, counts_gz: true }) catch io.Error { reason: :full, .. } {}
   }
 }
 
@@ -63,6 +78,9 @@ fn follow_plan(log: Policy, files: LogFiles, journal: Journal, edit report: Repo
         record.shift == planned.shift and record.owes_signal == loaded.owes_signal
       }
   }
+
+  // Whichever run reads the journal next will take the same files for copies.
+  claim before Journal.save(_, record) { record.counts_gz or not files.counts_gz }
 
   // A writer that reopened any sooner would get the old log again.
   claim before Writer.ask_to_reopen(_, _, _) {
@@ -100,7 +118,7 @@ fn follow_plan(log: Policy, files: LogFiles, journal: Journal, edit report: Repo
       if saved.shift is none { files.draft_fresh(journal.folder, 0) }
 
       // A recovery saves and syncs too, since what a killed run wrote last may not be durable yet.
-      journal.save(Record { ..saved, shift: plan.shift })
+      journal.save(Record { ..saved, shift: plan.shift, counts_gz: files.counts_gz })
     } catch e {
       if saved.shift is none { report_late_copies(files, plan, saved, edit report) }
       fail e
@@ -123,6 +141,7 @@ fn follow_plan(log: Policy, files: LogFiles, journal: Journal, edit report: Repo
     owes_signal,
     started: current_start(files, saved),
     reach: max(saved.reach, plan.highest_number()),
+    counts_gz: files.counts_gz or log.compress_from is not none,
   }
 
   if record != saved { journal.save(record) }
@@ -150,7 +169,9 @@ fn make_room(log: Policy, files: LogFiles, journal: Journal, edit report: Report
 
   // The journal keeps its shift and any signal that's owed.
   claim before Journal.save(_, record) {
-    last Journal.load returned loaded and record == Record { ..loaded, reach: record.reach }
+    last Journal.load returned loaded
+      and record
+        == Record { ..loaded, reach: record.reach, counts_gz: loaded.counts_gz or files.counts_gz }
   }
 
   saved = journal.load()
@@ -160,11 +181,14 @@ fn make_room(log: Policy, files: LogFiles, journal: Journal, edit report: Report
   for extra in reverse plan.surplus { delete(files, extra, edit report) }
 
   // A copy that was kept may now be beyond a gap, and there may be room to record that.
-  if plan.highest_number() > saved.reach {
-    journal.save(Record {
-      ..saved,
-      reach: plan.highest_number(),
-    }) catch io.Error { reason: :full, .. } {}
+  record = Record {
+    ..saved,
+    reach: max(saved.reach, plan.highest_number()),
+    counts_gz: saved.counts_gz or files.counts_gz,
+  }
+
+  if record != saved {
+    journal.save(record) catch io.Error { reason: :full, .. } {}
   }
 }
 

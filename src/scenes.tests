@@ -1,4 +1,5 @@
 // Helpers for the tests that run the real main on a simulated machine.
+import gzip
 import io
 import sim
 import server/scenarios { CommandResult, main_host, run_command, start_command, write_file }
@@ -72,4 +73,30 @@ pub fn while_all_open(numbers: [Int], scene: fn()) {
 
   scene()
   main_host().run_function(() => files.clear())
+}
+
+// Returns "NAME=CONTENTS" for the log and each file that's named after it, in the order of their
+// names and without the "app." in front. What's in gzip's format is unpacked, and has to be whole.
+pub fn listing() -> List<Text> {
+  main_host().run_function(() => list_files() catch e { panic("{e}") })
+}
+
+fn list_files() -> List<Text> {
+  io.list_names("logs").filter(name => name.starts_with("app.log")).map(name => {
+    stored = io.read("logs/{name}")
+    contents = if stored.starts_with([0x1f, 0x8b]) { gzip.decompress(stored) } else { stored }
+    "{name.trim_prefix("app.")}={contents.utf8_lossy()}"
+  })
+}
+
+// Like `with_log`, but takes the files as `listing` gives them, and stores their contents as given.
+pub fn with_files(policy: Str, files: [Str], scene: fn()) {
+  with_log(policy, [], () => {
+    for file in files {
+      (name, some(contents)) = file.cut('=') else panic("{file} has no contents")
+      write_file("logs/app.{name}", contents)
+    }
+
+    scene()
+  })
 }

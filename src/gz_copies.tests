@@ -1,0 +1,110 @@
+// How the real main treats .gz copies that it didn't make.
+import io
+import server/scenarios { CommandResult, main_host, write_file }
+import ./scenes { kill_run_at, listing, preview, rotate, says, set_policy, with_files }
+
+with scenarios
+
+const due = "due: its size of 1 byte has reached 1 byte"
+const without_field = `"size": 1, "copies": 3`
+const with_field = `"size": 1, "copies": 3, "compress_from": 9`
+
+test "plain and compressed copies shift as one set, even once the field is gone" {
+  with_files(with_field, ["log=a", "log.1.gz=b", "log.2=c", "log.3.gz=d"], () => {
+    expect preview() == says([
+      due,
+      "would move app.log.3.gz to app.log.4.gz",
+      "would move app.log.2 to app.log.3",
+      "would move app.log.1.gz to app.log.2.gz",
+      "would move app.log to app.log.1",
+      "would create a fresh app.log",
+      "would delete app.log.4.gz",
+    ])
+    expect rotate() == says([due, "rotated", "deleted app.log.4.gz"])
+    expect listing() == ["log=", "log.1=a", "log.2.gz=b", "log.3=c"]
+
+    set_policy(without_field)
+    write_file("logs/app.log", "z")
+    expect rotate() == says([due, "rotated", "deleted app.log.4"])
+    expect listing() == ["log=", "log.1=z", "log.2=a", "log.3.gz=b"]
+  })
+}
+
+test "a log that has never been run with the field ignores .gz files" {
+  with_files(with_field, ["log=a", "log.1=b", "log.2.gz=c", "log.3.gz=d"], () => {
+    expect preview().exit_code == 0
+    set_policy(`"size": 1, "copies": 1`)
+    expect rotate() == says([due, "rotated", "deleted app.log.2"])
+    expect listing() == ["log=", "log.1=a", "log.2.gz=c", "log.3.gz=d"]
+  })
+}
+
+const both_forms = CommandResult {
+  exit_code: 1,
+  stderr: "rotate: logs/app.log: app.log.2 and app.log.2.gz have the same number, so move one "
+    + "elsewhere\n",
+}
+
+test "a log is left alone if a number has both forms" {
+  with_files(with_field, ["log=a", "log.1=b", "log.2=c", "log.2.gz=d"], () => {
+    before = listing()
+    expect (preview(), rotate()) == (both_forms, both_forms)
+    set_policy(without_field)
+    expect rotate() == both_forms and listing() == before
+  })
+}
+
+test "a compressed copy that's open for writing is kept" {
+  with_files(`"size": 1, "copies": 0, "compress_from": 9`, ["log=", "log.1.gz=a"], () => {
+    var file: io.File? = main_host().run_function(() => {
+      io.open_to_write("logs/app.log.1.gz") catch e { panic("{e}") }
+    })
+
+    expect preview().stdout.contains("app.log.1.gz is still open for writing")
+    expect rotate() == says(["kept app.log.1.gz, which is open for writing"])
+    main_host().run_function(() => { _ = file.take() })
+    expect rotate() == says(["deleted app.log.1.gz"])
+  })
+}
+
+test "whatever fails, each file of a mixed set is shifted exactly once" {
+  set_time_limit(120s)
+  has_exclusive_renames = each(true, false)
+  with_files(with_field, ["log=a", "log.1.gz=b", "log.2=c", "log.3.gz=d"], () => {
+    main_host().edit_disk(disk => disk.supports_new_renames = has_exclusive_renames)
+    _ = simulate(rotate)
+    expect rotate().exit_code == 0
+    expect listing() == ["log=", "log.1=a", "log.2.gz=b", "log.3=c"]
+  })
+}
+
+test "a shift that began without the field is completed, whatever .gz files there are" {
+  set_time_limit(120s)
+  number = each(2, 3)
+  operation = each(1..=200)
+  with_files(without_field, ["log=a", "log.1=b", "log.{number}.gz=c"], () => {
+    kill_run_at(operation)
+    if not preview().stdout.contains("interrupted") { return }
+    expect operation < 200  // So no operation was left out.
+
+    set_policy(`"size": 1, "copies": 2, "compress_from": 9`)
+    expect rotate().stdout.contains("rotated")
+    if number == 2 {
+      expect listing() == ["log=", "log.1=a", "log.2=b", "log.2.gz=c"] and rotate() == both_forms
+    } else {
+      expect listing() == ["log=", "log.1=a", "log.2=b"]
+    }
+  })
+}
+
+test "a first run with the field frees room on a full disk, and then records the field" {
+  with_files(`"size": 1, "copies": 1, "compress_from": 9`, ["log=a", "log.1.gz=b"], () => {
+    write_file("logs/app.log.2.gz", "c".repeat(1000))
+    main_host().edit_disk(disk => disk.free_bytes = 0)
+    expect rotate().stdout == says([due, "deleted app.log.2.gz"]).stdout
+
+    set_policy(without_field)
+    expect rotate() == says([due, "rotated"])
+    expect listing() == ["log=", "log.1=a", "log.2.gz=b"]
+  })
+}
