@@ -69,10 +69,17 @@ fn open_locked(files: LogFiles, shared: Bool) -> Journal {
 
 pub fn Journal.exists(files: LogFiles) -> Bool { files.folder.exists(folder_name(files)) }
 
-pub fn Journal.load(self) -> Record {
-  saved = @folder.read(record_name) catch io.Error { reason: :missing, .. } { return Record {} }
+pub fn Journal.load(self) -> Record { read_record(@folder) }
+
+// Reads the journal without waiting for its lock, so a run may be about to change it.
+pub fn peek(files: LogFiles) -> Record {
+  if Journal.exists(files) { read_record(open_own_folder(files)) } else { Record {} }
+}
+
+fn read_record(folder: io.Folder) -> Record {
+  saved = folder.read(record_name) catch io.Error { reason: :missing, .. } { return Record {} }
   json.decode_saved<Record>(saved) catch e {
-    fail Unusable { reason: "{@folder.name_of(record_name)} is damaged: {e}" }
+    fail Unusable { reason: "{folder.name_of(record_name)} is damaged: {e}" }
   }
 }
 

@@ -62,6 +62,23 @@ test "two policies can't govern one file" {
   })
 }
 
+test "a log can't have the name of a compressed copy, once those count" {
+  on_machine(() => {
+    packed = `{"path": "logs/app.log.2.gz", "size": 1, "copies": 1}, `
+    without_field = packed + `{"path": "logs/app.log", "size": 1, "copies": 9}`
+    write_file("policy.json", "\{\"logs\": [{without_field}]}")
+    expect rotate() == says([])
+
+    reason = "logs/app.log.2.gz has the name of a copy of logs/app.log"
+    fields = `"size": 1, "copies": 9, "compress_from": 5`
+    expect refusal(packed + `{"path": "logs/app.log", ` + fields + "}") == reason
+
+    set_policies(["logs/app.log"], fields)
+    expect rotate() == says([])
+    expect refusal(without_field) == reason
+  })
+}
+
 test "a missing policy file is reported" {
   on_machine(() => {
     expect run_command("preview absent.json")

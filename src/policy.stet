@@ -1,11 +1,14 @@
 // Reads the administrator's policy file.
 import cli
 import file_details
+import io
 import json { Json }
 import settings
 import time
 import unix
 import ./due
+import ./journal
+import ./log_files { LogFiles }
 import ./writer { PidFile, Writer }
 
 // What to do with one log. `path` is as the administrator wrote it, and names the log in messages.
@@ -133,23 +136,31 @@ fn pid_file_at(name: Str) -> PidFile { PidFile { name, path: Path.read(name) } }
 // Fails if two policies govern one file, however its folder is spelled, since the stricter would
 // delete what the other keeps.
 pub fn check_for_overlap(policies: [Policy]) {
-  var paths = Map<(Int, Int, Text), Text>()
+  var logs = Map<(Int, Int, Text), Policy>()
   for policy in policies {
     // A folder that can't be examined is reported when its log's turn comes.
     folder = (file_details.metadata(policy.folder, true) catch _ { none }) else continue
     key = (folder.device, folder.inode, policy.name)
-    if paths.get(key) is some(earlier) {
-      fail Invalid { reason: "{earlier} and {policy.path} are the same log" }
+    if logs.get(key) is some(earlier) {
+      fail Invalid { reason: "{earlier.path} and {policy.path} are the same log" }
     }
 
-    paths[key] = policy.path
+    logs[key] = policy
   }
 
-  for (device, inode, name), path in paths {
-    (stem, some(suffix)) = name.cut_last('.') else continue
+  for (device, inode, name), policy in logs {
+    (stem, some(suffix)) = name.trim_suffix(".gz").cut_last('.') else continue
     if suffix.parse_digits(10) is some(number) and number > 0 and suffix == "{number}" {
-      log = paths.get((device, inode, copy stem)) else continue
-      fail Invalid { reason: "{path} has the name of a copy of {log}" }
+      log = logs.get((device, inode, copy stem)) else continue
+      if name.ends_with(".gz") and not log.has_had_compress_from() { continue }
+      fail Invalid { reason: "{policy.path} has the name of a copy of {log.path}" }
     }
   }
+}
+
+fn Policy.has_had_compress_from(self) -> Bool {
+  if @compress_from is not none { return true }
+
+  // A log whose journal can't be read is left alone, and reported when its turn comes.
+  journal.peek(LogFiles.new(io.Folder.open_to_read(@folder), @name)).counts_gz catch _ { false }
 }
