@@ -22,9 +22,14 @@ pub data Record {
   reach: Size = 0,
   // The log has been run with `compress_from`, so its .gz files are copies from now on.
   counts_gz: Bool = false,
+  // The compression that's under way. It's saved before the .gz gets its name.
+  compression: Compression? = none,
 }
 
 pub data Started { file: FileId, at: Moment }
+
+// The two files that a copy has while it changes form. They're told from a stranger's by these.
+pub data Compression { number: Size, plain: FileId, gz: FileId, gz_size: Int }
 
 pub Record is Json { is_saved = true }
 

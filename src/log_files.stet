@@ -63,10 +63,14 @@ pub fn LogFiles.find_as(self, number: Int, form: Form) -> Found? {
 
   name = @name_as(number, form)
   file = @folder.open(name) catch io.Error { reason: :missing, .. } { return none }
+  identify(file, form)
+}
+
+pub fn identify(file: io.File, form: Form) -> Found {
   identity: unix.FileIdentity? = match FileInfo.id_of(file.handle) {
     :ok(reported) => reported
     :unsupported => none
-    :failed(reason) => fail @folder.error(name, reason)
+    :failed(reason) => fail file.error(reason)
   }
 
   metadata = file_details.metadata_of(file)
@@ -180,26 +184,34 @@ fn LogFiles.is_in_public_folder(self) -> Bool {
   (file_details.metadata_of(@folder).mode & sticky_and_public) == sticky_and_public
 }
 
-const draft_name = "fresh"
+// A file that's made ready in the journal's folder, where it has its case's name.
+pub table Draft | noun: Str {
+  fresh         | "a fresh log"
+  compressed    | "a compressed copy"
+}
 
-// This user can't make a fresh log that the same people could use.
+// This user can't make a new file that the same people could use.
 pub data WouldChangeRights { reason: Text }
 
-// Makes an empty file in `drafts`, with the owner and permissions of the file at `number`.
+// Makes a fresh log in `drafts`, with the owner and permissions of the file at `number`.
 pub fn LogFiles.draft_fresh(self, drafts: io.Folder, number: Int) {
-  name = @name_at(number)
-  discard_draft(drafts)
-  draft = drafts.create_new(draft_name, name, replacing_in: @folder)
+  @create_draft(drafts, :fresh, @name_at(number)).sync()
+}
+
+// Makes an empty file in `drafts`, with the owner and permissions of `name`, and opens it.
+pub fn LogFiles.create_draft(self, drafts: io.Folder, kind: Draft, name: Str) -> io.File {
+  discard_draft(drafts, kind)
+  draft = drafts.create_new(kind.name, name, replacing_in: @folder)
   original = file_details.metadata_in(@folder, name) else fail @folder.error(name, :missing)
 
   // Only root can give a file to any owner and group. For others, `create_new` does what it can
   // and narrows the mode, which could lock the writer out.
   if not gives_same_rights(original, file_details.metadata_of(draft)) {
     check_quota(draft, original)
-    fail WouldChangeRights { reason: "can't give a fresh log the owner, group and mode of {name}" }
+    fail WouldChangeRights { reason: "can't give {kind.noun} the owner, group and mode of {name}" }
   }
 
-  draft.sync()
+  draft
 }
 
 // Fails with :full if a quota is why the draft can't have the original's owner and group.
@@ -222,11 +234,11 @@ fn gives_same_rights(a: unix.Metadata, b: unix.Metadata) -> Bool {
 // Gives the log's name to a new, empty file, unless the writer has made one already.
 pub fn LogFiles.install_fresh(self, drafts: io.Folder) {
   claim before io.Folder.rename_new(_, from, to, durable, _) {
-    from == draft_name and to == @name and durable and LogFiles.draft_fresh returned _
+    from == Draft.fresh.name and to == @name and durable and LogFiles.draft_fresh returned _
   }
 
   claim before io.Folder.rename(_, from, to, durable, _) {
-    from == draft_name and to == @name and durable and LogFiles.draft_fresh returned _
+    from == Draft.fresh.name and to == @name and durable and LogFiles.draft_fresh returned _
   }
 
   claim if succeeds {
@@ -237,8 +249,8 @@ pub fn LogFiles.install_fresh(self, drafts: io.Folder) {
 
   @draft_fresh(drafts, 1)
   if @replace_linked_log(drafts) { return }
-  drafts.rename_new(draft_name, @name, into: @folder) catch io.Error { reason: :exists, .. } {
-    discard_draft(drafts)
+  drafts.rename_new(Draft.fresh.name, @name, into: @folder) catch io.Error { reason: :exists, .. } {
+    discard_draft(drafts, :fresh)
   }
 }
 
@@ -250,15 +262,15 @@ fn LogFiles.replace_linked_log(self, drafts: io.Folder) -> Bool {
   }
 
   if not @is_same_file_as_next(0) { return false }
-  drafts.rename(draft_name, @name, into: @folder)
+  drafts.rename(Draft.fresh.name, @name, into: @folder)
   true
 }
 
-fn discard_draft(drafts: io.Folder) {
+pub fn discard_draft(drafts: io.Folder, kind: Draft) {
   claim never uses files except [io.Folder.remove]
-  claim before io.Folder.remove(_, name, _) { name == draft_name }
+  claim before io.Folder.remove(_, name, _) { name == kind.name }
 
-  drafts.remove(draft_name, durable: false)
+  drafts.remove(kind.name, durable: false)
 }
 
 // Whether any process has a file open for writing. The kernel says so for every process and every

@@ -8,6 +8,7 @@ import file_details
 import io
 import settings
 import system
+import ./compression
 import ./journal
 import ./log_files
 import ./plan
@@ -35,10 +36,15 @@ claim never uses files except [
   log_files.LogFiles.unlink_old_name,
   log_files.LogFiles.replace_linked_log,
   log_files.LogFiles.delete_if_closed,
+  compression.write_draft,
+  compression.remove_if_untouched,
+  compression.undo,
 ]
 
 // No other code can get around the order that these functions claim for their calls.
 claim never uses journal.Journal.save except [
+  compression.compress,
+  compression.settle,
   rotation.take_over_gz,
   rotation.follow_plan,
   rotation.make_room,
@@ -58,6 +64,7 @@ claim never uses rotation.make_room except [rotation.run]
 
 // Nor can any get around `handle`, which claims that a preview isn't a run.
 claim never uses rotation.run except [handle]
+claim never uses compression.run except [handle]
 
 // No lock can hold up the other logs for over 10 seconds.
 claim before io.Folder.lock(_, wait, _) { wait <= 10s }
@@ -69,7 +76,7 @@ claim never uses ProcessControl except [writer.Writer.ask_to_reopen]
 data Options { command: Command }
 
 type Command =
-  | run(policy: cli.File)      // rotate the logs that are due
+  | run(policy: cli.File)      // rotate the logs that are due, and compress old copies
   | preview(policy: cli.File)  // explain what a run would do, and change nothing
 
 Options is cli.Cli { command as "COMMAND" }
@@ -86,15 +93,19 @@ fn load_policies() -> List<Policy> {
   policies
 }
 
+// A run makes one pass over all the logs and then another, so a big copy can't delay a rotation.
+type Pass = rotating | compressing
+
 // Nothing is printed until this returns, so a slow reader can't hold up a rotation halfway.
-fn handle(command: Command, log: Policy) -> Report {
+fn handle(command: Command, pass: Pass, log: Policy) -> Report {
   // A preview changes nothing.
-  claim if command is :preview(_) { rotation.run never called }
+  claim if command is :preview(_) { rotation.run never called and compression.run never called }
 
   var report = Report {}
   {
     match command {
-      :run(_) => rotation.run(log, edit report)
+      :run(_) if pass is :rotating => rotation.run(log, edit report)
+      :run(_) => compression.run(log, edit report)
       :preview(_) => report.lines = preview.preview(log)
     }
   } catch e {
@@ -112,6 +123,14 @@ fn complain(exit_code: u8, subject: Str, reason: Str) -> u8 {
   io.report(exit_code, "rotate: {system.unquoted_line("{subject}: {reason}")}")
 }
 
+// Prints a log's report, and returns the exit code that it calls for.
+fn print_report(log: Policy, report: Report) -> u8 {
+  var exit_code: u8 = 0
+  for line in report.lines { Console.line(system.unquoted_line("{log.path}: {line}")) }
+  for problem in report.problems { exit_code = complain(1, log.path, problem) }
+  exit_code
+}
+
 fn main() -> u8 {
   Options { command } = cli.read<Options>("rotate") catch e { return cli.report(e) }
   policies = load_policies() catch e {
@@ -122,11 +141,15 @@ fn main() -> u8 {
   }
 
   // One log's trouble doesn't hold up the others.
-  var exit_code: u8 = 0
+  var exit_code: u8 = 0, to_compress = List<Policy>()
   for log in policies {
-    report = handle(command, log)
-    for line in report.lines { Console.line(system.unquoted_line("{log.path}: {line}")) }
-    for problem in report.problems { exit_code = complain(1, log.path, problem) }
+    report = handle(command, :rotating, log)
+    exit_code = max(exit_code, print_report(log, report))
+    if report.is_past_rotation and log.compress_from is not none { to_compress.push(log) }
+  }
+
+  for log in to_compress {
+    exit_code = max(exit_code, print_report(log, handle(command, :compressing, log)))
   }
 
   exit_code

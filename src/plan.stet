@@ -111,6 +111,19 @@ pub fn Plan.highest_number(self) -> Size { @slots.find_last_where(slot => slot i
 
 pub fn Plan.needs_fresh_log(self) -> Bool { @shift is not none and @slots is [none, some(_), ..] }
 
+// Returns the numbers of the copies that should be compressed, highest first, as they'll be after
+// the shift. Some may be compressed already.
+pub fn Plan.numbers_to_compress(self, log: Policy) -> List<Size> {
+  first = log.compress_from else return []
+  end = @surplus.first()?.number else @slots.size
+  var numbers = List<Size>()
+  for number in reverse first..end {
+    if @slots[number] is not none { numbers.push(number) }
+  }
+
+  numbers
+}
+
 fn measure(log: Policy, files: LogFiles, record: Record, now: Moment) -> Status {
   claim if succeeds and result is :measured(reading) { reading.limits == log.limits }
 

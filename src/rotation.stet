@@ -1,5 +1,6 @@
 // Carries out the plan for one log.
 import io
+import ./compression
 import ./due
 import ./expiry { Surplus }
 import ./journal { Journal, Record, Started }
@@ -9,7 +10,7 @@ import ./policy { Policy }
 import ./report { Report }
 import ./writer { OldLogs, Unreachable, Writer }
 
-// Does all that a run has to for one log, while it holds that log's lock.
+// Does all that a run has to for one log before it compresses any, while it holds that log's lock.
 pub fn run(log: Policy, edit report: Report) {
   claim follow_plan.calls.size <= 1
   claim before follow_plan(policy, _, _, _) {
@@ -24,6 +25,7 @@ pub fn run(log: Policy, edit report: Report) {
 
   var files = LogFiles.new(io.Folder.open_to_edit(log.folder), log.name)
   journal = Journal.open_to_edit(files)
+  compression.recover(files, journal)
   take_over_gz(log, edit files, journal)
   follow_plan(log, files, journal, edit report) catch io.Error(error) {
     if error.reason is not :full { fail error }
@@ -132,11 +134,14 @@ fn follow_plan(log: Policy, files: LogFiles, journal: Journal, edit report: Repo
     report.lines.push("rotated")
   }
 
+  report.is_past_rotation = true
+
   // The shift stays in the journal until this has been tried, so a kill can't lose the signal.
   owes_signal = plan.needs_signal
     and log.writer is some(process)
     and not signal(process, files, plan, saved.owes_signal, edit report)
   record = Record {
+    ..saved,
     shift: none,
     owes_signal,
     started: current_start(files, saved),

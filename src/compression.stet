@@ -1,0 +1,166 @@
+// Replaces a log's plain copies with compressed ones.
+//
+// A .gz is written in the journal's folder, recorded in the journal, and then moved beside its
+// plain copy, which goes last. Until then the plain one is the copy, so a compression that stops
+// early is simply undone. That takes no space, and keeps any line that has been added since.
+import file_details
+import gzip
+import io
+import unix
+import ./due
+import ./journal { Compression, Journal, Record, Unusable }
+import ./log_files { Draft, LogFiles, WouldChangeRights, Writers }
+import ./plan { Plan, counts_gz }
+import ./policy { Policy }
+import ./report { Report }
+
+// Compresses the copies that this log's policy asks for, while it holds that log's lock.
+pub fn run(log: Policy, edit report: Report) {
+  var files = LogFiles.new(io.Folder.open_to_edit(log.folder), log.name)
+  journal = Journal.open_to_edit(files)
+
+  // Another run may have come, and even died, since this one rotated the log.
+  recover(files, journal)
+  saved = journal.load()
+  if saved.shift is not none { return }
+  files.counts_gz = counts_gz(log, files, saved)
+  never_due = Policy { ..log, limits: due.Limits {} }
+  plan = Plan.make(never_due, files, saved, Clock.now())
+
+  for number in plan.numbers_to_compress(log) {
+    if files.form_at(number) is :plain { compress_and_report(files, journal, number, edit report) }
+  }
+
+  recover(files, journal)
+}
+
+fn compress_and_report(files: LogFiles, journal: Journal, number: Size, edit report: Report) {
+  name = files.name_as(number, :plain)
+  writers = {
+    // The journal has room for one compression, so the last has to be over.
+    settle(files, journal)
+    compress(files, journal, number)
+  } catch e {
+    reason = match e {
+      io.Error(error) => error.unquoted()
+      Unusable { reason: why } | WouldChangeRights { reason: why } => why
+    }
+
+    return report.problems.push("can't compress {name}: {reason}")
+  }
+
+  left = "left {name} uncompressed"
+  match writers {
+    :nobody => report.lines.push("compressed {name}")
+    :somebody => report.lines.push("{left}, since it's still being written")
+    :unknown => report.problems.push("{left}, since the system can't say whether it's open")
+  }
+}
+
+// Replaces a plain copy with its .gz if nobody is writing to it, and returns who is. However it
+// ends, `settle` has to follow.
+fn compress(files: LogFiles, journal: Journal, number: Size) -> Writers {
+  name = files.name_as(number, :plain)
+  plain = files.folder.open(name)
+  original = file_details.metadata_of(plain)
+  var writers = files.writers_of(name)
+  if writers is not :nobody { return writers }
+
+  compression = write_draft(files, journal.folder, number, plain, original) catch io.Error(error) {
+    // That's how a read fails if the file has become shorter.
+    if error.reason is :busy and writers_since(files, name, original) is :somebody {
+      return :somebody
+    }
+
+    fail error
+  }
+
+  writers = writers_since(files, name, original)
+  if writers is not :nobody { return writers }
+
+  journal.save(Record { ..journal.load(), counts_gz: true, compression })
+  journal.folder.rename_new(Draft.compressed.name, files.name_as(number, :gz), into: files.folder)
+
+  // Those syncs took time, so this looks once more.
+  writers = remove_if_untouched(files, name, original)
+  if writers is not :nobody { undo(files, compression) }
+  writers
+}
+
+fn write_draft(
+  files: LogFiles,
+  drafts: io.Folder,
+  number: Size,
+  plain: io.File,
+  original: unix.Metadata,
+) -> Compression {
+  draft = files.create_draft(drafts, :compressed, files.name_as(number, :plain))
+  gzip.Compressor.new(:gzip)
+    .compress_to(bytes => draft.add(bytes), pack => { plain.read_with(chunk => pack(chunk)) })
+
+  file_details.set_metadata(draft, modified: original.modified)
+  draft.sync()
+  packed = log_files.identify(draft, :gz)
+  Compression {
+    number,
+    plain: log_files.identify(plain, :plain).id,
+    gz: packed.id,
+    gz_size: packed.size,
+  }
+}
+
+// Like `writers_of`, but it also counts anybody who has changed the file and closed it again.
+fn writers_since(files: LogFiles, name: Str, original: unix.Metadata) -> Writers {
+  writers = files.writers_of(name)
+  current =
+    file_details.metadata_in(files.folder, name) else fail files.folder.error(name, :missing)
+  if is_unchanged(original, current) { writers } else { :somebody }
+}
+
+// A writer can put `modified` back, but not `changed`.
+fn is_unchanged(a: unix.Metadata, b: unix.Metadata) -> Bool {
+  a.is_same_file(b) and (a.size, a.modified, a.changed) == (b.size, b.modified, b.changed)
+}
+
+fn remove_if_untouched(files: LogFiles, name: Str, original: unix.Metadata) -> Writers {
+  writers = writers_since(files, name, original)
+  if writers is :nobody { files.folder.remove(name) }
+  writers
+}
+
+// Removes what an interrupted compression left. On a full disk the journal may go on listing it,
+// which does no harm once the copy has one form.
+pub fn recover(files: LogFiles, journal: Journal) {
+  settle(files, journal) catch io.Error { reason: :full, .. } {}
+}
+
+// Undoes the last compression if it didn't finish, and takes it out of the journal.
+fn settle(files: LogFiles, journal: Journal) {
+  saved = journal.load()
+  if saved.compression is none and not journal.folder.exists(Draft.compressed.name) { return }
+  log_files.discard_draft(journal.folder, :compressed)
+  if saved.compression is some(compression) and is_unfinished(files, compression) {
+    undo(files, compression)
+  }
+
+  // What a killed run removed last could otherwise come back, with no record to explain it.
+  files.folder.sync()
+
+  // With nothing to change, this still clears away a save that was cut short.
+  journal.save(Record { ..saved, compression: none })
+}
+
+// Whether both of this compression's files are still in the log's folder.
+pub fn is_unfinished(files: LogFiles, compression: Compression) -> Bool {
+  files.find_as(compression.number, :plain)?.id == compression.plain and has_gz(files, compression)
+}
+
+fn has_gz(files: LogFiles, compression: Compression) -> Bool {
+  files.find_as(compression.number, :gz) is some(found)
+    and (found.id, found.size) == (compression.gz, compression.gz_size)
+}
+
+// Removes the .gz that this compression made, and never anybody else's.
+fn undo(files: LogFiles, compression: Compression) {
+  if has_gz(files, compression) { files.folder.remove(files.name_as(compression.number, :gz)) }
+}
