@@ -1,0 +1,222 @@
+// Compression by the real main, when it fails, is killed or has company.
+import file_details
+import io
+import sim
+import unix
+import server/scenarios {
+  CommandResult, becomes_true, check_concurrent, main_host, power_loss, set_disk_fault,
+  start_command, write_file,
+}
+import ./scenes { kill_run_at, listing, rotate, says, set_policy, with_files }
+
+with scenarios
+
+const compress_all = `"size": 1, "copies": 3, "compress_from": 1`
+
+// More file operations than a run takes to compress one copy.
+const operations = 220
+
+// Runs a scene with these copies, in which the log is empty and its journal is up to date.
+fn with_copies(copies: [Str], scene: fn()) {
+  with_files(`"size": 1, "copies": 3, "compress_from": 9`, copies, () => {
+    write_file("logs/app.log", "")
+    expect rotate() == says([])
+    set_policy(compress_all)
+    scene()
+  })
+}
+
+fn has_no_leftovers() -> Bool {
+  names =
+    main_host().run_function(() => io.list_names("logs/.app.log.rotate") catch e { panic("{e}") })
+  names == ["journal.json"]
+}
+
+// Adds to copy 1 as `>>` would.
+fn add_to_copy(text: Str) {
+  main_host()
+    .run_function(() => io.open_to_write("logs/app.log.1").add(text) catch e { panic("{e}") })
+}
+
+// Starts a run, and kills it once this copy's .gz is beside it.
+fn kill_run_with_both_forms(number: Int) {
+  set_disk_fault(:slow(1s))
+  run = start_command("run policy.json")
+  expect becomes_true(1m, () => listing().count(file => file.starts_with("log.{number}")) == 2)
+  run.signal(:kill)
+  expect run.wait_for_exit(1m) == 137
+  set_disk_fault(:ok)
+}
+
+test "whatever fails, no line is lost and each copy ends up with one form" {
+  set_time_limit(120s)
+  has_exclusive_renames = each(true, false)
+  with_copies(["log.1=a", "log.2=b"], () => {
+    main_host().edit_disk(disk => disk.supports_new_renames = has_exclusive_renames)
+    _ = simulate(rotate)
+    expect_recovery()
+  })
+}
+
+test "whatever fails in a recovery, no line is lost either" {
+  set_time_limit(120s)
+  with_copies(["log.1=a", "log.2=b"], () => {
+    kill_run_with_both_forms(2)
+    _ = simulate(rotate)
+    expect_recovery()
+  })
+}
+
+fn expect_recovery() {
+  expect listing().all(file => file is "log=" | "log.1=a" | "log.1.gz=a" | "log.2=b" | "log.2.gz=b")
+  write_file("logs/app.log", "z")
+  expect rotate().exit_code == 0 and has_no_leftovers()
+  power_loss()
+  expect listing() == ["log=", "log.1.gz=z", "log.2.gz=a", "log.3.gz=b"]
+}
+
+test "wherever a run is killed, lines added since are kept, even if the field is gone" {
+  operation = each(1..=operations)
+  with_copies(["log.1=a"], () => {
+    kill_run_at(operation)
+    is_plain = listing().has("log.1=a")
+    if is_plain { add_to_copy("b") }
+    set_policy(`"size": 1, "copies": 3`)
+    write_file("logs/app.log", "z")
+    expect rotate() == says(["due: its size of 1 byte has reached 1 byte", "rotated"])
+    expect listing() == ["log=", "log.1=z", if is_plain { "log.2=ab" } else { "log.2.gz=a" }]
+    expect has_no_leftovers()
+  })
+}
+
+test "wherever a run is killed, a full disk loses its leftovers and its surplus copies" {
+  operation = each(1..=operations)
+  with_copies(["log.1=a", "log.2.gz=b"], () => {
+    kill_run_at(operation)
+    is_plain = listing().has("log.1=a")
+    set_policy(`"size": 1, "copies": 1`)
+    set_disk_fault(:full, optional: true)
+    expect rotate() == says(["deleted app.log.2.gz"])
+    expect listing() == ["log=", if is_plain { "log.1=a" } else { "log.1.gz=a" }]
+    expect has_no_leftovers()
+  })
+}
+
+// Returns copy 1 if it's left open.
+fn disturb_copy(change: Str) -> io.File? {
+  if change == "open" {
+    return main_host()
+      .run_function(() => io.open_to_write("logs/app.log.1") catch e { panic("{e}") })
+  }
+
+  if change == "add" { add_to_copy("b") } else { write_file("logs/app.log.1", "") }
+  none
+}
+
+test "a copy that's changed or opened at any point before its last check stays plain" {
+  set_time_limit(120s)
+  change = each("add", "cut", "open")
+  operation = each(1..=operations)
+  with_copies(["log.1=a"], () => {
+    (result, paused) = sim.pause_at_file_operation(operation, 1m, rotate, _ => {
+      // It asks three times whether the copy is open.
+      is_in_time = FileInfo.has_writer_in.calls.size is 1 | 2
+      (is_in_time, if is_in_time { disturb_copy(change) } else { none })
+    })
+
+    was_in_time = paused.map(pair => pair.0)
+    if operation == operations { expect was_in_time is none }  // So no operation was left out.
+    if operation == operations / 2 { expect was_in_time == true }
+    if was_in_time == true {
+      expect result == says(["left app.log.1 uncompressed, since it's still being written"])
+      expect listing() == [
+        "log=",
+        match change {
+          "add" => "log.1=ab"
+          "cut" => "log.1="
+          else => "log.1=a"
+        },
+      ]
+      expect has_no_leftovers()
+    }
+
+    var held = paused
+    main_host().run_function(() => { _ = held.take() })
+  })
+}
+
+test "a .gz that the rotator didn't make is never taken for its leftover" {
+  operation = each(1..=operations)
+  with_copies(["log.1=a"], () => {
+    kill_run_at(operation)
+    if not listing().has("log.1=a") { return }
+    write_file("logs/app.log.1.gz", "mine")
+    expect rotate().stderr.contains("app.log.1 and app.log.1.gz")
+    expect listing() == ["log=", "log.1=a", "log.1.gz=mine"]
+  })
+}
+
+test "on a full disk each copy stays plain, with an error that names it" {
+  with_copies(["log.1=a", "log.2=b"], () => {
+    set_disk_fault(:full)
+    result = rotate()
+    expect (result.exit_code, result.stdout) == (1, "")
+    expect result.stderr.lines() is [first, second]
+      and first.contains("can't compress app.log.2: ")
+      and second.contains("can't compress app.log.1: ")
+      and second.ends_with("the disk is full")
+    expect listing() == ["log=", "log.1=a", "log.2=b"] and has_no_leftovers()
+  })
+}
+
+test "a log that failed to rotate isn't compressed" {
+  with_copies(["log.1=a"], () => {
+    write_file("logs/app.log", "z")
+    Disk.write_at.answer_next(:failed(each(:full, :other)))
+    expect rotate().exit_code == 1 and listing() == ["log=z", "log.1=a"]
+  })
+}
+
+test "a copy stays plain if the system can't say whether it's open, and the run goes on" {
+  with_copies(["log.1=a", "log.2=b"], () => {
+    FileInfo.has_writer_in.answer_next(:unknown)
+    expect rotate() == CommandResult {
+      ..says(["compressed app.log.1"]),
+      exit_code: 1,
+      stderr: "rotate: logs/app.log: left app.log.2 uncompressed, since the system can't say "
+        + "whether it's open\n",
+    }
+
+    expect listing() == ["log=", "log.1.gz=a", "log.2=b"]
+  })
+}
+
+test "a copy stays plain if its group can't be kept" {
+  with_files(compress_all, ["log=", "log.1=a"], () => {
+    main_host().run_function(() => {
+      {
+        file_details.chown("logs", 33, 33)
+        file_details.chown("logs/app.log.1", 33, 4)
+        file_details.chmod("logs/app.log.1", 0o640)
+      } catch e {
+        panic("{e}")
+      }
+    })
+
+    main_host().edit_disk(disk => {
+      disk.user = 33
+      disk.group = 33
+    })
+
+    for _ in 0..2 { Process.user.answer_next(33) }
+    expect rotate().stderr
+      .ends_with("can't give a compressed copy the owner, group and mode of app.log.1\n")
+    expect listing() == ["log=", "log.1=a"] and has_no_leftovers()
+  })
+}
+
+test "two runs at once compress a copy once" {
+  with_copies(["log.1=a"], () => {
+    check_concurrent("run policy.json", "run policy.json", busy: ["busy"])
+  })
+}
