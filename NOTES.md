@@ -75,8 +75,8 @@
   still report one. They're reported too if a due log's rotation can't begin, but not if the log is
   missing, busy or left alone for the state of its files, or while its shift is interrupted.
 - An interrupted compression is undone if the plain copy is still there, and neither a run nor a
-  preview mentions it. If either file has been replaced since, the number just has both forms. On a
-  disk with no creation times, a plain copy whose earlier lines have changed counts as replaced.
+  preview mentions it. But the number just has both forms if the `.gz` has been replaced since, or
+  if the plain file lacks the lines that were compressed and isn't known to be the same file.
 - A copy whose owner, mode or times change while it's being compressed counts as still being written.
 - Copies are compressed even if the log is missing, or its signal or a deletion failed. They aren't
   while the journal lists a shift.

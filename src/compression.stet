@@ -8,7 +8,7 @@ import gzip
 import io
 import unix
 import ./due
-import ./journal { Compression, Journal, Record, Unusable }
+import ./journal { Checksum, Compression, Journal, Record, Unusable }
 import ./log_files { Draft, LogFiles, WouldChangeRights, Writers }
 import ./plan { Plan, counts_gz }
 import ./policy { Policy }
@@ -95,8 +95,16 @@ fn write_draft(
   original: unix.Metadata,
 ) -> Compression {
   draft = files.create_draft(drafts, :compressed, files.name_as(number, :plain))
-  gzip.Compressor.new(:gzip)
-    .compress_to(bytes => draft.add(bytes), pack => { plain.read_with(chunk => pack(chunk)) })
+  var contents = Checksum {}
+  gzip.Compressor.new(:gzip).compress_to(
+    bytes => draft.add(bytes),
+    pack => {
+      plain.read_with(chunk => {
+        contents.add(chunk)
+        pack(chunk)
+      })
+    },
+  )
 
   file_details.set_metadata(draft, modified: original.modified)
   draft.sync()
@@ -104,6 +112,7 @@ fn write_draft(
   Compression {
     number,
     plain: log_files.identify(plain, :plain).id,
+    contents,
     gz: packed.id,
     gz_size: packed.size,
   }
@@ -150,9 +159,17 @@ fn settle(files: LogFiles, journal: Journal) {
   journal.save(Record { ..saved, compression: none })
 }
 
-// Whether both of this compression's files are still in the log's folder.
+// Whether this compression's .gz is in the log's folder, and its plain copy is still there too.
 pub fn is_unfinished(files: LogFiles, compression: Compression) -> Bool {
-  files.find_as(compression.number, :plain)?.id == compression.plain and has_gz(files, compression)
+  if not has_gz(files, compression) { return false }
+  found = files.find_as(compression.number, :plain) else return false
+  if found.id == compression.plain and found.id.born is not none { return true }
+
+  // A file that was made after the copy had gone can have both its name and its inode.
+  var start = Checksum {}
+  plain = files.folder.open(files.name_as(compression.number, :plain))
+  plain.read_with(max_bytes: compression.contents.size, chunk => start.add(chunk))
+  start == compression.contents
 }
 
 fn has_gz(files: LogFiles, compression: Compression) -> Bool {

@@ -156,6 +156,26 @@ test "a .gz that the rotator didn't make is never taken for its leftover" {
   })
 }
 
+// The simulated disk keeps no creation times, so this is how a reused inode looks.
+test "a .gz isn't given up for a later file that has its plain copy's name" {
+  later = each("", "z", "za")
+  with_copies(["log.1=a"], () => {
+    kill_run_with_both_forms(1)
+    write_file("logs/app.log.1", later)
+    expect rotate().stderr.contains("app.log.1 and app.log.1.gz")
+    expect listing() == ["log=", "log.1={later}", "log.1.gz=a"]
+  })
+}
+
+test "lines that an editor has added since a kill, by replacing the plain copy, are kept" {
+  with_copies(["log.1=a"], () => {
+    kill_run_with_both_forms(1)
+    main_host().run_function(() => io.save("logs/app.log.1", "ab") catch e { panic("{e}") })
+    expect rotate() == says(["compressed app.log.1"])
+    expect listing() == ["log=", "log.1.gz=ab"]
+  })
+}
+
 test "on a full disk each copy stays plain, with an error that names it" {
   with_copies(["log.1=a", "log.2=b"], () => {
     set_disk_fault(:full)

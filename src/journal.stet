@@ -2,6 +2,7 @@
 //
 // That folder is also the log's lock. Anyone who can read a folder can lock it, so locking the
 // log's own folder would let any user stop rotation.
+import crc
 import file_details
 import io
 import json { Json }
@@ -29,7 +30,14 @@ pub data Record {
 pub data Started { file: FileId, at: Moment }
 
 // The two files that a copy has while it changes form. They're told from a stranger's by these.
-pub data Compression { number: Size, plain: FileId, gz: FileId, gz_size: Int }
+pub data Compression { number: Size, plain: FileId, contents: Checksum, gz: FileId, gz_size: Int }
+
+pub data Checksum { size: Size = 0, crc: u32 = 0 }
+
+pub fn Checksum.add(edit self, bytes: [u8]) {
+  @size += bytes.size
+  @crc = crc.crc32(@crc, bytes)
+}
 
 pub Record is Json { is_saved = true }
 
