@@ -1,7 +1,7 @@
 // What the real main compresses, and what it leaves plain.
 import system
 import server/scenarios { CommandResult, main_host, read_file_bytes, write_file }
-import ./scenes { listing, rotate, says, set_policies, set_policy, while_open, with_files }
+import ./scenes { listing, preview, rotate, says, set_policies, set_policy, while_open, with_files }
 
 with scenarios
 
@@ -22,6 +22,17 @@ test "copies are compressed from the policy's number up, until the field is remo
     expect gzip.decompress(read_file_bytes("logs/app.log.2.gz") else []) == "one\n".bytes
 
     write_file("logs/app.log", "now\n")
+    expect preview() == says([
+      is_due,
+      "would move app.log.3.gz to app.log.4.gz",
+      "would move app.log.2.gz to app.log.3.gz",
+      "would move app.log.1 to app.log.2",
+      "would move app.log to app.log.1",
+      "would create a fresh app.log",
+      "would delete app.log.4.gz",
+      "would compress app.log.2",
+    ])
+
     set_policy(`"size": 1, "copies": 3`)
     expect rotate() == says([is_due, "rotated", "deleted app.log.4.gz"])
     expect listing() == ["log=", "log.1=now\n", "log.2=new\n", "log.3.gz=one\n"]
@@ -119,6 +130,20 @@ test "a surplus copy that's kept is passed over" {
   with_files(`"size": 1, "copies": 1, "compress_from": 1`, ["log=", "log.1=a", "log.2=b"], () => {
     while_open(2, () => {
       expect rotate() == says(["kept app.log.2, which is open for writing", "compressed app.log.1"])
+    })
+  })
+}
+
+test "a preview says which copies would stay plain, by the numbers that they'll have" {
+  with_files(compress_all, ["log=new\n", "log.1=b", "log.2=c"], () => {
+    while_open(1, () => {
+      FileInfo.has_writer_in.answer_next(:unknown)
+      forecast = says([
+        "would leave app.log.3 uncompressed, since the system can't say whether it's open",
+        "would leave app.log.2 uncompressed while it's open for writing",
+        "would compress app.log.1",
+      ])
+      expect preview().stdout.ends_with(forecast.stdout)
     })
   })
 }

@@ -7,7 +7,7 @@ import server/scenarios {
   CommandResult, becomes_true, check_concurrent, main_host, power_loss, set_disk_fault,
   start_command, write_file,
 }
-import ./scenes { kill_run_at, listing, rotate, says, set_policy, with_files }
+import ./scenes { kill_run_at, listing, preview, rotate, says, set_policy, with_files }
 
 with scenarios
 
@@ -86,6 +86,17 @@ test "wherever a run is killed, lines added since are kept, even if the field is
     expect rotate() == says(["due: its size of 1 byte has reached 1 byte", "rotated"])
     expect listing() == ["log=", "log.1=z", if is_plain { "log.2=ab" } else { "log.2.gz=a" }]
     expect has_no_leftovers()
+  })
+}
+
+test "wherever a run is killed, a preview counts the copy once and changes nothing" {
+  operation = each(1..=operations)
+  with_copies(["log.1=a"], () => {
+    kill_run_at(operation)
+    before = listing()
+    var lines: List<Str> = ["not due: it's empty"]
+    if before.has("log.1=a") { lines.push("would compress app.log.1") }
+    expect preview() == says(lines) and listing() == before
   })
 }
 
@@ -235,8 +246,9 @@ test "a copy stays plain if its group can't be kept" {
   })
 }
 
-test "two runs at once compress a copy once" {
+test "two commands at once act as if one ran after the other" {
+  second = each("run", "preview")
   with_copies(["log.1=a"], () => {
-    check_concurrent("run policy.json", "run policy.json", busy: ["busy"])
+    check_concurrent("run policy.json", "{second} policy.json", busy: ["busy"])
   })
 }

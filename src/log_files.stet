@@ -10,6 +10,8 @@ pub program_only type LogFiles {
   pub readonly name: Text,
   // Whether a name such as app.log.3.gz is a copy's.
   pub counts_gz: Bool = false,
+  // The number whose .gz a preview overlooks, since a run would begin by removing it.
+  pub leftover_gz: Size? = none,
 }
 
 pub table Form | ending: Str {
@@ -31,7 +33,8 @@ pub fn LogFiles.name_as(self, number: Int, form: Form) -> Text {
 pub fn LogFiles.form_at(self, number: Int) -> Form {
   claim if not @counts_gz { succeeds and result is :plain }
 
-  if @counts_gz and number > 0 and @folder.exists(@name_as(number, :gz)) { :gz } else { :plain }
+  if not @counts_gz or number == 0 or @leftover_gz == number { return :plain }
+  if @folder.exists(@name_as(number, :gz)) { :gz } else { :plain }
 }
 
 pub fn LogFiles.name_at(self, number: Int) -> Text { @name_as(number, @form_at(number)) }

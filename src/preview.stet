@@ -1,9 +1,10 @@
 // Explains what a run would do.
 import io
 import unix
+import ./compression
 import ./expiry { Surplus }
 import ./journal { Journal, Record }
-import ./log_files { LogFiles, Writers }
+import ./log_files { LogFiles }
 import ./plan { Plan, counts_gz }
 import ./policy { Policy }
 import ./shift { FileId }
@@ -32,6 +33,11 @@ pub fn preview(log: Policy) -> List<Text> {
 }
 
 fn describe(log: Policy, edit files: LogFiles, record: Record) -> List<Text> {
+  files.leftover_gz = none
+  if record.compression is some(last) and compression.is_unfinished(files, last) {
+    files.leftover_gz = last.number
+  }
+
   files.counts_gz = counts_gz(log, files, record)
   plan = Plan.make(log, files, record, Clock.now())
   var lines: List<Text> = [plan.explain(files)]
@@ -57,6 +63,12 @@ fn describe(log: Policy, edit files: LogFiles, record: Record) -> List<Text> {
   }
 
   for extra in reverse plan.surplus { lines.push(describe_deletion(files, extra)) }
+  if files.counts_gz {
+    for number in plan.numbers_to_compress(log) {
+      if describe_compression(files, plan, number) is some(line) { lines.push(line) }
+    }
+  }
+
   lines
 }
 
@@ -75,16 +87,28 @@ fn describe_signal(writer: Writer, files: LogFiles, old_logs: OldLogs) -> Text {
 }
 
 fn describe_deletion(files: LogFiles, extra: Surplus) -> Text {
-  (name, writers) = foresee(files, extra.number, extra.file)
-  match writers {
+  current = current_number(files, extra.number, extra.file)
+  name = files.name_as(extra.number, files.form_at(current))
+  match files.writers(current) {
     :nobody => "would delete {name}"
     :somebody => "would keep {name} while it's open for writing"
     :unknown => "would keep {name}, since the system can't say whether it's open"
   }
 }
 
-// Returns the name of the file that will have this number after the shift, and who has it open now.
-fn foresee(files: LogFiles, number: Int, file: FileId) -> (Text, Writers) {
-  current = if files.find(number)?.id == file { number } else { number - 1 }
-  (files.name_as(number, files.form_at(current)), files.writers(current))
+// Returns none if the copy is compressed already.
+fn describe_compression(files: LogFiles, plan: Plan, number: Size) -> Text? {
+  current = current_number(files, number, plan.slots[number])
+  if files.form_at(current) is :gz { return none }
+  name = files.name_as(number, :plain)
+  match files.writers(current) {
+    :nobody => "would compress {name}"
+    :somebody => "would leave {name} uncompressed while it's open for writing"
+    :unknown => "would leave {name} uncompressed, since the system can't say whether it's open"
+  }
+}
+
+// Returns the number that this file has now, given the one that it will have after the shift.
+fn current_number(files: LogFiles, number: Int, file: FileId?) -> Int {
+  if files.find(number)?.id == file { number } else { number - 1 }
 }
