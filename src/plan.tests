@@ -1,7 +1,7 @@
 // Compares the real main with a plain list of files, over generated histories.
 import io
 import server/scenarios { main_host, remove_file, write_file }
-import ./scenes { kill_run_at, log_contents, path_at, preview, rotate, set_policy, with_log }
+import ./scenes { kill_run_at, listing, preview, rotate, set_policy, with_log }
 
 with scenarios
 
@@ -11,6 +11,7 @@ type Operation = Int where 1 <= it <= 160
 type Action =
   | write_and_rotate(kills: Kills)  // Runs are killed at these file operations, and one finishes.
   | keep(Few)
+  | compress_from(Few)  // 0 takes the field out of the policy.
   | remove_copy(Few)
   | hold_copy(Few)
   | release
@@ -18,23 +19,46 @@ type Action =
 type Kills = List<Operation> where it.size <= 2
 type Actions = List<Action> where it.size <= 10
 
-// `files` are the contents at each number, or "-". `held` is that of the copy that's open.
-data Model { files: List<Text>, copies: Int, held: Text? = none }
+// `files` are the contents at each number, or "-". `held` is that of the copy that's open, and
+// `compressed` are those of the copies that have been compressed.
+data Model {
+  files: List<Text>,
+  copies: Int,
+  compress_from: Int = 0,
+  held: Text? = none,
+  compressed: Set<Text> = Set(),
+}
 
 fn Model.rotate(edit self) {
   if @files.find("-") is some(gap) { _ = @files.remove(gap) }
   @files.insert(0, "")
 
   var kept = 0
-  for edit file in @files[1..] {
-    if file == "-" { continue }
+  for number, edit file in @files {
+    if number == 0 or file == "-" { continue }
     kept += 1
-    if kept > @copies and @held != file { file = "-" }
+    if @held == file { continue }
+    if kept > @copies { file = "-" } else if 0 < @compress_from <= number { @compressed.add(file) }
   }
 }
 
-fn Model.contents(self) -> List<Text> {
-  copy @files[..(@files.find_last_where(file => file != "-") else 0) + 1]
+fn Model.policy(self) -> Text {
+  field = if @compress_from == 0 { "" } else { ", \"compress_from\": {@compress_from}" }
+  "\"size\": 1, \"copies\": {@copies}{field}"
+}
+
+fn Model.name_at(self, number: Int) -> Text {
+  if number == 0 { return "log" }
+  if @compressed.has(@files[number]) { "log.{number}.gz" } else { "log.{number}" }
+}
+
+fn Model.listing(self) -> List<Text> {
+  var listed = List<Text>()
+  for number, file in @files {
+    if file != "-" { listed.push("{@name_at(number)}={file}") }
+  }
+
+  listed
 }
 
 // Returns the names that a command's output puts after these words.
@@ -52,25 +76,36 @@ test "the files agree with a plain list, however runs are killed" (actions: Acti
         :write_and_rotate(kills) => {
           write_file("logs/app.log", "{turn}")
           model.files[0] = "{turn}"
-          for operation in kills { kill_run_at(operation) }
+
+          // A run that compresses takes several times as many operations.
+          stride = if model.compress_from == 0 { 1 } else { 4 }
+          for operation in kills { kill_run_at(operation * stride) }
           foretold = preview()
           result = rotate()
           expect (foretold.exit_code, result.exit_code) == (0, 0)
           expect names_after("would delete", foretold.stdout)
             == names_after("deleted", result.stdout)
+          expect names_after("would compress", foretold.stdout)
+            == names_after(": compressed", result.stdout)
           model.rotate()
         }
         :keep(copies) => {
-          set_policy("\"size\": 1, \"copies\": {copies}")
           model.copies = copies
+          set_policy(model.policy())
+        }
+        :compress_from(number) => {
+          model.compress_from = number
+          set_policy(model.policy())
         }
         :remove_copy(index) => if (model.files.get(index + 1) else "-") != "-" {
-          remove_file(path_at(index + 1).display())
+          remove_file("logs/app.{model.name_at(index + 1)}")
           model.files[index + 1] = "-"
         }
         :hold_copy(index) => if model.files.get(index + 1) is some(file) and file != "-" {
           main_host().run_function(() => {
-            open_file = io.open_to_write(path_at(index + 1)) catch e { panic("{e}") }
+            open_file = io.open_to_write("logs/app.{model.name_at(index + 1)}") catch e {
+              panic("{e}")
+            }
           })
 
           model.held = file
@@ -81,7 +116,7 @@ test "the files agree with a plain list, however runs are killed" (actions: Acti
         }
       }
 
-      expect log_contents() == model.contents()
+      expect listing().sorted() == model.listing().sorted()
     }
   })
 }
