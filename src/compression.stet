@@ -16,6 +16,16 @@ import ./report { Report }
 
 // Compresses the copies that this log's policy asks for, while it holds that log's lock.
 pub fn run(log: Policy, edit report: Report) {
+  // Only the copies that the policy asks for are compressed, and never during a shift, which knows
+  // each file by its inode.
+  claim before compress(_, _, number) {
+    log.compress_from is some(first)
+      and number >= first
+      and last Plan.make(_, _, record, _) returned _
+      and record.shift is none
+      and Journal.load returned record
+  }
+
   var files = LogFiles.new(io.Folder.open_to_edit(log.folder), log.name)
   journal = Journal.open_to_edit(files)
 
@@ -60,6 +70,34 @@ fn compress_and_report(files: LogFiles, journal: Journal, number: Size, edit rep
 // Replaces a plain copy with its .gz if nobody is writing to it, and returns who is. However it
 // ends, `settle` has to follow.
 fn compress(files: LogFiles, journal: Journal, number: Size) -> Writers {
+  // A .gz gets its name only once it's whole and synced, and the journal can explain it.
+  claim before io.Folder.rename_new(_, from, to, durable, _) {
+    (from == Draft.compressed.name and to == files.name_as(number, :gz) and durable)
+      and last write_draft returned written
+      and written.number == number
+      and last Journal.save(_, record) returned _
+      and record.compression == written
+      and record.counts_gz
+  }
+
+  // The plain copy goes only after that, and is compared with how it was before it was read.
+  claim before remove_if_untouched(_, removed, compared) {
+    removed == files.name_as(number, :plain)
+      and io.Folder.rename_new returned _
+      and last write_draft(_, _, _, _, before_reading) returned _
+      and compared == before_reading
+  }
+
+  // It never removes both forms.
+  claim before undo(_, _) {
+    last remove_if_untouched returned found and found is not :nobody
+  }
+
+  claim before Journal.save(_, record) {
+    last Journal.load returned loaded
+      and record == Record { ..loaded, counts_gz: true, compression: record.compression }
+  }
+
   name = files.name_as(number, :plain)
   plain = files.folder.open(name)
   original = file_details.metadata_of(plain)
@@ -94,6 +132,16 @@ fn write_draft(
   plain: io.File,
   original: unix.Metadata,
 ) -> Compression {
+  claim never uses files except [
+    files.read,
+    LogFiles.create_draft,
+    io.File.add,
+    file_details.set_metadata,
+    io.File.sync,
+  ]
+  claim before io.File.add(_, _) { io.File.sync never called }
+  claim if succeeds { io.File.sync returned _ and result.number == number }
+
   draft = files.create_draft(drafts, :compressed, files.name_as(number, :plain))
   var contents = Checksum {}
   gzip.Compressor.new(:gzip).compress_to(
@@ -132,6 +180,19 @@ fn is_unchanged(a: unix.Metadata, b: unix.Metadata) -> Bool {
 }
 
 fn remove_if_untouched(files: LogFiles, name: Str, original: unix.Metadata) -> Writers {
+  claim never uses files except [files.read, io.Folder.remove]
+
+  // Nobody has it open for writing, and it's still the same file, with the same size and times.
+  claim before io.Folder.remove(_, removed, _) {
+    removed == name
+      and last io.Folder.is_open_for_writing(_, name) returned some(false)
+      and last file_details.metadata_in(_, name) returned some(now)
+      and (now.inode, now.size) == (original.inode, original.size)
+      and (now.modified, now.changed) == (original.modified, original.changed)
+  }
+
+  claim if succeeds { (result is :nobody) == (io.Folder.remove called) }
+
   writers = writers_since(files, name, original)
   if writers is :nobody { files.folder.remove(name) }
   writers
@@ -145,6 +206,21 @@ pub fn recover(files: LogFiles, journal: Journal) {
 
 // Undoes the last compression if it didn't finish, and takes it out of the journal.
 fn settle(files: LogFiles, journal: Journal) {
+  // A .gz is given up only if the journal lists it, and its plain copy has just been found.
+  claim before undo(_, undone) {
+    last Journal.load returned loaded
+      and loaded.compression == undone
+      and last is_unfinished(_, undone) returned true
+  }
+
+  // The journal forgets a compression only once it can't have left two forms, and forgets no more.
+  claim before Journal.save(_, record) {
+    last Journal.load returned loaded
+      and record == Record { ..loaded, compression: none }
+      and (loaded.compression is none or is_unfinished returned false or undo returned _)
+      and io.Folder.sync returned _
+  }
+
   saved = journal.load()
   if saved.compression is none and not journal.folder.exists(Draft.compressed.name) { return }
   log_files.discard_draft(journal.folder, :compressed)
@@ -161,6 +237,10 @@ fn settle(files: LogFiles, journal: Journal) {
 
 // Whether this compression's .gz is in the log's folder, and its plain copy is still there too.
 pub fn is_unfinished(files: LogFiles, compression: Compression) -> Bool {
+  claim if succeeds and result {
+    LogFiles.find_as(_, compression.number, :plain) returned some(_)
+  }
+
   if not has_gz(files, compression) { return false }
   found = files.find_as(compression.number, :plain) else return false
   if found.id == compression.plain and found.id.born is not none { return true }
@@ -179,5 +259,12 @@ fn has_gz(files: LogFiles, compression: Compression) -> Bool {
 
 // Removes the .gz that this compression made, and never anybody else's.
 fn undo(files: LogFiles, compression: Compression) {
+  claim never uses files except [files.read, io.Folder.remove]
+  claim before io.Folder.remove(_, name, _) {
+    name == files.name_as(compression.number, :gz)
+      and last LogFiles.find_as(_, compression.number, :gz) returned some(found)
+      and found.id == compression.gz
+  }
+
   if has_gz(files, compression) { files.folder.remove(files.name_as(compression.number, :gz)) }
 }

@@ -89,6 +89,13 @@ pub data BothForms { reason: Text }
 pub fn LogFiles.survey(self, through: Int) -> List<FileId?> {
   claim if succeeds { result.size > through and result.last() == some(none) }
 
+  // No number in the set has both forms.
+  claim if succeeds {
+    after LogFiles.find(_, number) returned file {
+      file?.form != :gz or io.Folder.exists(_, @name_as(number, :plain)) returned false
+    }
+  }
+
   var slots = List<FileId?>()
   loop {
     found = @find(slots.size)

@@ -61,6 +61,9 @@ claim never uses log_files.LogFiles.delete_if_closed except [
 claim never uses writer.Writer.ask_to_reopen except [rotation.follow_plan]
 claim never uses rotation.follow_plan except [rotation.run]
 claim never uses rotation.make_room except [rotation.run]
+claim never uses compression.compress except [compression.run]
+claim never uses compression.remove_if_untouched except [compression.compress]
+claim never uses compression.undo except [compression.compress, compression.settle]
 
 // Nor can any get around `handle`, which claims that a preview isn't a run.
 claim never uses rotation.run except [handle]

@@ -114,6 +114,8 @@ pub fn Plan.needs_fresh_log(self) -> Bool { @shift is not none and @slots is [no
 // Returns the numbers of the copies that should be compressed, highest first, as they'll be after
 // the shift. Some may be compressed already.
 pub fn Plan.numbers_to_compress(self, log: Policy) -> List<Size> {
+  claim every number in result { log.compress_from is some(lowest) and number >= lowest }
+
   first = log.compress_from else return []
   end = @surplus.first()?.number else @slots.size
   var numbers = List<Size>()

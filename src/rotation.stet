@@ -20,6 +20,9 @@ pub fn run(log: Policy, edit report: Report) {
 
   claim before make_room(policy, _, _, _) { policy.copies == log.copies }
 
+  // Nothing is shifted or deleted before an interrupted compression has been dealt with.
+  claim before follow_plan(_, _, _, _) { compression.recover returned _ }
+
   // A rotation that fails is reported, even once room has been made.
   claim if succeeds { follow_plan returned _ or not report.problems.is_empty() }
 
