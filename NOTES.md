@@ -2,10 +2,7 @@
 
 ## Open questions about the spec
 
-- **Should a shift that began before `compress_from` was added be completed, if `.gz` files have its
-  numbers?** The ticket leaves a log alone if a number has both forms, but rules 2 and 6 outrank
-  that. So the rotation is completed as it began, ignoring `.gz` files, and the log is then left
-  alone with that error.
+None.
 
 ## Rules that must always hold
 
@@ -23,6 +20,7 @@
     open for writing and all of it is safely on the disk in its `.gz`.
 12. No copy is counted or shifted twice because it has had two forms.
 13. A copy's `.gz` name never holds a partial file.
+14. A run sends at most one signal for all the logs that share a writer.
 
 ## Other rules that a user would notice
 
@@ -43,6 +41,8 @@
   before. So `app.log.20270106` and `app.log.20270106.gz` are left alone.
 - A log's journal remembers that it has been run with `compress_from`, even by a run that left it
   alone for the state of its files. A preview doesn't count, nor a run that can't save the journal.
+- A shift that began before `compress_from` was added is completed as it began, ignoring any `.gz`
+  files that have its numbers. If a number then has both forms, the log is left alone.
 - Surplus copies are deleted even if the log isn't due, so lowering `copies` takes effect at once.
   It may be 0. A run that fails to rotate the log or to save its journal deletes nothing, unless it
   failed for lack of space or quota.
@@ -60,6 +60,14 @@
 - After an interruption the writer may be signaled twice. A signal that can't be sent is an error,
   and each later run tries again until it's sent. If the writer stops meanwhile, runs are quiet
   about it, and the next writer gets that signal. Process 1 can't be signaled.
+- A log needs its writer's signal if its turn completed a shift, or found it not due but owed one.
+  A shared signal is sent for those logs even if others that share it were busy or failed.
+- A shared signal is owed from a log's turn until it's sent. So if a run is killed meanwhile, or its
+  output is blocked, another run sends it. Runs that overlap may each send one.
+- A run takes a log's lock again to record that a shared signal is no longer owed. If the log is
+  busy then, or the disk is full, it gives that error after its line, and a later run signals again.
+- A preview looks ahead: if a doubtful pid file's process writes only a later log's copy, the first
+  log that needs the signal still says `would send`, as it would say `sent` in a run.
 - If the pid file is missing or empty, or its process has gone, no signal is sent. If any copy is
   open for writing, or the system can't tell, as on NFS, the writer can't be confirmed stopped. Then
   the signal stays owed, and each run exits with 1.
