@@ -51,7 +51,7 @@ pub fn Writer.ask_to_reopen(self, files: LogFiles, old_logs: OldLogs) -> Recipie
   if @send_signal(process) { return process }
 
   // It has just exited, but may have handed its log on to another process.
-  @confirm_stopped(files, old_logs, "names no running process")
+  @confirm_stopped(files, old_logs, no_process)
   none
 }
 
@@ -78,15 +78,30 @@ spec fn was_beyond_doubt(entry: PidEntry, process: Recipient) -> Bool {
 
 // Returns the process to signal, or none if the writer isn't running.
 pub fn Writer.find(self, files: LogFiles, old_logs: OldLogs) -> Recipient? {
-  var fault = "names no running process"
-  if @read_pid_file() is some(entry) and running_process(entry.pid) is some(process) {
+  fault = match @named_process() {
+    :trusted(process) => return process
     // The real writer's file can be in doubt too, as after a step of the clock, but it has the log.
-    fault = entry.doubt_about(process) else return process
-    if process.writes_to(files, old_logs) { return process }
+    :doubted(process, doubt) => {
+      if process.writes_to(files, old_logs) { return process }
+      doubt
+    }
+    :absent => no_process
   }
 
   @confirm_stopped(files, old_logs, fault)
   none
+}
+
+// Whom a pid file names.
+type Named = trusted(Recipient) | doubted(process: Recipient, doubt: Text) | absent
+
+const no_process = "names no running process"
+
+fn Writer.named_process(self) -> Named {
+  entry = @read_pid_file() else return :absent
+  process = running_process(entry.pid) else return :absent
+  doubt = entry.doubt_about(process) else return :trusted(process)
+  :doubted(process, doubt)
 }
 
 // Says why the file may name a bystander, which the signal could kill, or returns none.
@@ -199,8 +214,11 @@ fn Recipient.writes_to(self, files: LogFiles, old_logs: OldLogs) -> Bool {
       and open_files.has(OpenFile { inode: old_log.id.inode, mount: old_log.mount })
   }
 
-  written = processes.written_by(@pid)
-  for number in old_logs.first..old_logs.end {
+  old_logs.has_any(files, processes.written_by(@pid))
+}
+
+fn OldLogs.has_any(self, files: LogFiles, written: [OpenFile]) -> Bool {
+  for number in @first..@end {
     file = files.find(number) else continue
     if written.has(OpenFile { inode: file.id.inode, mount: file.mount }) { return true }
   }
