@@ -16,6 +16,8 @@ import ./policy { Policy }
 import ./preview
 import ./report { Report }
 import ./rotation
+import ./shared_signal { Waiting }
+import ./sharing { Sharing }
 import ./writer
 
 // These are the only calls that change the disk. The first group can't destroy a file, and each
@@ -48,6 +50,7 @@ claim never uses journal.Journal.save except [
   rotation.take_over_gz,
   rotation.follow_plan,
   rotation.make_room,
+  shared_signal.settle,
 ]
 
 claim never uses log_files.LogFiles.perform except [rotation.follow_plan]
@@ -59,6 +62,8 @@ claim never uses log_files.LogFiles.delete_if_closed except [
 ]
 
 claim never uses writer.Writer.ask_to_reopen except [rotation.follow_plan]
+claim never uses writer.Writer.ask_to_reopen_all except [shared_signal.send]
+claim never uses shared_signal.settle except [shared_signal.send]
 claim never uses rotation.follow_plan except [rotation.run]
 claim never uses rotation.make_room except [rotation.run]
 claim never uses compression.compress except [compression.run]
@@ -72,8 +77,11 @@ claim never uses compression.run except [handle]
 // No lock can hold up the other logs for over 10 seconds.
 claim before io.Folder.lock(_, wait, _) { wait <= 10s }
 
-// This is the only way to signal a process, and it has claims about which one.
-claim never uses ProcessControl except [writer.Writer.ask_to_reopen]
+// These are the only ways to signal a process, and they have claims about which one.
+claim never uses ProcessControl except [
+  writer.Writer.ask_to_reopen,
+  writer.Writer.ask_to_reopen_all,
+]
 
 // Rotates logs by size and age, and completes any rotation that was interrupted.
 data Options { command: Command }
@@ -97,7 +105,7 @@ fn load_policies() -> List<Policy> {
 }
 
 // A run makes one pass over all the logs and then another, so a big copy can't delay a rotation.
-type Pass = rotating | compressing
+type Pass = rotating(shares_writer: Bool) | compressing
 
 // Nothing is printed until this returns, so a slow reader can't hold up a rotation halfway.
 fn handle(command: Command, pass: Pass, log: Policy) -> Report {
@@ -107,7 +115,7 @@ fn handle(command: Command, pass: Pass, log: Policy) -> Report {
   var report = Report {}
   {
     match command {
-      :run(_) if pass is :rotating => rotation.run(log, edit report)
+      :run(_) if pass is :rotating(shares_writer) => rotation.run(log, shares_writer, edit report)
       :run(_) => compression.run(log, edit report)
       :preview(_) => report.lines = preview.preview(log)
     }
@@ -127,10 +135,46 @@ fn complain(exit_code: u8, subject: Str, reason: Str) -> u8 {
 }
 
 // Prints a log's report, and returns the exit code that it calls for.
-fn print_report(log: Policy, report: Report) -> u8 {
+fn print_report(path: Str, report: Report) -> u8 {
   var exit_code: u8 = 0
-  for line in report.lines { Console.line(system.unquoted_line("{log.path}: {line}")) }
-  for problem in report.problems { exit_code = complain(1, log.path, problem) }
+  for line in report.lines { Console.line(system.unquoted_line("{path}: {line}")) }
+  for problem in report.problems { exit_code = complain(1, path, problem) }
+  exit_code
+}
+
+// Sends a shared signal, and prints the reports of the logs that were waiting for it.
+fn signal_and_print(shared: writer.Writer, logs: [Waiting]) -> u8 {
+  var exit_code: u8 = 0
+  for at, report in shared_signal.send(shared, logs) {
+    exit_code = max(exit_code, print_report(logs[at].path, report))
+  }
+
+  exit_code
+}
+
+// Returns the exit code. One log's trouble doesn't hold up the others.
+fn handle_all(command: Command, policies: [Policy]) -> u8 {
+  sharing = Sharing.new(policies)
+  var exit_code: u8 = 0, to_compress = List<Policy>()
+  var waiting_for_turn = Map<Size, List<Waiting>>()
+  for turn, log in policies {
+    last_turn = sharing.last_turn(log)
+    report = handle(command, :rotating(last_turn is not none), log)
+    exit_code = max(exit_code, print_report(log.path, report))
+    if report.is_past_rotation and log.compress_from is not none { to_compress.push(log) }
+
+    if last_turn is some(last) and log.writer is some(shared) {
+      if report.waiting is some(waiting) { waiting_for_turn.get_or_insert(last, []).push(waiting) }
+      if turn == last and waiting_for_turn.get(turn) is some(logs) {
+        exit_code = max(exit_code, signal_and_print(shared, logs))
+      }
+    }
+  }
+
+  for log in to_compress {
+    exit_code = max(exit_code, print_report(log.path, handle(command, :compressing, log)))
+  }
+
   exit_code
 }
 
@@ -143,17 +187,5 @@ fn main() -> u8 {
     }
   }
 
-  // One log's trouble doesn't hold up the others.
-  var exit_code: u8 = 0, to_compress = List<Policy>()
-  for log in policies {
-    report = handle(command, :rotating, log)
-    exit_code = max(exit_code, print_report(log, report))
-    if report.is_past_rotation and log.compress_from is not none { to_compress.push(log) }
-  }
-
-  for log in to_compress {
-    exit_code = max(exit_code, print_report(log, handle(command, :compressing, log)))
-  }
-
-  exit_code
+  handle_all(command, policies)
 }

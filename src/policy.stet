@@ -95,7 +95,7 @@ pub fn read(file: cli.File) -> List<Policy> {
   for entry in entries {
     (folder, name) = split_path(entry.path)
     writer: Writer? = if entry.pid_file is some(pid_file) {
-      Writer { pid_file: pid_file_at(place(home, pid_file)), signal: entry.signal?.kind else :hup }
+      Writer { pid_file: pid_file_at(home, pid_file), signal: entry.signal?.kind else :hup }
     } else {
       none
     }
@@ -131,7 +131,10 @@ fn folder_at(name: Str) -> Path {
 }
 
 // The writer decides what's at this name, so a bad one mustn't get the whole policy refused.
-fn pid_file_at(name: Str) -> PidFile { PidFile { name, path: Path.read(name) } }
+fn pid_file_at(home: Str, spelling: Str) -> PidFile {
+  name = place(home, spelling)
+  PidFile { spelling, name, path: Path.read(name) }
+}
 
 // Fails if two policies govern one file, however its folder is spelled, since the stricter would
 // delete what the other keeps.

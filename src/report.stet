@@ -1,7 +1,11 @@
+import ./shared_signal { Waiting }
+
 // What a command has to say about one log. Any problem makes the exit code 1.
 pub data Report {
   lines: List<Text> = [],
   problems: List<Text> = [],
   // A run has rotated the log or found no need to, so its copies may be compressed.
   is_past_rotation: Bool = false,
+  // The log needs a signal that it shares with others.
+  waiting: Waiting? = none,
 }

@@ -8,12 +8,14 @@ import ./log_files { LogFiles }
 import ./plan { Plan, counts_gz }
 import ./policy { Policy }
 import ./report { Report }
-import ./writer { OldLogs, Unreachable, Writer }
+import ./shared_signal { Waiting }
+import ./writer { Copies, OldLogs, Unreachable, Writer }
 
 // Does all that a run has to for one log before it compresses any, while it holds that log's lock.
-pub fn run(log: Policy, edit report: Report) {
+// If the log shares its writer, any signal is left to the caller.
+pub fn run(log: Policy, shares_writer: Bool, edit report: Report) {
   claim follow_plan.calls.size <= 1
-  claim before follow_plan(policy, _, _, _) {
+  claim before follow_plan(policy, _, _, _, _) {
     (policy.copies, policy.limits, policy.writer is none)
       == (log.copies, log.limits, log.writer is none)
   }
@@ -21,7 +23,7 @@ pub fn run(log: Policy, edit report: Report) {
   claim before make_room(policy, _, _, _) { policy.copies == log.copies }
 
   // Nothing is shifted or deleted before an interrupted compression has been dealt with.
-  claim before follow_plan(_, _, _, _) { compression.recover returned _ }
+  claim before follow_plan(_, _, _, _, _) { compression.recover returned _ }
 
   // A rotation that fails is reported, even once room has been made.
   claim if succeeds { follow_plan returned _ or not report.problems.is_empty() }
@@ -30,7 +32,7 @@ pub fn run(log: Policy, edit report: Report) {
   journal = Journal.open_to_edit(files)
   compression.recover(files, journal)
   take_over_gz(log, edit files, journal)
-  follow_plan(log, files, journal, edit report) catch io.Error(error) {
+  follow_plan(log, shares_writer, files, journal, edit report) catch io.Error(error) {
     if error.reason is not :full { fail error }
     report.problems.push(error.unquoted())
     make_room(log, files, journal, edit report)
@@ -52,7 +54,13 @@ fn take_over_gz(log: Policy, edit files: LogFiles, journal: Journal) {
 }
 
 // Rotates the log if it's due, or completes its last rotation, and then deletes surplus copies.
-fn follow_plan(log: Policy, files: LogFiles, journal: Journal, edit report: Report) {
+fn follow_plan(
+  log: Policy,
+  shares_writer: Bool,
+  files: LogFiles,
+  journal: Journal,
+  edit report: Report,
+) {
   // It has one plan, which is made from this log's policy and from what the journal held.
   claim Plan.make.calls.size <= 1
   claim before Plan.make(policy, _, record, _) {
@@ -102,10 +110,21 @@ fn follow_plan(log: Policy, files: LogFiles, journal: Journal, edit report: Repo
 
   // A run that gets to its end has completed its shift, and tried any signal that's needed.
   claim if succeeds { last Plan.make returned planned and is_complete(planned) }
-  claim if succeeds and log.writer is not none {
+  claim if succeeds and log.writer is not none and not shares_writer {
     last Plan.make(_, _, loaded, _) returned planned
       and Writer.ask_to_reopen.calls.size
         == if planned.shift is not none or loaded.owes_signal { 1 } else { 0 }
+  }
+
+  // A shared signal is never sent from here. It's handed on exactly if it's needed, and only once
+  // the shift is complete.
+  claim if shares_writer { Writer.ask_to_reopen never called }
+  claim if old report.waiting is none and report.waiting is not none {
+    last Plan.make returned planned and is_complete(planned) and planned.needs_signal
+  }
+
+  claim if succeeds and shares_writer {
+    last Plan.make returned planned and (report.waiting is not none or not planned.needs_signal)
   }
 
   // A signal that fails is reported.
@@ -139,10 +158,25 @@ fn follow_plan(log: Policy, files: LogFiles, journal: Journal, edit report: Repo
 
   report.is_past_rotation = true
 
-  // The shift stays in the journal until this has been tried, so a kill can't lose the signal.
+  // This comes before anything else can fail, since the writer has to reopen its log regardless.
+  if shares_writer and plan.needs_signal {
+    report.waiting = Waiting {
+      path: log.path,
+      copies: Copies {
+        folder: log.folder,
+        name: log.name,
+        counts_gz: files.counts_gz,
+        old_logs: OldLogs { first: 1, end: plan.slots.size },
+      },
+      was_rotated: plan.shift is not none,
+      is_overdue: saved.owes_signal,
+    }
+  }
+
+  // The shift stays in the journal until the signal is tried or owed, so a kill can't lose it.
   owes_signal = plan.needs_signal
     and log.writer is some(process)
-    and not signal(process, files, plan, saved.owes_signal, edit report)
+    and (shares_writer or not signal(process, files, plan, saved.owes_signal, edit report))
   record = Record {
     ..saved,
     shift: none,
@@ -153,6 +187,7 @@ fn follow_plan(log: Policy, files: LogFiles, journal: Journal, edit report: Repo
   }
 
   if record != saved { journal.save(record) }
+  if edit report.waiting is some(waiting) { waiting.record = record }
   for extra in reverse plan.surplus { delete(files, extra, edit report) }
 }
 

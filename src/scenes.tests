@@ -22,8 +22,18 @@ pub fn set_policy(policy: Str) { set_policies(["logs/app.log"], policy) }
 
 // Gives each of these logs the same policy.
 pub fn set_policies(paths: [Str], policy: Str) {
-  entries = paths.map(path => "\{\"path\": \"{path}\", {policy}}")
+  set_entries(paths.map(path => "\{\"path\": \"{path}\", {policy}}"))
+}
+
+// The policy's entry for the log of this name in logs/.
+pub fn entry(name: Str, fields: Str) -> Text { "\{\"path\": \"logs/{name}\", {fields}}" }
+
+pub fn set_entries(entries: [Text]) {
   write_file("policy.json", "\{\"logs\": [{entries.join(", ")}]}")
+}
+
+pub fn fill_logs(names: [Str]) {
+  for name in names { write_file("logs/{name}", "new\n") }
 }
 
 pub fn path_at(number: Int) -> Path {
@@ -61,6 +71,11 @@ pub fn preview() -> CommandResult { run_command("preview policy.json") }
 // What a command returns if it succeeds and says these things about the log.
 pub fn says(lines: [Str]) -> CommandResult {
   CommandResult { stdout: lines.map(line => "logs/app.log: {line}\n").join("") }
+}
+
+// Like `says`, but each line begins with the name of its own log.
+pub fn prints(lines: [Text]) -> CommandResult {
+  CommandResult { stdout: lines.map(line => "logs/{line}\n").join("") }
 }
 
 // Runs `scene` while the file that has this number now is open for writing.

@@ -7,8 +7,14 @@ import ./log_files { LogFiles }
 
 pub data Writer { pid_file: PidFile, signal: unix.SignalKind }
 
-// `path` is none if the runtime won't give access to that name, as when it's a link to the policy.
-pub data PidFile { name: Text, path: Path? }
+// `spelling` is as the policy has it, and `name` is that from the working folder. `path` is none if
+// the runtime won't give access to that name, as when it's a link to the policy.
+pub data PidFile { spelling: Text, name: Text, path: Path? }
+
+// Logs share a writer if they agree on this.
+pub data WriterId { pid_file: Text, signal: unix.SignalKind }
+
+pub fn Writer.id(self) -> WriterId { WriterId { pid_file: @pid_file.spelling, signal: @signal } }
 
 // The pid that a pid file holds, and what the disk says of that file. `is_link` is about its name,
 // and the rest is about the file that the name leads to.
@@ -24,6 +30,16 @@ pub type Pid = Int where 1 < it <= 0x7fff_ffff
 // The numbers, `first..end`, of the files that a writer has to let go of. That's every copy and not
 // just the newest, since a writer that has missed a signal stays on its file as that's shifted.
 pub data OldLogs { first: Size, end: Size }
+
+// Where to find a log's copies again after its turn. Keeping each log's folder open instead would
+// limit how many can share a writer.
+pub data Copies { folder: Path, name: Text, counts_gz: Bool, old_logs: OldLogs }
+
+pub fn Copies.open(self) -> LogFiles {
+  var files = LogFiles.new(io.Folder.open_to_edit(@folder), @name)
+  files.counts_gz = @counts_gz
+  files
+}
 
 pub data Unreachable { reason: Text }
 
@@ -53,6 +69,24 @@ pub fn Writer.ask_to_reopen(self, files: LogFiles, old_logs: OldLogs) -> Recipie
   // It has just exited, but may have handed its log on to another process.
   @confirm_stopped(files, old_logs, no_process)
   none
+}
+
+// What became of a shared signal. `fault` is what's wrong with the pid file.
+pub type Outcome = sent(Recipient) | withheld(fault: Text)
+
+// Signals the writer once for all these logs. If that's withheld, each has to `confirm_stopped`.
+pub fn Writer.ask_to_reopen_all(self, logs: [Copies]) -> Outcome {
+  process = match @named_process() {
+    :trusted(named) => named
+    :doubted(named, doubt) => if named.writes_to_any(logs) {
+      named
+    } else {
+      return :withheld(doubt)
+    }
+    :absent => return :withheld(no_process)
+  }
+
+  if @send_signal(process) { :sent(process) } else { :withheld(no_process) }
 }
 
 pub spec fn were_found_closed(old_logs: OldLogs) -> Bool {
@@ -127,7 +161,7 @@ fn PidEntry.doubt_about(self, process: Recipient) -> Text? {
 }
 
 // Fails unless all the old logs are known to be closed. `fault` is what's wrong with the pid file.
-fn Writer.confirm_stopped(self, files: LogFiles, old_logs: OldLogs, fault: Str) {
+pub fn Writer.confirm_stopped(self, files: LogFiles, old_logs: OldLogs, fault: Str) {
   claim if succeeds { were_found_closed(old_logs) }
 
   for number in old_logs.first..old_logs.end {
@@ -215,6 +249,17 @@ fn Recipient.writes_to(self, files: LogFiles, old_logs: OldLogs) -> Bool {
   }
 
   old_logs.has_any(files, processes.written_by(@pid))
+}
+
+fn Recipient.writes_to_any(self, logs: [Copies]) -> Bool {
+  written = processes.written_by(@pid)
+  for log in logs {
+    // Copies that can't be examined show nothing, and mustn't cost the other logs their signal.
+    is_written = log.old_logs.has_any(log.open(), written) catch _ { continue }
+    if is_written { return true }
+  }
+
+  false
 }
 
 fn OldLogs.has_any(self, files: LogFiles, written: [OpenFile]) -> Bool {

@@ -1,0 +1,71 @@
+// Sends one signal for all the logs that share a writer.
+//
+// Each log's turn saves the signal as owed, and lets go of its lock. So a kill can't lose the
+// signal, and a run never holds one log's lock while it waits for another's.
+import io
+import ./journal { Journal, Record, Unusable }
+import ./report { Report }
+import ./writer { Copies, Outcome, Unreachable, Writer }
+
+// A log that has had its turn, and needs the signal.
+pub data Waiting {
+  path: Text,
+  copies: Copies,
+  was_rotated: Bool,
+  // The signal was owed already, before this run.
+  is_overdue: Bool,
+  // The journal as the turn left it, or none if the turn failed before that was saved.
+  record: Record? = none,
+}
+
+// Signals the writer, and returns a report for each of these logs.
+pub fn send(writer: Writer, logs: [Waiting]) -> List<Report> {
+  outcome = writer.ask_to_reopen_all(logs.map(log => log.copies)) catch e {
+    reason = match e {
+      io.Error(error) => error.unquoted()
+      Unreachable(unreachable) => unreachable.reason
+    }
+
+    return List.filled(logs.size, Report { problems: [reason] })
+  }
+
+  var reports = List<Report>()
+  for log in logs {
+    var report = Report {}
+    settle(writer, outcome, log, reports.is_empty(), edit report) catch e {
+      report.problems.push(match e {
+        io.Error(error) => error.unquoted()
+        Unreachable { reason } | Unusable { reason } => reason
+      })
+    }
+
+    reports.push(report)
+  }
+
+  reports
+}
+
+// Reports what the outcome means for one log, and records it if the signal is no longer owed.
+fn settle(writer: Writer, outcome: Outcome, log: Waiting, is_first: Bool, edit report: Report) {
+  match outcome {
+    :sent(process) => {
+      verb = if is_first { "sent" } else { "shared the" }
+      report.lines.push("{verb} {writer.signal_name()} to process {process.pid}")
+    }
+    :withheld(fault) => {
+      writer.confirm_stopped(log.copies.open(), log.copies.old_logs, fault)
+      if log.was_rotated {
+        report.lines.push("sent no signal, since the writer isn't running")
+      }
+
+      // The writer may only seem to have stopped, if its file was moved away since.
+      if log.is_overdue { return }
+    }
+  }
+
+  record = log.record else return
+  journal = Journal.open_to_edit(log.copies.open())
+
+  // Another run may have rotated the log since the signal, and then a new one is owed.
+  if journal.load() == record { journal.save(Record { ..record, owes_signal: false }) }
+}
