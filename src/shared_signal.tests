@@ -1,0 +1,281 @@
+// Runs the real main beside a simulated server, which writes the logs a, b and c.
+import file_details
+import sim
+import sockets
+import unix
+import server/scenarios {
+  CommandResult, HostProcess, main_host, read_file, remove_file, set_disk_fault, start_command,
+  wait, write_file,
+}
+import ./scenes { entry, fill_logs, kill_run_at, prints, rotate, set_entries }
+import ./main
+
+with scenarios
+
+const names: List<Str> = ["a", "b", "c"]
+const fields = `"size": 1, "copies": 9, "pid_file": "web.pid", "signal": "USR1"`
+const no_signal = "sent no signal, since the writer isn't running"
+
+// Holds these logs open, and reopens them at each signal. It prints its pid, and then a line for
+// each signal.
+fn serve(held: Str) -> u8 {
+  sockets.receive_signals([:usr1], signals => {
+    io.write_stdout("{Process.pid()}\n")
+    loop {
+      _logs = held.words().map(name => io.open_to_write("logs/{name}"))
+      if signals.next() is none { break }
+      io.write_stdout("signaled\n")
+    }
+  }) catch e {
+    panic("{e}")
+  }
+
+  0
+}
+
+data Server { process: HostProcess, pid: Text }
+
+// Runs a scene in which the three logs are due, and the server has those in `held` open.
+fn with_server(held: Str, scene: fn(Server)) {
+  scenarios.run(main.main, autostart: false, other_programs: serve, () => {
+    set_entries(names.map(name => entry(name, fields)))
+    fill_logs(names)
+    process = start_command("", program: " {held}")
+    wait(100ms)
+    pid = copy process.stdout().trim()
+    write_file("web.pid", pid)
+    write_file("/proc/{pid}/status", "Uid:\t0\n")
+    scene(Server { process, pid })
+  })
+}
+
+fn Server.signal_count(self) -> Int {
+  wait(100ms)
+  @process.stdout().count("signaled")
+}
+
+// The lines of these logs, if they needed the signal and it was sent.
+fn Server.sent_for(self, logs: [Str]) -> List<Text> {
+  List.filled_by(logs.size, at => {
+    verb = if at == 0 { "sent" } else { "shared the" }
+    "{logs[at]}: {verb} SIGUSR1 to process {@pid}"
+  })
+}
+
+fn rotated(logs: [Str]) -> List<Text> {
+  var lines = List<Text>()
+  for name in logs {
+    lines.push("{name}: due: its size of 4 bytes has reached 1 byte")
+    lines.push("{name}: rotated")
+  }
+
+  lines
+}
+
+fn is_open(name: Str) -> Bool {
+  main_host().run_function(() => io.is_open_for_writing("logs/{name}") catch _ { none }) == true
+}
+
+fn lock(name: Str) -> io.Lock? {
+  main_host().run_function(() => io.lock("logs/.{name}.rotate/") catch e { panic("{e}") })
+}
+
+fn release(edit held: io.Lock?) {
+  main_host().run_function(() => { _ = held.take() })
+}
+
+test "one signal is sent for whichever logs are due, and none if none is" {
+  due = names.filter(_ => each(false, true))
+  with_server("a b c", server => {
+    for name in names {
+      if not due.has(name) { write_file("logs/{name}", "") }
+    }
+
+    expect rotate() == prints(rotated(due) + server.sent_for(due))
+    expect rotate() == prints([])
+    expect server.signal_count() == min(due.size, 1) and names.all(is_open)
+  })
+}
+
+test "two writers whose logs alternate each get their own signal" {
+  with_server("a c", server => {
+    other = `"size": 1, "copies": 9, "pid_file": "db.pid"`
+    set_entries([entry("a", fields), entry("b", other), entry("c", fields), entry("d", other)])
+    fill_logs(["d"])
+    lines = rotated(names) + server.sent_for(["a", "c"]) + rotated(["d"])
+    expect rotate() == prints(lines + ["b: {no_signal}", "d: {no_signal}"])
+  })
+}
+
+test "a log that fails or is busy doesn't cost the others their signal" {
+  (broken, is_busy) = (each(names), each(false, true))
+  with_server("a b c", server => {
+    write_file("logs/.{broken}.rotate/journal.json", "damaged")
+    var held = if is_busy { lock(broken) } else { none }
+    others = names.filter(name => name != broken)
+    result = rotate()
+    release(edit held)
+    expect result.stdout == prints(rotated(others) + server.sent_for(others)).stdout
+    expect (result.exit_code, server.signal_count()) == (1, 1)
+  })
+}
+
+test "if no signal is sent, it stays owed for just the logs that have an open copy" {
+  with_server("b c", server => {
+    remove_file("web.pid")
+    errors = ["b", "c"].map(name => {
+      "rotate: logs/{name}: {name}.1 is open, but web.pid names no running process\n"
+    })
+
+    lines = prints(rotated(names) + ["a: {no_signal}"])
+    expect rotate() == CommandResult { ..lines, exit_code: 1, stderr: errors.join("") }
+    expect rotate() == CommandResult { exit_code: 1, stderr: errors.join("") }
+
+    // It's still owed once the writer's files have left the set.
+    for name in ["b", "c"] { remove_file("logs/{name}.1") }
+    expect rotate() == prints([])
+    write_file("web.pid", server.pid)
+    expect rotate() == prints(server.sent_for(["b", "c"]))
+    expect rotate() == prints([]) and server.signal_count() == 1
+  })
+}
+
+test "a signal that's refused is every log's error, and isn't tried again in that run" {
+  with_server("a b c", server => {
+    ProcessControl.signal_exact.answer_next(:failed(:denied))
+    reason = "can't signal process {server.pid}: access is denied"
+    stderr = names.map(name => "rotate: logs/{name}: {reason}\n").join("")
+    expect rotate() == CommandResult { ..prints(rotated(names)), exit_code: 1, stderr }
+    expect server.signal_count() == 0
+    expect rotate() == prints(server.sent_for(names))
+  })
+}
+
+test "if the process exits just before its signal, each log is judged by its own copies" {
+  with_server("b", server => {
+    ProcessControl.signal_exact.answer_next(:failed(:missing))
+    lines = prints(rotated(names) + ["a: {no_signal}", "c: {no_signal}"])
+    stderr = "rotate: logs/b: b.1 is open, but web.pid names no running process\n"
+    expect rotate() == CommandResult { ..lines, exit_code: 1, stderr }
+    expect rotate() == prints(server.sent_for(["b"]))
+  })
+}
+
+// Makes the pid file doubtful, and has /proc show that the server writes to this file.
+fn Server.put_in_doubt(self, written: Str) {
+  inode = main_host().run_function(() => {
+    file_details.chmod("web.pid", 0o666) catch e { panic("{e}") }
+    (file_details.metadata("logs/{written}", false) catch _ { none })?.inode
+  })
+
+  write_file("/proc/{@pid}/fdinfo/3", "flags:\t01\nino:\t{inode else panic("it exists")}\n")
+}
+
+test "a doubtful process is signaled only if it writes a copy of a log that needs the signal" {
+  held = each(names)
+  due = names.filter(_ => each(false, true))
+  with_server(held, server => {
+    server.put_in_doubt(held)
+    if not due.has(held) {
+      main_host().run_function(() => {
+        io.rename("logs/{held}", "logs/{held}.1") catch e { panic("{e}") }
+      })
+    }
+
+    for name in names {
+      if not due.has(name) { write_file("logs/{name}", "") }
+    }
+
+    lines = if due.has(held) {
+      server.sent_for(due)
+    } else {
+      due.map(name => "{name}: {no_signal}")
+    }
+
+    expect rotate() == prints(rotated(due) + lines)
+    expect server.signal_count() == if due.has(held) { 1 } else { 0 }
+  })
+}
+
+test "wherever a run is killed, the next puts the server on its fresh logs with one signal" {
+  set_time_limit(120s)
+  operation = each(1..=600)
+  with_server("a b c", server => {
+    kill_run_at(operation)
+    earlier = server.signal_count()
+    result = rotate()
+    if operation == 600 { expect result == prints([]) }  // So no operation was left out.
+    expect result.exit_code == 0 and earlier <= 1 and server.signal_count() <= earlier + 1
+    expect names.all(name => is_open(name) and read_file("logs/{name}") == "")
+    expect rotate() == prints([])
+  })
+}
+
+test "whenever the disk fills up, that run signals for the logs that it has rotated" {
+  set_time_limit(120s)
+  operation = each(1..=600)
+  with_server("", server => {
+    (result, filled) = sim.pause_at_file_operation(operation, 1m, rotate, _ => {
+      set_disk_fault(:full, optional: true)
+      true
+    })
+
+    if operation == 600 { expect filled is none }  // So no operation was left out.
+    done = names.filter(name => result.stdout.contains("{name}: rotated"))
+    expect result.stdout.ends_with(prints(server.sent_for(done)).stdout)
+    expect server.signal_count() == min(done.size, 1)
+  })
+}
+
+// Starts a run, and returns once it has sent the signal and is waiting for the first log's lock.
+fn stall_run_after_signal(server: Server) -> (HostProcess, io.Lock?) {
+  write_file("logs/.c.rotate/journal.json", "\{}")
+  var last = lock("c")
+  run = start_command("run policy.json")
+  wait(1s)
+  expect server.signal_count() == 0
+  first = lock("a")
+  release(edit last)
+  wait(1s)
+  expect server.signal_count() == 1
+  (run, first)
+}
+
+test "a run doesn't clear a signal that another run has come to owe since" {
+  with_server("a b c", server => {
+    var (run, held) = stall_run_after_signal(server)
+    set_entries([entry("b", fields), entry("c", fields)])
+    fill_logs(["b"])
+    remove_file("web.pid")
+    expect rotate().exit_code == 1
+    release(edit held)
+    expect run.wait_for_exit(2s) == 0 and not is_open("b")
+
+    write_file("web.pid", server.pid)
+    expect rotate() == prints(server.sent_for(["b"]))
+    expect server.signal_count() == 2 and names.all(is_open)
+  })
+}
+
+test "a log that's busy once the signal has been sent is signaled for again" {
+  with_server("a b c", server => {
+    var (run, held) = stall_run_after_signal(server)
+    expect run.wait_for_exit(10s) == 1
+    expect run.stdout() == prints(rotated(names) + server.sent_for(names)).stdout
+    expect run.stderr() == "rotate: logs/a: it's busy: logs/.a.rotate is still locked after 10s\n"
+    release(edit held)
+    expect rotate() == prints(server.sent_for(["a"]))
+  })
+}
+
+test "runs at once, with the logs in opposite orders, rotate each once and leave nothing owed" {
+  with_server("a b c", server => {
+    write_file("forward.json", read_file("policy.json") else panic("there's a policy"))
+    set_entries(names.reversed().map(name => entry(name, fields)))
+    runs = ["forward", "policy"].map(file => start_command("run {file}.json"))
+    expect runs.all(run => run.wait_for_exit(5s) == 0)
+    expect runs.sum(run => run.stdout().count("rotated")) == 3
+    expect 1 <= server.signal_count() <= 2 and names.all(is_open)
+    expect rotate() == prints([])
+  })
+}
