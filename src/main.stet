@@ -70,9 +70,10 @@ claim never uses compression.compress except [compression.run]
 claim never uses compression.remove_if_untouched except [compression.compress]
 claim never uses compression.undo except [compression.compress, compression.settle]
 
-// Nor can any get around `handle`, which claims that a preview isn't a run.
-claim never uses rotation.run except [handle]
-claim never uses compression.run except [handle]
+// Nor can any get around `carry_out`, which claims that a preview isn't a run.
+claim never uses rotation.run except [carry_out]
+claim never uses shared_signal.send except [carry_out]
+claim never uses compression.run except [carry_out]
 
 // No lock can hold up the other logs for over 10 seconds.
 claim before io.Folder.lock(_, wait, _) { wait <= 10s }
@@ -105,19 +106,16 @@ fn load_policies() -> List<Policy> {
 }
 
 // A run makes one pass over all the logs and then another, so a big copy can't delay a rotation.
-type Pass = rotating(shares_writer: Bool) | compressing
+type Pass = rotating(shares_writer: Bool) | compressing | previewing
 
 // Nothing is printed until this returns, so a slow reader can't hold up a rotation halfway.
-fn handle(command: Command, pass: Pass, log: Policy) -> Report {
-  // A preview changes nothing.
-  claim if command is :preview(_) { rotation.run never called and compression.run never called }
-
+fn handle(pass: Pass, log: Policy) -> Report {
   var report = Report {}
   {
-    match command {
-      :run(_) if pass is :rotating(shares_writer) => rotation.run(log, shares_writer, edit report)
-      :run(_) => compression.run(log, edit report)
-      :preview(_) => report.lines = preview.preview(log)
+    match pass {
+      :rotating(shares_writer) => rotation.run(log, shares_writer, edit report)
+      :compressing => compression.run(log, edit report)
+      :previewing => report = preview.preview(log)
     }
   } catch e {
     report.problems.push(match e {
@@ -152,14 +150,13 @@ fn signal_and_print(shared: writer.Writer, logs: [Waiting]) -> u8 {
   exit_code
 }
 
-// Returns the exit code. One log's trouble doesn't hold up the others.
-fn handle_all(command: Command, policies: [Policy]) -> u8 {
+fn run_all(policies: [Policy]) -> u8 {
   sharing = Sharing.new(policies)
   var exit_code: u8 = 0, to_compress = List<Policy>()
   var waiting_for_turn = Map<Size, List<Waiting>>()
   for turn, log in policies {
     last_turn = sharing.last_turn(log)
-    report = handle(command, :rotating(last_turn is not none), log)
+    report = handle(:rotating(last_turn is not none), log)
     exit_code = max(exit_code, print_report(log.path, report))
     if report.is_past_rotation and log.compress_from is not none { to_compress.push(log) }
 
@@ -172,10 +169,45 @@ fn handle_all(command: Command, policies: [Policy]) -> u8 {
   }
 
   for log in to_compress {
-    exit_code = max(exit_code, print_report(log.path, handle(command, :compressing, log)))
+    exit_code = max(exit_code, print_report(log.path, handle(:compressing, log)))
   }
 
   exit_code
+}
+
+fn preview_all(policies: [Policy]) -> u8 {
+  sharing = Sharing.new(policies)
+  var exit_code: u8 = 0, held = List<Report>(), held_until = 0
+  for turn, log in policies {
+    held.push(handle(:previewing, log))
+
+    // A line about a shared signal can depend on that writer's later logs.
+    if sharing.last_turn(log) is some(last) { held_until = max(held_until, last) }
+    if turn < held_until { continue }
+
+    logs = policies[..turn + 1].last_items(held.size)
+    preview.share_signals(logs, edit held)
+    for at, report in held {
+      exit_code = max(exit_code, print_report(logs[at].path, report))
+    }
+
+    held.clear()
+  }
+
+  exit_code
+}
+
+// Returns the exit code. One log's trouble doesn't hold up the others.
+fn carry_out(command: Command, policies: [Policy]) -> u8 {
+  // A preview changes nothing.
+  claim if command is :preview(_) {
+    rotation.run never called and shared_signal.send never called and compression.run never called
+  }
+
+  match command {
+    :run(_) => run_all(policies)
+    :preview(_) => preview_all(policies)
+  }
 }
 
 fn main() -> u8 {
@@ -187,5 +219,5 @@ fn main() -> u8 {
     }
   }
 
-  handle_all(command, policies)
+  carry_out(command, policies)
 }

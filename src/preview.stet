@@ -7,11 +7,15 @@ import ./journal { Journal, Record }
 import ./log_files { LogFiles }
 import ./plan { Plan, counts_gz }
 import ./policy { Policy }
+import ./report { Report }
 import ./shift { FileId }
-import ./writer { OldLogs, Unreachable, Writer }
+import ./writer { OldLogs, Recipient, Unreachable, Writer, WriterId }
 
-// Returns the explanation for one log.
-pub fn preview(log: Policy) -> List<Text> {
+// Which of a report's lines is about the signal, and the process that would get it.
+pub data SignalLine { at: Size, process: Recipient? }
+
+// Returns the explanation for one log, as if it shared its writer with no other.
+pub fn preview(log: Policy) -> Report {
   claim never uses files except [files.read, io.Folder.lock]
   claim never uses ProcessControl
   claim before io.Folder.lock(_, _, is_shared) { is_shared }
@@ -32,7 +36,28 @@ pub fn preview(log: Policy) -> List<Text> {
   }
 }
 
-fn describe(log: Policy, edit files: LogFiles, record: Record) -> List<Text> {
+// Rewords these logs' reports, since a signal that one of them would get sent serves all that share
+// its writer. That includes an earlier log whose own copies wouldn't clear a doubtful pid file.
+pub fn share_signals(logs: [Policy], edit reports: [Report]) {
+  var recipients = Map<WriterId, Recipient>()
+  for at, log in logs {
+    if log.writer is some(writer) and reports[at].signal_line?.process is some(process) {
+      recipients[writer.id()] = process
+    }
+  }
+
+  var announced = Set<WriterId>()
+  for at, edit report in reports {
+    writer = logs[at].writer else continue
+    process = recipients.get(writer.id()) else continue
+    line = report.signal_line else continue
+    verb = if announced.has(writer.id()) { "share the" } else { "send" }
+    report.lines[line.at] = would_signal(verb, writer, process)
+    announced.add(writer.id())
+  }
+}
+
+fn describe(log: Policy, edit files: LogFiles, record: Record) -> Report {
   files.leftover_gz = none
   if record.compression is some(last) and compression.is_unfinished(files, last) {
     files.leftover_gz = last.number
@@ -57,9 +82,12 @@ fn describe(log: Policy, edit files: LogFiles, record: Record) -> List<Text> {
   }
 
   if plan.needs_fresh_log() { lines.push("would create a fresh {files.name}") }
+  var signal_line: SignalLine? = none
   if plan.needs_signal and log.writer is some(writer) {
     first = if plan.steps.last() == :move(0) { 0 } else { 1 }
-    lines.push(describe_signal(writer, files, OldLogs { first, end: plan.slots.size }))
+    (line, process) = describe_signal(writer, files, OldLogs { first, end: plan.slots.size })
+    signal_line = SignalLine { at: lines.size, process }
+    lines.push(line)
   }
 
   for extra in reverse plan.surplus { lines.push(describe_deletion(files, extra)) }
@@ -69,21 +97,25 @@ fn describe(log: Policy, edit files: LogFiles, record: Record) -> List<Text> {
     }
   }
 
-  lines
+  Report { lines, signal_line }
 }
 
-fn describe_signal(writer: Writer, files: LogFiles, old_logs: OldLogs) -> Text {
+fn describe_signal(writer: Writer, files: LogFiles, old_logs: OldLogs) -> (Text, Recipient?) {
   found = writer.find(files, old_logs) catch e {
     reason = match e {
       io.Error(error) => error.unquoted()
       Unreachable(unreachable) => unreachable.reason
     }
 
-    return "would fail to signal the writer: {reason}"
+    return ("would fail to signal the writer: {reason}", none)
   }
 
-  process = found else return "would send no signal, since the writer isn't running"
-  "would send {writer.signal_name()} to process {process.pid}"
+  process = found else return ("would send no signal, since the writer isn't running", none)
+  (would_signal("send", writer, process), process)
+}
+
+fn would_signal(verb: Str, writer: Writer, process: Recipient) -> Text {
+  "would {verb} {writer.signal_name()} to process {process.pid}"
 }
 
 fn describe_deletion(files: LogFiles, extra: Surplus) -> Text {

@@ -1,3 +1,4 @@
+import ./preview { SignalLine }
 import ./shared_signal { Waiting }
 
 // What a command has to say about one log. Any problem makes the exit code 1.
@@ -8,4 +9,6 @@ pub data Report {
   is_past_rotation: Bool = false,
   // The log needs a signal that it shares with others.
   waiting: Waiting? = none,
+  // A preview has found that the log would need a signal.
+  signal_line: SignalLine? = none,
 }

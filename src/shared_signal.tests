@@ -7,7 +7,7 @@ import server/scenarios {
   CommandResult, HostProcess, main_host, read_file, remove_file, set_disk_fault, start_command,
   wait, write_file,
 }
-import ./scenes { entry, fill_logs, kill_run_at, prints, rotate, set_entries }
+import ./scenes { entry, fill_logs, kill_run_at, preview, prints, rotate, set_entries }
 import ./main
 
 with scenarios
@@ -72,6 +72,13 @@ fn rotated(logs: [Str]) -> List<Text> {
   lines
 }
 
+// Returns a preview's lines about signals, in the words that a run would use.
+fn foretold() -> List<Text> {
+  preview().stdout.lines().filter(line => line.contains("would s")).map(line => {
+    line.trim_prefix("logs/").replace("would send", "sent").replace("would share", "shared")
+  })
+}
+
 fn is_open(name: Str) -> Bool {
   main_host().run_function(() => io.is_open_for_writing("logs/{name}") catch _ { none }) == true
 }
@@ -91,6 +98,7 @@ test "one signal is sent for whichever logs are due, and none if none is" {
       if not due.has(name) { write_file("logs/{name}", "") }
     }
 
+    expect foretold() == server.sent_for(due) and server.signal_count() == 0
     expect rotate() == prints(rotated(due) + server.sent_for(due))
     expect rotate() == prints([])
     expect server.signal_count() == min(due.size, 1) and names.all(is_open)
@@ -104,6 +112,34 @@ test "two writers whose logs alternate each get their own signal" {
     fill_logs(["d"])
     lines = rotated(names) + server.sent_for(["a", "c"]) + rotated(["d"])
     expect rotate() == prints(lines + ["b: {no_signal}", "d: {no_signal}"])
+  })
+}
+
+test "a preview keeps each log's lines together, even if the writer's last log fails" {
+  with_server("", server => {
+    keep_none = fields.replace("9", "0")
+    no_writer = `"size": "1K", "copies": 9`
+    set_entries([
+      entry("a", keep_none),
+      entry("b", no_writer),
+      entry("c", fields),
+      entry("absent/d", fields),
+    ])
+    result = preview()
+    lines: List<Text> = [
+      "a: due: its size of 4 bytes has reached 1 byte",
+      "a: would move a to a.1",
+      "a: would create a fresh a",
+      "a: would send SIGUSR1 to process {server.pid}",
+      "a: would delete a.1",
+      "b: not due: its size of 4 bytes is under 1,024 bytes",
+      "c: due: its size of 4 bytes has reached 1 byte",
+      "c: would move c to c.1",
+      "c: would create a fresh c",
+      "c: would share the SIGUSR1 to process {server.pid}",
+    ]
+
+    expect (result.exit_code, result.stdout) == (1, prints(lines).stdout)
   })
 }
 
@@ -135,6 +171,7 @@ test "if no signal is sent, it stays owed for just the logs that have an open co
     for name in ["b", "c"] { remove_file("logs/{name}.1") }
     expect rotate() == prints([])
     write_file("web.pid", server.pid)
+    expect foretold() == server.sent_for(["b", "c"])
     expect rotate() == prints(server.sent_for(["b", "c"]))
     expect rotate() == prints([]) and server.signal_count() == 1
   })
@@ -192,6 +229,7 @@ test "a doubtful process is signaled only if it writes a copy of a log that need
       due.map(name => "{name}: {no_signal}")
     }
 
+    expect foretold() == lines
     expect rotate() == prints(rotated(due) + lines)
     expect server.signal_count() == if due.has(held) { 1 } else { 0 }
   })
