@@ -16,15 +16,13 @@ const names: List<Str> = ["a", "b", "c"]
 const fields = `"size": 1, "copies": 9, "pid_file": "web.pid", "signal": "USR1"`
 const no_signal = "sent no signal, since the writer isn't running"
 
-// Holds these logs open, and reopens them at each signal. It prints its pid, and then a line for
-// each signal.
+// Prints its pid, holds these logs open, and reopens them at each signal.
 fn serve(held: Str) -> u8 {
   sockets.receive_signals([:usr1], signals => {
     io.write_stdout("{Process.pid()}\n")
     loop {
       _logs = held.words().map(name => io.open_to_write("logs/{name}"))
       if signals.next() is none { break }
-      io.write_stdout("signaled\n")
     }
   }) catch e {
     panic("{e}")
@@ -33,7 +31,7 @@ fn serve(held: Str) -> u8 {
   0
 }
 
-data Server { process: HostProcess, pid: Text }
+data Server { pid: Text }
 
 // Runs a scene in which the three logs are due, and the server has those in `held` open.
 fn with_server(held: Str, scene: fn(Server)) {
@@ -45,13 +43,14 @@ fn with_server(held: Str, scene: fn(Server)) {
     pid = copy process.stdout().trim()
     write_file("web.pid", pid)
     write_file("/proc/{pid}/status", "Uid:\t0\n")
-    scene(Server { process, pid })
+    scene(Server { pid })
   })
 }
 
-fn Server.signal_count(self) -> Int {
+// Gives the server time to act on any signal, and returns how many have been sent.
+fn signal_count() -> Int {
   wait(100ms)
-  @process.stdout().count("signaled")
+  ProcessControl.signal_exact.calls.count(call => call.result == :done)
 }
 
 // The lines of these logs, if they needed the signal and it was sent.
@@ -98,10 +97,10 @@ test "one signal is sent for whichever logs are due, and none if none is" {
       if not due.has(name) { write_file("logs/{name}", "") }
     }
 
-    expect foretold() == server.sent_for(due) and server.signal_count() == 0
+    expect foretold() == server.sent_for(due) and signal_count() == 0
     expect rotate() == prints(rotated(due) + server.sent_for(due))
     expect rotate() == prints([])
-    expect server.signal_count() == min(due.size, 1) and names.all(is_open)
+    expect signal_count() == min(due.size, 1) and names.all(is_open)
   })
 }
 
@@ -152,7 +151,7 @@ test "a log that fails or is busy doesn't cost the others their signal" {
     result = rotate()
     release(edit held)
     expect result.stdout == prints(rotated(others) + server.sent_for(others)).stdout
-    expect (result.exit_code, server.signal_count()) == (1, 1)
+    expect (result.exit_code, signal_count()) == (1, 1)
   })
 }
 
@@ -173,7 +172,7 @@ test "if no signal is sent, it stays owed for just the logs that have an open co
     write_file("web.pid", server.pid)
     expect foretold() == server.sent_for(["b", "c"])
     expect rotate() == prints(server.sent_for(["b", "c"]))
-    expect rotate() == prints([]) and server.signal_count() == 1
+    expect rotate() == prints([]) and signal_count() == 1
   })
 }
 
@@ -183,7 +182,7 @@ test "a signal that's refused is every log's error, and isn't tried again in tha
     reason = "can't signal process {server.pid}: access is denied"
     stderr = names.map(name => "rotate: logs/{name}: {reason}\n").join("")
     expect rotate() == CommandResult { ..prints(rotated(names)), exit_code: 1, stderr }
-    expect server.signal_count() == 0
+    expect signal_count() == 0
     expect rotate() == prints(server.sent_for(names))
   })
 }
@@ -231,7 +230,7 @@ test "a doubtful process is signaled only if it writes a copy of a log that need
 
     expect foretold() == lines
     expect rotate() == prints(rotated(due) + lines)
-    expect server.signal_count() == if due.has(held) { 1 } else { 0 }
+    expect signal_count() == if due.has(held) { 1 } else { 0 }
   })
 }
 
@@ -240,12 +239,26 @@ test "wherever a run is killed, the next puts the server on its fresh logs with 
   operation = each(1..=600)
   with_server("a b c", server => {
     kill_run_at(operation)
-    earlier = server.signal_count()
+    earlier = signal_count()
     result = rotate()
     if operation == 600 { expect result == prints([]) }  // So no operation was left out.
-    expect result.exit_code == 0 and earlier <= 1 and server.signal_count() <= earlier + 1
+    expect result.exit_code == 0 and earlier <= 1 and signal_count() <= earlier + 1
     expect names.all(name => is_open(name) and read_file("logs/{name}") == "")
     expect rotate() == prints([])
+  })
+}
+
+// This server uses no files, so every fault hits the rotator. A crash could end it too.
+test "whatever fails, the last rotation is followed by a signal, and no run sends two" {
+  set_time_limit(120s)
+  with_server("", server => {
+    set_entries([entry("a", fields), entry("b", fields)])
+    _ = simulate(except: [:crash, :power_loss, :process_crash], rotate)
+    earlier = signal_count()
+    result = rotate()
+    later = signal_count() - earlier
+    expect result.exit_code == 0 and earlier <= 1 and later <= 1
+    if earlier == 0 or result.stdout.contains("rotated") { expect later == 1 }
   })
 }
 
@@ -261,27 +274,27 @@ test "whenever the disk fills up, that run signals for the logs that it has rota
     if operation == 600 { expect filled is none }  // So no operation was left out.
     done = names.filter(name => result.stdout.contains("{name}: rotated"))
     expect result.stdout.ends_with(prints(server.sent_for(done)).stdout)
-    expect server.signal_count() == min(done.size, 1)
+    expect signal_count() == min(done.size, 1)
   })
 }
 
 // Starts a run, and returns once it has sent the signal and is waiting for the first log's lock.
-fn stall_run_after_signal(server: Server) -> (HostProcess, io.Lock?) {
+fn stall_run_after_signal() -> (HostProcess, io.Lock?) {
   write_file("logs/.c.rotate/journal.json", "\{}")
   var last = lock("c")
   run = start_command("run policy.json")
   wait(1s)
-  expect server.signal_count() == 0
+  expect signal_count() == 0
   first = lock("a")
   release(edit last)
   wait(1s)
-  expect server.signal_count() == 1
+  expect signal_count() == 1
   (run, first)
 }
 
 test "a run doesn't clear a signal that another run has come to owe since" {
   with_server("a b c", server => {
-    var (run, held) = stall_run_after_signal(server)
+    var (run, held) = stall_run_after_signal()
     set_entries([entry("b", fields), entry("c", fields)])
     fill_logs(["b"])
     remove_file("web.pid")
@@ -291,13 +304,13 @@ test "a run doesn't clear a signal that another run has come to owe since" {
 
     write_file("web.pid", server.pid)
     expect rotate() == prints(server.sent_for(["b"]))
-    expect server.signal_count() == 2 and names.all(is_open)
+    expect signal_count() == 2 and names.all(is_open)
   })
 }
 
 test "a log that's busy once the signal has been sent is signaled for again" {
   with_server("a b c", server => {
-    var (run, held) = stall_run_after_signal(server)
+    var (run, held) = stall_run_after_signal()
     expect run.wait_for_exit(10s) == 1
     expect run.stdout() == prints(rotated(names) + server.sent_for(names)).stdout
     expect run.stderr() == "rotate: logs/a: it's busy: logs/.a.rotate is still locked after 10s\n"
@@ -313,7 +326,7 @@ test "runs at once, with the logs in opposite orders, rotate each once and leave
     runs = ["forward", "policy"].map(file => start_command("run {file}.json"))
     expect runs.all(run => run.wait_for_exit(5s) == 0)
     expect runs.sum(run => run.stdout().count("rotated")) == 3
-    expect 1 <= server.signal_count() <= 2 and names.all(is_open)
+    expect 1 <= signal_count() <= 2 and names.all(is_open)
     expect rotate() == prints([])
   })
 }
