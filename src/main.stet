@@ -17,7 +17,7 @@ import ./preview
 import ./report { Report }
 import ./rotation
 import ./shared_signal { Waiting }
-import ./sharing { Sharing }
+import ./sharing { Sharing, id_of }
 import ./writer
 
 // These are the only calls that change the disk. The first group can't destroy a file, and each
@@ -151,10 +151,28 @@ fn signal_and_print(shared: writer.Writer, logs: [Waiting]) -> u8 {
 }
 
 fn run_all(policies: [Policy]) -> u8 {
+  // A log that shares its writer never signals it in its own turn.
+  claim before rotation.run(rotated, shares_writer, _) {
+    shares_writer or rotated.writer is none or every a in 0..policies.size {
+      every b in 0..a {
+        id_of(policies[a]) != id_of(rotated) or id_of(policies[b]) != id_of(rotated)
+      }
+    }
+  }
+
+  // Nor is any writer sent a shared signal twice.
+  claim before shared_signal.send(next, _) {
+    every shared_signal.send(earlier, _) returned _ { earlier.id() != next.id() }
+  }
+
   sharing = Sharing.new(policies)
   var exit_code: u8 = 0, to_compress = List<Policy>()
   var waiting_for_turn = Map<Size, List<Waiting>>()
   for turn, log in policies {
+    invariant every shared_signal.send(signaled, _) returned _ {
+      sharing.is_done(signaled.id(), turn)
+    }
+
     last_turn = sharing.last_turn(log)
     report = handle(:rotating(last_turn is not none), log)
     exit_code = max(exit_code, print_report(log.path, report))

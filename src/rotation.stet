@@ -20,6 +20,7 @@ pub fn run(log: Policy, shares_writer: Bool, edit report: Report) {
       == (log.copies, log.limits, log.writer is none)
   }
 
+  claim if shares_writer { Writer.ask_to_reopen never called }
   claim before make_room(policy, _, _, _) { policy.copies == log.copies }
 
   // Nothing is shifted or deleted before an interrupted compression has been dealt with.
@@ -119,8 +120,12 @@ fn follow_plan(
   // A shared signal is never sent from here. It's handed on exactly if it's needed, and only once
   // the shift is complete.
   claim if shares_writer { Writer.ask_to_reopen never called }
-  claim if old report.waiting is none and report.waiting is not none {
-    last Plan.make returned planned and is_complete(planned) and planned.needs_signal
+  claim if old report.waiting is none and report.waiting is some(handed) {
+    last Plan.make(_, _, loaded, _) returned planned
+      and is_complete(planned)
+      and planned.needs_signal
+      and handed.is_overdue == loaded.owes_signal
+      and handed.copies.old_logs == OldLogs { first: 1, end: planned.slots.size }
   }
 
   claim if succeeds and shares_writer {

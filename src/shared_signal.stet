@@ -3,9 +3,10 @@
 // Each log's turn saves the signal as owed, and lets go of its lock. So a kill can't lose the
 // signal, and a run never holds one log's lock while it waits for another's.
 import io
+import unix
 import ./journal { Journal, Record, Unusable }
 import ./report { Report }
-import ./writer { Copies, Outcome, Unreachable, Writer }
+import ./writer { Copies, Outcome, Unreachable, Writer, were_found_closed }
 
 // A log that has had its turn, and needs the signal.
 pub data Waiting {
@@ -20,6 +21,15 @@ pub data Waiting {
 
 // Signals the writer, and returns a report for each of these logs.
 pub fn send(writer: Writer, logs: [Waiting]) -> List<Report> {
+  claim ProcessControl.signal_exact.calls.size <= 1
+  claim result.size == logs.size
+
+  // Each log is told what really became of the signal, and any failure is reported.
+  claim before settle(_, told, _, _, _) { Writer.ask_to_reopen_all returned told }
+  claim if not logs.is_empty() and (Writer.ask_to_reopen_all failed _ or settle failed _) {
+    any report in result { not report.problems.is_empty() }
+  }
+
   outcome = writer.ask_to_reopen_all(logs.map(log => log.copies)) catch e {
     reason = match e {
       io.Error(error) => error.unquoted()
@@ -47,6 +57,18 @@ pub fn send(writer: Writer, logs: [Waiting]) -> List<Report> {
 
 // Reports what the outcome means for one log, and records it if the signal is no longer owed.
 fn settle(writer: Writer, outcome: Outcome, log: Waiting, is_first: Bool, edit report: Report) {
+  // A signal that was already owed has to be sent. A new one needn't be, if every copy is closed.
+  claim before Journal.save(_, _) {
+    outcome is :sent(_) or (not log.is_overdue and were_found_closed(log.copies.old_logs))
+  }
+
+  // The journal forgets nothing else, nor a signal for any rotation that it has recorded since.
+  claim before Journal.save(_, saved) {
+    last Journal.load returned loaded
+      and log.record == loaded
+      and saved == Record { ..loaded, owes_signal: false }
+  }
+
   match outcome {
     :sent(process) => {
       verb = if is_first { "sent" } else { "shared the" }

@@ -76,6 +76,20 @@ pub type Outcome = sent(Recipient) | withheld(fault: Text)
 
 // Signals the writer once for all these logs. If that's withheld, each has to `confirm_stopped`.
 pub fn Writer.ask_to_reopen_all(self, logs: [Copies]) -> Outcome {
+  claim ProcessControl.signal_exact.calls.size <= 1
+  claim if succeeds and result is :sent(sent) {
+    ProcessControl.signal_exact(sent.pid, sent.start_time, @signal) returned :done
+  }
+
+  // A bystander is as safe as from `ask_to_reopen`, but a copy of any of these logs will do.
+  claim before ProcessControl.signal_exact(pid, start_time, signal) {
+    signal == @signal
+      and last Writer.read_pid_file returned some(entry)
+      and entry.pid == pid
+      and (was_beyond_doubt(entry, Recipient { pid: entry.pid, start_time })
+        or Recipient.writes_to_any(Recipient { pid: entry.pid, start_time }, _) returned true)
+  }
+
   process = match @named_process() {
     :trusted(named) => named
     :doubted(named, doubt) => if named.writes_to_any(logs) {
@@ -252,6 +266,14 @@ fn Recipient.writes_to(self, files: LogFiles, old_logs: OldLogs) -> Bool {
 }
 
 fn Recipient.writes_to_any(self, logs: [Copies]) -> Bool {
+  claim if succeeds and result {
+    last processes.written_by(@pid) returned open_files
+      and last Copies.open(opened) returned _
+      and last LogFiles.find(_, at) returned some(old_log)
+      and opened.old_logs.first <= at < opened.old_logs.end
+      and open_files.has(OpenFile { inode: old_log.id.inode, mount: old_log.mount })
+  }
+
   written = processes.written_by(@pid)
   for log in logs {
     // Copies that can't be examined show nothing, and mustn't cost the other logs their signal.
