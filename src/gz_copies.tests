@@ -1,7 +1,7 @@
 // How the real main treats .gz copies that it didn't make.
 import io
 import server/scenarios { CommandResult, main_host, write_file }
-import ./scenes { kill_run_at, listing, preview, rotate, says, set_policy, with_files }
+import ./scenes { kill_run_at, listing, preview, rotate, says, set_policy, while_open, with_files }
 
 with scenarios
 
@@ -95,6 +95,21 @@ test "a shift that began without the field is completed, whatever .gz files ther
       expect listing() == ["log=", "log.1=a", "log.2=b"]
     }
   })
+}
+
+test "nor does such a .gz hide an open copy from a shared signal" {
+  set_time_limit(120s)
+  operation = each(1..=200)
+  paths: List<Str> = ["logs/app.log", "logs/web.log"]
+  fields = `"size": 1, "copies": 2, "pid_file": "app.pid"`
+  with_files(fields, ["log=a", "log.1=b", "log.2.gz=c"], () => while_open(1, () => {
+    kill_run_at(operation)
+    if not preview().stdout.contains("interrupted") { return }
+    expect operation < 200  // So no operation was left out.
+
+    scenes.set_policies(paths, fields + `, "compress_from": 9`)
+    expect rotate().stderr.contains("app.log.2 is open, but app.pid names no running process")
+  }))
 }
 
 test "a first run with the field frees room on a full disk, and then records the field" {
