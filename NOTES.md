@@ -63,7 +63,8 @@ None.
 - A log needs its writer's signal if its turn completed a shift, or found it not due but owed one.
   A shared signal is sent for those logs even if others that share it were busy or failed.
 - A shared signal is owed from a log's turn until it's sent. So if a run is killed meanwhile, or its
-  output is blocked, another run sends it. Runs that overlap may each send one.
+  output is blocked, the next treats it as any other that's owed. Runs that overlap may each
+  send one.
 - A run takes a log's lock again to record that a shared signal is no longer owed. If the log is
   busy then, or the disk is full, it gives that error after its line, and a later run signals again.
 - A preview looks ahead: if a doubtful pid file's process writes only a later log's copy, the first
