@@ -89,3 +89,106 @@ README.md or NOTES.md allows each of these. Each was tried, and could hurt a use
     strace, a copy that was opened for writing in that moment was removed, so any later line is lost.
 11. **Should a preview foresee a refusal?** For another user's log in a folder like /tmp, it said
     `would move` and exited with 0, and the run failed.
+
+## 2027-01-06, second review, at 82fa6ff
+
+Three small bugs were found, and none of them loses a line. The code hasn't changed since the review
+above, so its two bugs and its questions still stand.
+
+### What was tried
+
+All of it was on the built program, where the first review didn't look.
+
+- 623 random histories of 40 runs each, on up to three logs, with the policy changing between runs
+  and copies held open. 5,629 runs were killed, often one after another, and others met full disks or
+  I/O errors. strace also took away hard links, exclusive renames and creation times, in every mix.
+  No copy was lost, doubled or put out of order. After each undisturbed run the writer was on its log,
+  and the preview had foretold the signals, deletions and compressions.
+- Writers that lock, lease or map their log, that open and close sockets all the time, or that are
+  restarted during a run. Pid files that name a thread, or whose folder comes and goes. Each standard
+  signal's name, checked against what was sent.
+- Log folders inside one another, or reached by links and `..`. Sticky and setgid folders, default
+  ACLs, append-only and immutable files, and odd folder names. Root without its capabilities, to stand
+  in for the logs' owner.
+- Other working folders, umasks, closed standard streams, and limits on open files and file size.
+  Doubtful units such as `"1M"` for an age, repeated keys, and wrong command lines.
+- 4,000 logs with a pid file each, in 13 layouts, none of which took over 4 s on tmpfs. A preview's
+  time grows faster than the number of folders: 0.6 s for 5,000, 6 s for 20,000 and 22 s for 40,000.
+  Compressing random and very repetitive data, and unpacking it again.
+
+Not tried: running as another user, NFS, containers, a change of the clock, and a real power cut or
+full disk.
+
+### Bugs
+
+**1. If the log is replaced after a kill, the next run says that it rotated it, and hasn't.**
+
+Input: `logs/a`, `logs/a.1` and `logs/a.2` have a line each, and the policy is
+`{"logs": [{"path": "logs/a", "size": 1, "copies": 3}]}`. Kill a run just before it moves the log, and
+then edit the log in a way that gives it a new inode:
+
+    strace -f -o /dev/null -e inject=linkat:signal=KILL rotate run policy.json
+    sed -i s/secret/x/ logs/a
+    rotate run policy.json
+
+Right answer: it rotates the log, or says that it hasn't. SPEC.md says that it can tell where its last
+run died, and that was before moving `a` to `a.1`, as a preview says until the edit.
+
+What it did: it moved nothing, so the line was still in `a` and there was no `a.1`. Yet it exited with
+0, and printed this. A preview gave the first line too.
+
+    logs/a: interrupted: the last run stopped after the shift
+    logs/a: rotated
+
+The same happens if the folder is replaced by a `cp -a` of itself, as when logs move to a bigger disk.
+The run after that does rotate, so the harm is a false report and a rotation that's one run late.
+
+**2. A fresh log and a `.gz` lose the setuid, setgid and sticky bits, with no warning.**
+
+Input: `logs/a` has a line and mode 2640, and the policy is
+`{"logs": [{"path": "logs/a", "size": 1, "copies": 3, "compress_from": 1}]}`.
+
+Right answer: `a` and `a.1.gz` have mode 2640, or the documents say that those bits are dropped.
+NOTES.md says that a fresh log has the old one's mode or else nothing moves, and README.md that a
+`.gz` keeps its copy's.
+
+What it did: both had mode 0640, and it exited with 0. Likewise 1644 became 0644, and 4755 became
+0755. Few logs have those bits.
+
+**3. Some signals that a process can catch are refused as if it couldn't.**
+
+Input: a log with a `pid_file` and `"signal": "TTIN"`. `TTOU`, `URG`, `PIPE` and `ABRT` are refused too.
+
+Right answer: it's accepted, or the error says truly which signals are allowed. No document limits them.
+
+What it did: it refused the policy with `must be a signal that a process can catch, such as HUP or
+USR1`. Few writers would want one of these.
+
+### For the owner to decide
+
+README.md or NOTES.md allows each of these, or doesn't rule it out. Each was tried, and could hurt a user.
+
+1. **Should a `.gz` that isn't one count as a newer copy?** With `copies` and `compress_from` at 1, an
+   `a.1.gz` of no bytes, made by somebody else, got `a.2` deleted. That was the only copy with lines.
+2. **Should a folder that's copied after a kill cost a copy?** A run was killed while `a` and `a.1`
+   were one file, and the folder was replaced by a `cp -rp` of itself, which makes them two. Two runs
+   later the same lines were in `a.1` and `a.2`, and a real copy had gone to make room. Both exited with 0.
+3. **Should two policy files be able to govern one log?** One kept 30 copies and the other 1. The second
+   deleted what the first kept, and exited with 0. Within one policy, that's refused.
+4. **Is a copied pid file an acceptable fourth way to signal a bystander?** A stale one was rightly
+   passed over. Once it was replaced by a plain `cp` of itself, as a restore might do, the next rotation
+   killed the process that it named. README.md's "Limits" doesn't list this.
+5. **Should a number with both forms stop everything for its log?** After `gunzip -k a.3.gz`, as
+   somebody might do to read it, the log wasn't rotated, and lowering `copies` to 1 deleted nothing.
+   With both forms after a kill, the writer wasn't sent the signal that it needed. Each run exited with 1.
+6. **Should the journal's folder survive `chown -R` and `chmod -R` on the logs?** After the first,
+   root's runs refuse the log, with an error that doesn't say what to do. After `chmod -R 777` they go
+   on trusting a journal that anybody may write or lock, and say nothing.
+7. **Should a late copy be reported by a run that rotates?** A writer that ignored its signal got an
+   error from a run that found the log not due, but none when it was due or missing. So if another
+   process keeps the log due at every run, as with a daily age and a daily cron job, no error comes.
+8. **Should one protected file stop all deletions?** With `copies` at 1 and an immutable `a.5`, `a.2`
+   to `a.4` stayed too. With an append-only log, the copies were shifted before the log was refused,
+   and the unfinished shift then kept every surplus copy. Both gave errors.
+9. **Should logs named `a` and `a.8080` get the whole policy refused?** No log in it was rotated,
+   though by NOTES.md's rule `a.8080` isn't one of `a`'s copies.
