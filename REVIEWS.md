@@ -192,3 +192,94 @@ README.md or NOTES.md allows each of these, or doesn't rule it out. Each was tri
    and the unfinished shift then kept every surplus copy. Both gave errors.
 9. **Should logs named `a` and `a.8080` get the whole policy refused?** No log in it was rotated,
    though by NOTES.md's rule `a.8080` isn't one of `a`'s copies.
+
+## 2027-01-07, third review, at c60ec43
+
+Three bugs were found. One can kill a bystander after the clock is set back, and the others are small.
+None loses a line. The code still hasn't changed, so the bugs and questions above stand.
+
+### What was tried
+
+All of it was on the built program, as root, where the two reviews above didn't look.
+
+- A clock that's set back or ahead. A ptrace wrapper moved the time of day for the rotator alone, and
+  left file dates and the time since boot as they were, as a real step does.
+- 2,136 random histories, with 59,428 runs of which 18,722 were killed, and an administrator's edits
+  between them: removing the log, a copy or the journal, `gzip`, `gunzip`, `touch`, `chmod` and
+  hard-linked backups. No run lost a kept copy or put one out of order. After each that exited with 0,
+  nothing was doubled, and the preview had foretold its deletions and compressions.
+- The lock's folder removed at 24 points of a run, with a second run started. No line was lost, though
+  some sets were left with an error for the administrator to sort out.
+- SIGTERM, SIGINT and six other signals at each rename, link, unlink and write. A sync that takes 70 s.
+- Old kernels and odd disks, by having strace refuse `openat2`, `statx`, pidfds, locks and other calls.
+- Writers that are stopped, whose program has been deleted, or whose main thread has exited. Odd text
+  in pid files, names that aren't UTF-8 or are very long, extended attributes, and extreme file dates.
+- 1,800 copies of awkward sizes and contents, compressed and unpacked again, and a sparse one of 4 GiB.
+
+Not tried: running as another user, NFS, containers, and a real power cut, full disk or clock step.
+
+### Bugs
+
+**1. Once the clock has been set back, a stale pid file gets a bystander signaled.**
+
+Input: `logs/a` has a line, and the policy is
+`{"logs": [{"path": "logs/a", "size": 1, "copies": 3, "pid_file": "w.pid"}]}`. `w.pid` is root's, has
+mode 0644, and names a `sleep` that started 5 seconds after the file's date. Wait 5 seconds, set the
+clock back by 4, and run. In use, that's a pid reused at 10:30 from a file of 10:00, and a clock that's
+put back an hour at noon.
+
+Right answer: no signal, as with the clock left alone. README.md calls a file stale if the process
+started over 2 seconds after it was written, and NOTES.md's rule 8 says that it never gets a bystander
+signaled. "Limits" excepts a file that's dated in the future, but this one never was.
+
+What it did: it printed `sent SIGHUP to process 2527`, which killed the `sleep`, and exited with 0.
+
+**2. A killed compression's leftovers stay until earlier logs have been rotated.**
+
+Input: the policy lists `logs/a`, and then `logs/b` with `compress_from` at 1. Kill a run while it
+compresses a large `b.1`, give `a` a line, and run again under strace.
+
+Right answer: `logs/.b.rotate/compressed` goes first, or README.md says that it's log by log. It says
+that the next run "removes its leftovers before it does anything else", and the ticket for compression
+said "before it shifts or deletes anything".
+
+What it did: it rotated `a`, and only then removed the leftover. That matters only if the leftover has
+filled the disk, when the earlier logs would lack room for one more run. That case wasn't tried.
+
+**3. Real-time signals are refused under their usual names, as if they couldn't be caught.**
+
+Input: a log with a `pid_file` and `"signal": "SIGRTMIN+1"` or `"RTMIN"`, as `kill -l` spells them.
+`"1"` and `"34"` are refused too.
+
+Right answer: it's accepted, or the error or README.md says how to spell it. Only `RT0` to `RT30`
+work, and neither mentions them. This is a neighbor of the second review's bug 3.
+
+What it did: it refused the policy with `must be a signal that a process can catch, such as HUP or USR1`.
+
+### For the owner to decide
+
+README.md or NOTES.md allows each of these, or doesn't rule it out. Each was tried, and could hurt a user.
+
+1. **Should a service be able to choose any process to be signaled?** "Limits" speaks of root's pid
+   files, but any file of root's will do, such as an output log that root opened for the service. One
+   whose first line was a bystander's pid was renamed to `logs/w.pid`, and the next rotation killed that
+   process. The folder belonged to another user, and root stood in for it.
+2. **Should a rotated log look deleted, and not renamed?** After an ordinary rotation, /proc showed the
+   writer's file as `logs/a (deleted)`, though it was `a.1`. Emptying it through /proc, a common cure
+   for a full disk, emptied `a.1`. And inotify reported no move of the old log, so a writer or a log
+   shipper that waits for one wouldn't notice.
+3. **Should one run with a slow clock age a log for good?** A log was seconds old, with an age of `7d`.
+   One run saw a clock in 1970, as on a machine that boots without one. With the clock right again, the
+   next said `its age of 20825d4h26m49s has reached 7d`, rotated it and deleted the oldest copy. Each
+   such episode cost another early rotation.
+4. **Should a `.gz` that can't fit be tried by every run?** With strace giving a full disk part of the
+   way through, each run wrote until it was refused, and gave an error. On a real disk, each would take
+   all the free room for a moment, and a writer could lose lines then.
+5. **Should a suspended preview be able to stall a writer?** One that was stopped, as by Ctrl-Z, just as
+   it asked whether the log was open, held up an ordinary open of the live log for 47 seconds. README.md
+   warns only of non-blocking opens. It takes just the wrong instant.
+6. **Should a lost journal pass in silence?** A cleanup of old files could remove `journal.json`. With
+   it gone, and `compress_from` removed earlier, the `.gz` copies stopped counting, and `a.1` and `a.2`
+   were made beside `a.1.gz` and `a.2.gz`. Each run exited with 0.
+7. **Should a log that leaves the policy keep its leftovers?** After a killed compression, its partial
+   `.gz` stayed in the hidden folder, and the next run didn't mention it.
