@@ -4,10 +4,12 @@ import io
 import sim
 import unix
 import server/scenarios {
-  CommandResult, becomes_true, check_concurrent, main_host, power_loss, set_disk_fault,
+  CommandResult, HostProcess, becomes_true, check_concurrent, main_host, power_loss, set_disk_fault,
   start_command, write_file,
 }
-import ./scenes { kill_run_at, listing, preview, rotate, says, set_policy, with_files }
+import ./scenes {
+  kill_run_at, listing, preview, rotate, says, set_creation_time, set_policy, with_files,
+}
 
 with scenarios
 
@@ -38,11 +40,16 @@ fn add_to_copy(text: Str) {
     .run_function(() => io.open_to_write("logs/app.log.1").add(text) catch e { panic("{e}") })
 }
 
-// Starts a run, and kills it once this copy's .gz is beside it.
-fn kill_run_with_both_forms(number: Int) {
+// Starts a slow run, and returns once this copy's .gz is beside it.
+fn start_run_until_both_forms(number: Int) -> HostProcess {
   set_disk_fault(:slow(1s))
   run = start_command("run policy.json")
   expect becomes_true(1m, () => listing().count(file => file.starts_with("log.{number}")) == 2)
+  run
+}
+
+fn kill_run_with_both_forms(number: Int) {
+  run = start_run_until_both_forms(number)
   run.signal(:kill)
   expect run.wait_for_exit(1m) == 137
   set_disk_fault(:ok)
@@ -175,6 +182,32 @@ test "a .gz isn't given up for a later file that has its plain copy's name" {
     write_file("logs/app.log.1", later)
     expect rotate().stderr.contains("app.log.1 and app.log.1.gz")
     expect listing() == ["log=", "log.1={later}", "log.1.gz=a"]
+  })
+}
+
+const both_forms = CommandResult {
+  exit_code: 1,
+  stderr: "rotate: logs/app.log: app.log.1 and app.log.1.gz have the same number, so move one "
+    + "elsewhere\n",
+}
+
+test "a .gz isn't given up for a plain copy that was emptied or rewritten after a kill" {
+  later = each("", "z")
+  with_copies(["log.1=a"], () => {
+    set_creation_time(Moment.epoch())
+    kill_run_with_both_forms(1)
+    write_file("logs/app.log.1", later)
+    expect (preview(), rotate(), rotate()) == (both_forms, both_forms, both_forms)
+    expect listing() == ["log=", "log.1={later}", "log.1.gz=a"]
+  })
+}
+
+test "nor for one that's emptied just after the .gz appears" {
+  with_copies(["log.1=a"], () => {
+    run = start_run_until_both_forms(1)
+    write_file("logs/app.log.1", "")
+    expect (run.wait_for_exit(1m), run.stdout(), run.stderr()) == (1, "", both_forms.stderr)
+    expect listing() == ["log=", "log.1=", "log.1.gz=a"]
   })
 }
 

@@ -2,6 +2,7 @@
 import gzip
 import io
 import sim
+import unix
 import server/scenarios { CommandResult, main_host, run_command, start_command, write_file }
 import ./main
 
@@ -51,6 +52,12 @@ pub fn log_contents() -> List<Text> {
 
   while contents.last() == "-" { _ = contents.pop() }
   contents
+}
+
+// The simulated disk keeps no creation times. From now on it gives this one for every file.
+pub fn set_creation_time(born: Moment) {
+  identity = unix.FileIdentity { mount: 1, created: (born - Moment.epoch()).micros() * 1000 }
+  for _ in 0..500 { FileInfo.id_of.answer_next(:ok(identity)) }
 }
 
 pub fn rotate() -> CommandResult { run_command("run policy.json") }
