@@ -4,8 +4,8 @@ import io
 import sim
 import unix
 import server/scenarios {
-  CommandResult, HostProcess, becomes_true, check_concurrent, main_host, power_loss, set_disk_fault,
-  start_command, write_file,
+  CommandResult, HostProcess, becomes_true, check_concurrent, main_host, power_loss, remove_file,
+  set_disk_fault, start_command, write_file,
 }
 import ./scenes {
   kill_run_at, listing, preview, rotate, says, set_creation_time, set_policy, with_files,
@@ -208,6 +208,35 @@ test "nor for one that's emptied just after the .gz appears" {
     write_file("logs/app.log.1", "")
     expect (run.wait_for_exit(1m), run.stdout(), run.stderr()) == (1, "", both_forms.stderr)
     expect listing() == ["log=", "log.1=", "log.1.gz=a"]
+  })
+}
+
+// These two have the same size and the same CRC-32.
+const packed = "plumless"
+const lookalike = "buckeroo"
+
+test "a .gz is given up exactly if its plain copy still begins with all that's in it" {
+  later = packed[..each(0, 4, packed.size)] + each("", "more", lookalike)
+  (is_killed, is_replaced) = (each(false, true), each(false, true))
+  has_creation_times = each(false, true)
+  with_copies(["log.1={packed}"], () => {
+    if has_creation_times { set_creation_time(Moment.epoch()) }
+    run = start_run_until_both_forms(1)
+    if is_killed { run.signal(:kill) }
+    if is_replaced { remove_file("logs/app.log.1") }
+    write_file("logs/app.log.1", later)
+
+    has_lines = later.starts_with(packed)
+    expect run.wait_for_exit(1m) == if is_killed { 137 } else if has_lines { 0 } else { 1 }
+    set_disk_fault(:ok)
+    if has_lines {
+      expect preview() == says(["not due: it's empty", "would compress app.log.1"])
+      expect rotate() == says(["compressed app.log.1"])
+      expect listing() == ["log=", "log.1.gz={later}"]
+    } else {
+      expect (preview(), rotate()) == (both_forms, both_forms)
+      expect listing() == ["log=", "log.1={later}", "log.1.gz={packed}"]
+    }
   })
 }
 

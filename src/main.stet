@@ -70,7 +70,10 @@ claim never uses compression.compress except [compression.run]
 claim never uses compression.remove_if_untouched except [compression.compress]
 claim never uses compression.undo except [compression.compress, compression.settle]
 
-// Nor can any get around `carry_out`, which claims that a preview isn't a run.
+// Whoever gives up a .gz has just found that its plain copy still has its lines.
+claim before compression.undo(_, undone) { last compression.is_unfinished(_, undone) returned true }
+
+// No code can get around `carry_out`, which claims that a preview isn't a run.
 claim never uses rotation.run except [carry_out]
 claim never uses shared_signal.send except [carry_out]
 claim never uses compression.run except [carry_out]
