@@ -21,6 +21,7 @@ None.
 12. No copy is counted or shifted twice because it has had two forms.
 13. A copy's `.gz` name never holds a partial file.
 14. A run sends at most one signal for all the logs that share a writer.
+15. A `.gz` is never given up for a plain copy that lacks its lines.
 
 ## Other rules that a user would notice
 
@@ -83,9 +84,12 @@ None.
 - Late copies are looked for before an owed signal is tried, so the run that at last sends it can
   still report one. They're reported too if a due log's rotation can't begin, but not if the log is
   missing, busy or left alone for the state of its files, or while its shift is interrupted.
-- An interrupted compression is undone if the plain copy is still there, and neither a run nor a
-  preview mentions it. But the number just has both forms if the `.gz` has been replaced since, or
-  if the plain file lacks the lines that were compressed and isn't known to be the same file.
+- An interrupted compression is undone if the plain copy still begins with all that's in the `.gz`,
+  and neither a run nor a preview mentions it. If it doesn't, or the `.gz` has been replaced or
+  damaged since, the number just has both forms. A run that finds that while it's compressing gives
+  the same error, and compresses no more of that log's copies.
+- If a plain copy keeps changing while it's compared with its `.gz`, other than by growing, that's an
+  error. Both stay, and the next run compares them again.
 - A copy whose owner, mode or times change while it's being compressed counts as still being written.
 - Copies are compressed even if the log is missing, or its signal or a deletion failed. They aren't
   while the journal lists a shift.

@@ -2,14 +2,16 @@
 //
 // A .gz is written in the journal's folder, recorded in the journal, and then moved beside its
 // plain copy, which goes last. Until then the plain one is the copy, so a compression that stops
-// early is simply undone. That takes no space, and keeps any line that has been added since.
+// early is simply undone. That takes no space, and keeps any line that has been added since. But if
+// the plain copy has lost lines meanwhile, both stay.
 import file_details
 import gzip
 import io
+import system
 import unix
 import ./due
-import ./journal { Checksum, Compression, Journal, Record, Unusable }
-import ./log_files { Draft, LogFiles, WouldChangeRights, Writers }
+import ./journal { Compression, Journal, Record, Unusable }
+import ./log_files { BothForms, Draft, LogFiles, WouldChangeRights, Writers }
 import ./plan { Plan, counts_gz }
 import ./policy { Policy }
 import ./report { Report }
@@ -54,6 +56,8 @@ fn compress_and_report(files: LogFiles, journal: Journal, number: Size, edit rep
     reason = match e {
       io.Error(error) => error.unquoted()
       Unusable { reason: why } | WouldChangeRights { reason: why } => why
+      // The whole log is left alone from here on, as it will be by the next run.
+      BothForms(both) => fail both
     }
 
     return report.problems.push("can't compress {name}: {reason}")
@@ -88,9 +92,11 @@ fn compress(files: LogFiles, journal: Journal, number: Size) -> Writers {
       and compared == before_reading
   }
 
-  // It never removes both forms.
-  claim before undo(_, _) {
-    last remove_if_untouched returned found and found is not :nobody
+  // It never removes both forms, nor a .gz that has lines of its own.
+  claim before undo(_, undone) {
+    last remove_if_untouched returned found
+      and found is not :nobody
+      and last is_unfinished(_, undone) returned true
   }
 
   claim before Journal.save(_, record) {
@@ -121,7 +127,9 @@ fn compress(files: LogFiles, journal: Journal, number: Size) -> Writers {
 
   // Those syncs took time, so this looks once more.
   writers = remove_if_untouched(files, name, original)
-  if writers is not :nobody { undo(files, compression) }
+  if writers is :nobody { return writers }
+  if is_unfinished(files, compression) { undo(files, compression) }
+  if files.form_at(number) is :gz { files.check_has_no_plain(number) }
   writers
 }
 
@@ -143,35 +151,22 @@ fn write_draft(
   claim if succeeds { io.File.sync returned _ and result.number == number }
 
   draft = files.create_draft(drafts, :compressed, files.name_as(number, :plain))
-  var contents = Checksum {}
-  gzip.Compressor.new(:gzip).compress_to(
-    bytes => draft.add(bytes),
-    pack => {
-      plain.read_with(chunk => {
-        contents.add(chunk)
-        pack(chunk)
-      })
-    },
-  )
-
+  gzip.Compressor.new(:gzip)
+    .compress_to(bytes => draft.add(bytes), pack => plain.read_with(chunk => pack(chunk)))
   file_details.set_metadata(draft, modified: original.modified)
   draft.sync()
   packed = log_files.identify(draft, :gz)
-  Compression {
-    number,
-    plain: log_files.identify(plain, :plain).id,
-    contents,
-    gz: packed.id,
-    gz_size: packed.size,
-  }
+  Compression { number, gz: packed.id, gz_size: packed.size }
 }
 
 // Like `writers_of`, but it also counts anybody who has changed the file and closed it again.
 fn writers_since(files: LogFiles, name: Str, original: unix.Metadata) -> Writers {
   writers = files.writers_of(name)
-  current =
-    file_details.metadata_in(files.folder, name) else fail files.folder.error(name, :missing)
-  if is_unchanged(original, current) { writers } else { :somebody }
+  if is_unchanged(original, details_of(files, name)) { writers } else { :somebody }
+}
+
+fn details_of(files: LogFiles, name: Str) -> unix.Metadata {
+  file_details.metadata_in(files.folder, name) else fail files.folder.error(name, :missing)
 }
 
 // A writer can put `modified` back, but not `changed`.
@@ -206,14 +201,14 @@ pub fn recover(files: LogFiles, journal: Journal) {
 
 // Undoes the last compression if it didn't finish, and takes it out of the journal.
 fn settle(files: LogFiles, journal: Journal) {
-  // A .gz is given up only if the journal lists it, and its plain copy has just been found.
+  // A .gz is given up only if the journal lists it, and its plain copy still has its lines.
   claim before undo(_, undone) {
     last Journal.load returned loaded
       and loaded.compression == undone
       and last is_unfinished(_, undone) returned true
   }
 
-  // The journal forgets a compression only once it can't have left two forms, and forgets no more.
+  // The journal forgets a compression only once there's nothing to undo, and forgets no more.
   claim before Journal.save(_, record) {
     last Journal.load returned loaded
       and record == Record { ..loaded, compression: none }
@@ -235,21 +230,42 @@ fn settle(files: LogFiles, journal: Journal) {
   journal.save(Record { ..saved, compression: none })
 }
 
-// Whether this compression's .gz is in the log's folder, and its plain copy is still there too.
+// Whether this compression's .gz is in the log's folder, and its plain copy still has all its
+// lines.
 pub fn is_unfinished(files: LogFiles, compression: Compression) -> Bool {
   claim if succeeds and result {
     LogFiles.find_as(_, compression.number, :plain) returned some(_)
+      and last plain_begins_with_gz(_, compression.number) returned true
   }
 
   if not has_gz(files, compression) { return false }
-  found = files.find_as(compression.number, :plain) else return false
-  if found.id == compression.plain and found.id.born is not none { return true }
+  name = files.name_as(compression.number, :plain)
 
-  // A file that was made after the copy had gone can have both its name and its inode.
-  var start = Checksum {}
-  plain = files.folder.open(files.name_as(compression.number, :plain))
-  plain.read_with(max_bytes: compression.contents.size, chunk => start.add(chunk))
-  start == compression.contents
+  // A change meanwhile may be to a part that has been compared, so it calls for a second look. That
+  // one lets the copy grow, since a writer may never stop adding lines.
+  for is_second_look in [false, true] {
+    if files.find_as(compression.number, :plain) is none { return false }
+    before = details_of(files, name)
+    if not plain_begins_with_gz(files, compression.number) { return false }
+    now = details_of(files, name)
+    has_grown = now.is_same_file(before) and now.size > before.size
+    if is_unchanged(before, now) or (is_second_look and has_grown) { return true }
+  }
+
+  fail files.folder.error(name, :changed)
+}
+
+// Compares the bytes themselves, since a file can be rewritten with the same inode and size.
+fn plain_begins_with_gz(files: LogFiles, number: Size) -> Bool {
+  plain = files.folder.open(files.name_as(number, :plain))
+  packed = files.folder.open(files.name_as(number, :gz))
+  var unpacker = gzip.Decompressor.new(:gzip, system.no_limit), packed_at: Size = 0, plain_at = 0
+  loop {
+    next = unpacker.next(() => packed.next_at(edit packed_at)) catch gzip.Error(_) { return false }
+    chunk = next else return true
+    if plain.read_exact(plain_at, chunk.size) != chunk { return false }
+    plain_at += chunk.size
+  }
 }
 
 fn has_gz(files: LogFiles, compression: Compression) -> Bool {

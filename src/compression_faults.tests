@@ -145,7 +145,9 @@ test "a copy that's changed or opened at any point before its last check stays p
     was_in_time = paused.map(pair => pair.0)
     if operation == operations { expect was_in_time is none }  // So no operation was left out.
     if operation == operations / 2 { expect was_in_time == true }
-    if was_in_time == true {
+    if was_in_time == true and change == "cut" and FileControl.rename_new_in called {
+      expect result == both_forms and listing() == ["log=", "log.1=", "log.1.gz=a"]
+    } else if was_in_time == true {
       expect result == says(["left app.log.1 uncompressed, since it's still being written"])
       expect listing() == [
         "log=",
@@ -238,6 +240,29 @@ test "a .gz is given up exactly if its plain copy still begins with all that's i
       expect listing() == ["log=", "log.1={later}", "log.1.gz={packed}"]
     }
   })
+}
+
+test "a copy that's rewritten while a recovery compares it doesn't cost the .gz" {
+  operation = each(1..=operations)
+  with_copies(["log.1=a"], () => {
+    kill_run_with_both_forms(1)
+    earlier_looks = looks_at_copy()
+    (result, was_in_time) = sim.pause_at_file_operation(operation, 1m, rotate, _ => {
+      // It looks at the copy's size and times before the comparison, and after it.
+      is_in_time = looks_at_copy() < earlier_looks + 2
+      if is_in_time { write_file("logs/app.log.1", "z") }
+      is_in_time
+    })
+
+    if operation == 1 { expect was_in_time == true }
+    if was_in_time == true {
+      expect result == both_forms and listing() == ["log=", "log.1=z", "log.1.gz=a"]
+    }
+  })
+}
+
+fn looks_at_copy() -> Int {
+  FileInfo.stat.calls.count(call => call.args.at is :below(_, name) and name == "app.log.1".bytes)
 }
 
 test "lines that an editor has added since a kill, by replacing the plain copy, are kept" {

@@ -2,7 +2,6 @@
 //
 // That folder is also the log's lock. Anyone who can read a folder can lock it, so locking the
 // log's own folder would let any user stop rotation.
-import crc
 import file_details
 import io
 import json { Json }
@@ -29,17 +28,11 @@ pub data Record {
 
 pub data Started { file: FileId, at: Moment }
 
-// The two files that a copy has while it changes form. They're told from a stranger's by these.
-pub data Compression { number: Size, plain: FileId, contents: Checksum, gz: FileId, gz_size: Int }
-
-pub data Checksum { size: Size = 0, crc: u32 = 0 }
-
-pub fn Checksum.add(edit self, bytes: [u8]) {
-  @size += bytes.size
-  @crc = crc.crc32(@crc, bytes)
-}
+// The .gz that's replacing a plain copy. It's told from a stranger's by its identity and size.
+pub data Compression { number: Size, gz: FileId, gz_size: Int }
 
 pub Record is Json { is_saved = true }
+pub Compression is Json { removed = ["plain", "contents"] }
 
 // Returns the moment that this log's age counts from. That's never in the future, or a clock that
 // was once set far ahead would put off rotation for as long.

@@ -105,7 +105,7 @@ pub fn LogFiles.survey(self, through: Int) -> List<FileId?> {
   }
 }
 
-fn LogFiles.check_has_no_plain(self, number: Int) {
+pub fn LogFiles.check_has_no_plain(self, number: Int) {
   (plain, gz) = (@name_as(number, :plain), @name_as(number, :gz))
   if @folder.exists(plain) {
     fail BothForms { reason: "{plain} and {gz} have the same number, so move one elsewhere" }

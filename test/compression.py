@@ -7,6 +7,7 @@ import random
 import shutil
 import subprocess
 import time
+import zlib
 from pathlib import Path
 
 RUN = [os.environ["PROGRAM"], "run", "policy.json"]
@@ -45,7 +46,7 @@ def keeps_bytes_mode_and_time():
 def completes_a_shift_from_before_compression():
     LOG.write_text("new")
     COPY.write_text("old")
-    files = [{"inode": path.stat().st_ino, "born": birth_of(path)} for path in (LOG, COPY)]
+    files = [id_of(LOG), id_of(COPY)]
     COPY.rename("logs/app.log.2")
     JOURNAL.mkdir(0o700)
     record = {"shift": {"files": files}, "owes_signal": False, "started": None, "reach": 1}
@@ -54,9 +55,50 @@ def completes_a_shift_from_before_compression():
     assert (LOG.read_bytes(), unpack(1), unpack(2)) == (b"", b"new", b"old")
 
 
-def birth_of(path):
+def id_of(path):
     seconds = subprocess.check_output(["stat", "-c", "%.9W", path], text=True)
-    return int("".join(filter(str.isdigit, seconds))) or None
+    return {"inode": path.stat().st_ino, "born": int("".join(filter(str.isdigit, seconds))) or None}
+
+
+def leave_both_forms(contents):
+    """Leaves what a killed run would have, in a build that also recorded the plain copy."""
+    COPY.write_bytes(contents)
+    PACKED.write_bytes(gzip.compress(contents))
+    compression = {
+        "number": 1,
+        "plain": id_of(COPY),
+        "contents": {"size": len(contents), "crc": zlib.crc32(contents)},
+        "gz": id_of(PACKED),
+        "gz_size": PACKED.stat().st_size,
+    }
+    JOURNAL.mkdir(0o700, exist_ok=True)
+    record = {"reach": 1, "counts_gz": True, "compression": compression}
+    (JOURNAL / "journal.json").write_text(json.dumps(record))
+
+
+def gives_up_a_gz_only_if_its_copy_has_every_line():
+    contents = random.Random(2).randbytes(1_000_000) + b"line\n"
+    leave_both_forms(contents)
+    COPY.write_bytes(contents + b"late\n")
+    assert rotate() == "logs/app.log: compressed app.log.1\n"
+    assert unpack(1) == contents + b"late\n"
+
+    for later in (b"", contents[:-1], contents[:-1] + b"!"):
+        leave_both_forms(contents)
+        COPY.write_bytes(later)
+        run = subprocess.run(RUN, capture_output=True, text=True)
+        assert run.returncode == 1 and "have the same number" in run.stderr
+        assert (COPY.read_bytes(), unpack(1)) == (later, contents)
+
+
+def undoes_a_compression_whose_copy_never_stops_growing():
+    leave_both_forms(b"line\n" * 10_000_000)
+    with COPY.open("ab", buffering=0) as copy:
+        run = subprocess.Popen(RUN, stdout=subprocess.PIPE, text=True)
+        while run.poll() is None:
+            copy.write(b"late\n")
+    assert run.communicate()[0].endswith("since it's still being written\n") and run.returncode == 0
+    assert not PACKED.exists()
 
 
 def survives_kills():
@@ -108,6 +150,8 @@ Path("policy.json").write_text(json.dumps({"logs": [policy]}))
 for test in (
     keeps_bytes_mode_and_time,
     completes_a_shift_from_before_compression,
+    gives_up_a_gz_only_if_its_copy_has_every_line,
+    undoes_a_compression_whose_copy_never_stops_growing,
     survives_kills,
     leaves_a_copy_that_is_cut_short,
     takes_little_memory_for_a_gigabyte,
