@@ -160,6 +160,17 @@ test "a clock that was set far ahead doesn't put off the next rotation" {
   })
 }
 
+test "one run with a slow clock doesn't age a log" {
+  with_log(`"age": "7d", "copies": 1`, ["new", "old"], () => {
+    expect rotate() == says([])
+    move_clock(day * -20_000)
+    expect rotate() == says([])
+    move_clock(day * 20_001)
+    expect preview() == says(["not due: its age of 1d is under 7d"])
+    expect rotate() == says([]) and log_contents() == ["new", "old"]
+  })
+}
+
 test "a writer that goes on filling a copy is reported" {
   with_log(keep_five, ["new"], () => {
     while_open(0, () => {
