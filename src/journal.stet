@@ -39,10 +39,15 @@ pub Compression is Json { removed = ["plain", "contents"] }
 pub fn Record.start_of(self, log: FileId, now: Moment) -> Moment {
   claim result <= now
 
+  // Whatever clock an earlier run saw, a log is no older than its file.
+  claim if log.born is some(nanos) { now < moment_of(nanos) or result >= moment_of(nanos) }
+
   if @started is some(started) and started.file == log { return min(started.at, now) }
   nanos = log.born else return now
-  min(Moment.epoch() + 1us * (nanos / 1000), now)
+  min(moment_of(nanos), now)
 }
+
+fn moment_of(nanos: Int) -> Moment { Moment.epoch() + 1us * (nanos / 1000) }
 
 pub program_only type Journal { pub readonly folder: io.Folder, lock: io.Lock }
 

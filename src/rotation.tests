@@ -7,7 +7,8 @@ import server/scenarios {
   write_file,
 }
 import ./scenes {
-  log_contents, path_at, preview, rotate, says, set_policy, while_all_open, while_open, with_log,
+  log_contents, path_at, preview, rotate, says, set_creation_time, set_policy, while_all_open,
+  while_open, with_log,
 }
 
 with scenarios
@@ -168,6 +169,36 @@ test "one run with a slow clock doesn't age a log" {
     move_clock(day * 20_001)
     expect preview() == says(["not due: its age of 1d is under 7d"])
     expect rotate() == says([]) and log_contents() == ["new", "old"]
+  })
+}
+
+// Days after the log was started, or before it.
+type Days = Int where -12 <= it <= 12
+data Visit { clock: Days, is_run: Bool }
+type Visits = List<Visit> where it.size <= 8
+
+test "wherever the clock goes, a log's age counts from its start once that's past" (
+  visits: Visits,
+) {
+  has_creation_time = each(false, true)
+  with_log(`"age": "99d", "copies": 1`, ["new"], () => {
+    // Without a creation time, it's started by the first run that sees it.
+    started = main_host().run_function(() => Clock.now())
+    if not has_creation_time { expect rotate() == says([]) } else { set_creation_time(started) }
+
+    // The earliest that any run has found the clock, since one last found it caught up.
+    var clock = 0, earliest = 0
+    for visit in visits {
+      move_clock(day * (visit.clock - clock))
+      clock = visit.clock
+      age = if clock >= 0 { clock } else { max(clock - earliest, 0) }
+      age_text = if age == 0 { "0s" } else { "{age}d" }
+      expect preview() == says(["not due: its age of {age_text} is under 99d"])
+      if visit.is_run {
+        expect rotate() == says([])
+        earliest = if clock >= 0 { 0 } else { min(earliest, clock) }
+      }
+    }
   })
 }
 
