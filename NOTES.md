@@ -22,6 +22,7 @@ None.
 13. A copy's `.gz` name never holds a partial file.
 14. A run sends at most one signal for all the logs that share a writer.
 15. A `.gz` is never given up for a plain copy that lacks its lines.
+16. While the clock is right, a log that was started with it right is never due early.
 
 ## Other rules that a user would notice
 
@@ -29,8 +30,8 @@ None.
   has no wildcards, so `*.log` is just a missing log.
 - A run rotates each log at most once. One that completes an interrupted rotation begins no other.
 - The age says when a log is rotated. Only the number of copies decides what is deleted.
-- A log's age counts from its creation, or on a disk that doesn't record that, from the first run
-  that saw it. If the clock is set back to before then, the age starts again.
+- A log's start is its creation, or on a disk that doesn't record that, the first run that saw it,
+  by whatever clock that run had.
 - A fresh log has the old one's owner, group and mode. If it can't, nothing moves, unless the only
   difference is a group that has the same rights as everybody else.
 - The log's name is never missing, except for a moment (or after a kill, until the next run) on a

@@ -26,7 +26,9 @@ pub data Record {
   compression: Compression? = none,
 }
 
-pub data Started { file: FileId, at: Moment }
+// The log's age counts from `at`. While the clock is before the log's start, that's a restart, and
+// `original` keeps the start itself.
+pub data Started { file: FileId, at: Moment, original: Moment? = none }
 
 // The .gz that's replacing a plain copy. It's told from a stranger's by its identity and size.
 pub data Compression { number: Size, gz: FileId, gz_size: Int }
@@ -34,17 +36,33 @@ pub data Compression { number: Size, gz: FileId, gz_size: Int }
 pub Record is Json { is_saved = true }
 pub Compression is Json { removed = ["plain", "contents"] }
 
-// Returns the moment that this log's age counts from. That's never in the future, or a clock that
-// was once set far ahead would put off rotation for as long.
-pub fn Record.start_of(self, log: FileId, now: Moment) -> Moment {
-  claim result <= now
+// Returns when this log's age counts from. That's never in the future, or a clock that was once set
+// far ahead would put off rotation for as long.
+pub fn Record.start_of(self, log: FileId, now: Moment) -> Started {
+  claim result.at <= now
 
   // Whatever clock an earlier run saw, a log is no older than its file.
-  claim if log.born is some(nanos) { now < moment_of(nanos) or result >= moment_of(nanos) }
+  claim if log.born is some(nanos) { now < moment_of(nanos) or result.at >= moment_of(nanos) }
 
-  if @started is some(started) and started.file == log { return min(started.at, now) }
-  nanos = log.born else return now
-  min(moment_of(nanos), now)
+  // Once the clock has caught up with the start, that's what counts, and any restart is forgotten.
+  claim if @original_start(log) is some(start) and start <= now {
+    result == Started { file: log, at: start }
+  }
+
+  // Saving the result never changes that start, whatever the clock says.
+  claim Record { started: result }.original_start(log) == (@original_start(log) else now)
+
+  original = @original_start(log) else now
+  if original <= now { return Started { file: log, at: original } }
+  restart = if @started is some(saved) and saved.file == log { min(saved.at, now) } else { now }
+  Started { file: log, at: restart, original }
+}
+
+// When the log was created, or if the disk doesn't say, when a run first saw it.
+fn Record.original_start(self, log: FileId) -> Moment? {
+  if log.born is some(nanos) { return moment_of(nanos) }
+  saved = try @started
+  if saved.file == log { saved.original else saved.at } else { none }
 }
 
 fn moment_of(nanos: Int) -> Moment { Moment.epoch() + 1us * (nanos / 1000) }

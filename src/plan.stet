@@ -130,7 +130,7 @@ fn measure(log: Policy, files: LogFiles, record: Record, now: Moment) -> Status 
   claim if succeeds and result is :measured(reading) { reading.limits == log.limits }
 
   found = files.find(0) else return :missing
-  age = now - record.start_of(found.id, now)
+  age = now - record.start_of(found.id, now).at
   :measured(due.Reading { size: found.size, age, limits: log.limits })
 }
 

@@ -330,5 +330,5 @@ fn delete(files: LogFiles, extra: Surplus, edit report: Report) {
 
 fn current_start(files: LogFiles, record: Record) -> Started? {
   log = try files.find(0)
-  Started { file: log.id, at: record.start_of(log.id, Clock.now()) }
+  record.start_of(log.id, Clock.now())
 }
