@@ -1,6 +1,6 @@
 // What the real main does with a path that looks like a pattern.
-import server/scenarios { CommandResult }
-import ./scenes { entry, fill_logs, preview, prints, rotate, set_entries, with_log }
+import server/scenarios { CommandResult, main_host, read_file, set_disk_fault }
+import ./scenes { entry, fill_logs, kill_run_at, preview, prints, rotate, set_entries, with_log }
 
 with scenarios
 
@@ -36,5 +36,51 @@ test "a file or a folder can really have such a name" {
       "why?.log: {due}",
       "why?.log: rotated",
     ])
+  })
+}
+
+type LogState = present | missing | missing_with_copies | on_full_disk | without_folder
+
+test "a log gets that error exactly if it's missing and its own name has a wildcard" {
+  mark = each("*", "?", "[", "]", "\{", "-")
+  name = each("{mark}", "{mark}a", "a{mark}", "a{mark}.log")
+  path = "{each("plain", "[*?]")}/{name}"
+  state = each(LogState.all)
+  with_log("", [], () => {
+    set_entries([entry(path, fields)])
+    match state {
+      :present => fill_logs([path])
+      :missing => fill_logs(["{path}~"])
+      :missing_with_copies | :on_full_disk => fill_logs(["{path}.1", "{path}.2", "{path}.3"])
+      :without_folder => {}
+    }
+
+    if state is :on_full_disk { set_disk_fault(:full) }
+    is_pattern = state is not :present and mark is "*" | "?" | "["
+    (forecast, result) = (preview(), rotate())
+    expect forecast.stderr.count(wildcard_error(path)) == Int(is_pattern)
+    expect result.stderr.count(wildcard_error(path)) == Int(is_pattern)
+    expect forecast.exit_code == Int(is_pattern or state is :without_folder)
+    expect result.exit_code == Int(is_pattern or state is :without_folder | :on_full_disk)
+
+    // Apart from the error, it's like any missing log.
+    has_surplus = state is :missing_with_copies | :on_full_disk
+    expect result.stdout.contains("deleted {name}.3") == has_surplus
+  })
+}
+
+test "wherever a run is killed, a log that has such a name is rotated with no error" {
+  operation = each(1..=150)
+  with_log("", [], () => {
+    // On this disk, the log's name is missing for a moment.
+    main_host().edit_disk(disk => disk.supports_links = false)
+    set_entries([entry("*.log", fields)])
+    fill_logs(["*.log"])
+    kill_run_at(operation)
+    expect preview().exit_code == 0
+    result = rotate()
+    if operation == 150 { expect result == prints([]) }  // So no operation was left out.
+    expect result.exit_code == 0
+    expect (read_file("logs/*.log"), read_file("logs/*.log.1")) == ("", "new\n")
   })
 }
