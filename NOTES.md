@@ -26,8 +26,9 @@ None.
 
 ## Other rules that a user would notice
 
-- An empty log is never due, and a missing one is passed over. A missing folder is an error. A path
-  has no wildcards, so `*.log` is just a missing log.
+- An empty log is never due, and a missing one is passed over. A missing folder is an error.
+- The error for a wildcard is added if the log's folder is missing too. It isn't while a rotation of
+  that name is interrupted, or if the log is busy or left alone.
 - A run rotates each log at most once. One that completes an interrupted rotation begins no other.
 - The age says when a log is rotated. Only the number of copies decides what is deleted.
 - A log's start is its creation, or on a disk that doesn't record that, the first run that saw it,

@@ -128,8 +128,15 @@ fn handle(pass: Pass, log: Policy) -> Report {
     })
   }
 
+  if log.has_wildcard() and (report.is_missing or lacks_folder(log)) {
+    report.problems.push("it doesn't exist, and wildcards aren't supported, so list each log")
+  }
+
   report
 }
+
+// A folder that can't be examined has had its own error.
+fn lacks_folder(log: Policy) -> Bool { not (io.exists(log.folder) catch _ { true }) }
 
 fn complain(exit_code: u8, subject: Str, reason: Str) -> u8 {
   io.report(exit_code, "rotate: {system.unquoted_line("{subject}: {reason}")}")

@@ -97,7 +97,7 @@ fn describe(log: Policy, edit files: LogFiles, record: Record) -> Report {
     }
   }
 
-  Report { lines, signal_line }
+  Report { lines, is_missing: plan.status is :missing, signal_line }
 }
 
 fn describe_signal(writer: Writer, files: LogFiles, old_logs: OldLogs) -> (Text, Recipient?) {

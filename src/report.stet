@@ -5,6 +5,8 @@ import ./shared_signal { Waiting }
 pub data Report {
   lines: List<Text> = [],
   problems: List<Text> = [],
+  // The log doesn't exist, and no rotation of it is under way.
+  is_missing: Bool = false,
   // A run has rotated the log or found no need to, so its copies may be compressed.
   is_past_rotation: Bool = false,
   // The log needs a signal that it shares with others.

@@ -137,6 +137,7 @@ fn follow_plan(
 
   var saved = journal.load()
   plan = Plan.make(log, files, saved, Clock.now())
+  report.is_missing = plan.status is :missing
 
   if plan.shift is none {
     report_late_copies(files, plan, saved, edit report)
