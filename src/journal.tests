@@ -137,6 +137,22 @@ test "a file that was put in the gap isn't overwritten" {
   })
 }
 
+const replaced = "interrupted: the file being rotated has been replaced or removed"
+
+test "a run doesn't say that it rotated a log that has been replaced since the kill" {
+  with_log(`"size": 1, "copies": 3`, ["new\n", "-", "one\n", "two\n"], () => {
+    files = [1, 2, 3].map(n => "\{\"inode\":90000000000{n},\"born\":1700000000000000000}").join(",")
+    write_file(
+      "logs/.app.log.rotate/journal.json",
+      "\{\"shift\":\{\"files\":[{files}]},\"owes_signal\":false,\"reach\":0,\"counts_gz\":false}",
+    )
+
+    expect (preview(), rotate()) == (says([replaced]), says([replaced]))
+    expect log_contents() == ["new\n", "-", "one\n", "two\n"]
+    expect rotate() == says(["due: its size of 4 bytes has reached 1 byte", "rotated"])
+  })
+}
+
 test "two commands at once act as if one ran after the other" {
   (first, second) = each(("run", "run"), ("run", "preview"), ("preview", "run"))
   with_log(keep_three, ["new", "old"], () => {
@@ -147,6 +163,7 @@ test "two commands at once act as if one ran after the other" {
 test "a log that the journal doesn't know starts at its creation time" {
   now = Moment.from_seconds(100)
   record = Record { started: Started { file: FileId { inode: 7, born: 1 }, at: Moment.epoch() } }
-  expect record.start_of(FileId { inode: 7, born: 40_000_000_000 }, now).at == Moment.from_seconds(40)
+  expect record.start_of(FileId { inode: 7, born: 40_000_000_000 }, now).at
+    == Moment.from_seconds(40)
   expect record.start_of(FileId { inode: 7, born: Int.max_value() }, now).at == now
 }
