@@ -1,9 +1,10 @@
 // Interrupts the real main at each of its file operations, and then runs it again.
+import sim
 import server/scenarios {
   becomes_true, check_concurrent, main_host, power_loss, remove_file, set_disk_fault, start_command,
   write_file,
 }
-import ./scenes { log_contents, preview, rotate, says, with_log }
+import ./scenes { log_contents, path_at, preview, rotate, says, with_log }
 
 with scenarios
 
@@ -150,6 +151,56 @@ test "a run doesn't say that it rotated a log that has been replaced since the k
     expect (preview(), rotate()) == (says([replaced]), says([replaced]))
     expect log_contents() == ["new\n", "-", "one\n", "two\n"]
     expect rotate() == says(["due: its size of 4 bytes has reached 1 byte", "rotated"])
+  })
+}
+
+// What an administrator may do. The last is as if the whole folder had been copied.
+type Meddling = nothing | edit_log | remove_log | remove_first_copy | replace_all
+
+fn meddle(how: Meddling) {
+  for number, text in log_contents() {
+    is_replaced = how is :replace_all or (how is :edit_log and number == 0)
+    is_removed = (how, number) is (:remove_log, 0) | (:remove_first_copy, 1)
+    main_host().run_function(() => {
+      if text == "-" { return }
+      {
+        if is_replaced { io.save(path_at(number), "{text}'") }
+        if is_removed { io.remove(path_at(number)) }
+      } catch e {
+        panic("{e}")
+      }
+    })
+  }
+}
+
+test "whatever is done after a kill, a run says `rotated` exactly if the old log became copy 1" {
+  set_time_limit(120s)
+  how = each(Meddling.all)
+  operation = each(1..=170)
+  with_log(keep_three + `, "pid_file": "app.pid"`, ["new", "old"], () => {
+    scenes.kill_run_at(operation)
+    if not preview().stdout.contains("interrupted") { return }
+    expect operation < 170  // So no operation was left out.
+
+    meddle(how)
+    is_lost = not log_contents().first_items(2).has("new")
+    (forecast, result) = (preview(), rotate())
+    if result.stderr.contains("is in the way") { return }
+    expect result.exit_code == 0 and (log_contents().get(1) == "new") == not is_lost
+    expect forecast.stdout.starts_with(says([replaced]).stdout) == is_lost
+    expect result.stdout.starts_with(says([replaced]).stdout) == is_lost
+    expect result.stdout.contains(": rotated") == not is_lost
+    expect result.stdout.contains("sent no signal") and not preview().stdout.contains("interrupted")
+  })
+}
+
+test "nor does it if the log is replaced or removed during the run" {
+  how: Meddling = each(:edit_log, :remove_log)
+  operation = each(1..=170)
+  with_log(keep_three, ["new"], () => {
+    (result, meddled) = sim.pause_at_file_operation(operation, 1m, rotate, _ => meddle(how))
+    if operation == 170 { expect meddled is none }  // So no operation was left out.
+    if result.stdout.contains(": rotated") { expect log_contents().get(1) is some("new" | "new'") }
   })
 }
 

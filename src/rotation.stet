@@ -132,6 +132,15 @@ fn follow_plan(
     last Plan.make returned planned and (report.waiting is not none or not planned.needs_signal)
   }
 
+  // It says "rotated" only once it has completed a shift that leaves the old log as copy 1.
+  claim if not (old report.lines).has("rotated") and report.lines.has("rotated") {
+    last Plan.make returned planned
+      and is_complete(planned)
+      and planned.shift is some(done)
+      and done.files.first() is some(old_log)
+      and planned.slots.get(1) == some(some(old_log))
+  }
+
   // A signal that fails is reported.
   claim if succeeds and Writer.ask_to_reopen failed _ { not report.problems.is_empty() }
 
