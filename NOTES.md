@@ -23,6 +23,7 @@ None.
 14. A run sends at most one signal for all the logs that share a writer.
 15. A `.gz` is never given up for a plain copy that lacks its lines.
 16. While the clock is right, a log that was started with it right is never due early.
+17. A run says `rotated` only if the old log became copy 1.
 
 ## Other rules that a user would notice
 
@@ -30,6 +31,10 @@ None.
 - The error for a wildcard is added if the log's folder is missing too. It isn't while a rotation of
   that name is interrupted, or if the log is busy or left alone.
 - A run rotates each log at most once. One that completes an interrupted rotation begins no other.
+- If the file being rotated is now neither the log nor copy 1, runs and previews begin with
+  `interrupted: the file being rotated has been replaced or removed`. The other moves, the signal
+  and the deletions go ahead, and the run after that judges the log afresh. The same goes for a log
+  that's replaced just as a run begins its shift, with no kill.
 - The age says when a log is rotated. Only the number of copies decides what is deleted.
 - A log's start is its creation, or on a disk that doesn't record that, the first run that saw it,
   by whatever clock that run had.

@@ -158,19 +158,24 @@ test "a run doesn't say that it rotated a log that has been replaced since the k
 type Meddling = nothing | edit_log | remove_log | remove_first_copy | replace_all
 
 fn meddle(how: Meddling) {
-  for number, text in log_contents() {
-    is_replaced = how is :replace_all or (how is :edit_log and number == 0)
-    is_removed = (how, number) is (:remove_log, 0) | (:remove_first_copy, 1)
-    main_host().run_function(() => {
-      if text == "-" { return }
-      {
-        if is_replaced { io.save(path_at(number), "{text}'") }
-        if is_removed { io.remove(path_at(number)) }
-      } catch e {
-        panic("{e}")
-      }
-    })
+  contents = log_contents()
+  main_host().run_function(() => change_files(how, contents) catch e { panic("{e}") })
+}
+
+fn change_files(how: Meddling, contents: [Text]) {
+  if how is :remove_log { io.remove(path_at(0)) }
+  if how is :remove_first_copy { io.remove(path_at(1)) }
+
+  // As with `cp -a`, every new file is made while the old ones still have their inodes.
+  var numbers = List<Int>()
+  for number, text in contents {
+    if text != "-" and (how is :replace_all or (how is :edit_log and number == 0)) {
+      io.save("logs/new.{number}", "{text}'")
+      numbers.push(number)
+    }
   }
+
+  for number in numbers { io.rename("logs/new.{number}", path_at(number)) }
 }
 
 test "whatever is done after a kill, a run says `rotated` exactly if the old log became copy 1" {

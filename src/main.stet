@@ -136,7 +136,9 @@ fn handle(pass: Pass, log: Policy) -> Report {
 }
 
 // A folder that can't be examined has had its own error.
-fn lacks_folder(log: Policy) -> Bool { not (io.exists(log.folder) catch _ { true }) }
+fn lacks_folder(log: Policy) -> Bool {
+  not (io.exists(log.folder) catch _ { true })
+}
 
 fn complain(exit_code: u8, subject: Str, reason: Str) -> u8 {
   io.report(exit_code, "rotate: {system.unquoted_line("{subject}: {reason}")}")

@@ -111,6 +111,14 @@ pub fn Plan.highest_number(self) -> Size { @slots.find_last_where(slot => slot i
 
 pub fn Plan.needs_fresh_log(self) -> Bool { @shift is not none and @slots is [none, some(_), ..] }
 
+// Whether there's a shift, and the log that it began with is copy 1 once the steps have been taken.
+pub fn Plan.rotates_log(self) -> Bool {
+  @shift is some(begun)
+    and begun.files is [old_log, ..]
+    and @slots is [_, some(first), ..]
+    and first == old_log
+}
+
 // Returns the numbers of the copies that should be compressed, highest first, as they'll be after
 // the shift. Some may be compressed already.
 pub fn Plan.numbers_to_compress(self, log: Policy) -> List<Size> {
@@ -148,6 +156,13 @@ fn same_file(files: LogFiles, first: Int, second: Int) -> Stuck {
 
 // Says why the log is due or isn't, or where the last run died.
 pub fn Plan.explain(self, files: LogFiles) -> Text {
+  // That line is kept for a rotation that has happened.
+  claim if succeeds { result != "rotated" }
+
+  if @shift is not none and not @rotates_log() {
+    return "interrupted: the file being rotated has been replaced or removed"
+  }
+
   match @status {
     :missing => "not due: it doesn't exist"
     :measured(reading) => reading.explain()

@@ -168,7 +168,7 @@ fn follow_plan(
 
     for step in plan.steps { files.perform(step) }
     if plan.needs_fresh_log() { files.install_fresh(journal.folder) }
-    report.lines.push("rotated")
+    if plan.rotates_log() { report.lines.push("rotated") }
   }
 
   report.is_past_rotation = true
@@ -183,7 +183,7 @@ fn follow_plan(
         counts_gz: files.counts_gz,
         old_logs: OldLogs { first: 1, end: plan.slots.size },
       },
-      was_rotated: plan.shift is not none,
+      has_shifted: plan.shift is not none,
       is_overdue: saved.owes_signal,
     }
   }
@@ -203,7 +203,12 @@ fn follow_plan(
 
   if record != saved { journal.save(record) }
   if edit report.waiting is some(waiting) { waiting.record = record }
-  for extra in reverse plan.surplus { delete(files, extra, edit report) }
+  spec said_rotated = report.lines.has("rotated")
+  for extra in reverse plan.surplus {
+    invariant report.lines.has("rotated") == said_rotated
+
+    delete(files, extra, edit report)
+  }
 }
 
 // Deletes the copies that are surplus as the files stand, which takes no space. It looks at the
@@ -307,6 +312,8 @@ fn signal(
   is_overdue: Bool,
   edit report: Report,
 ) -> Bool {
+  claim report.lines.has("rotated") == (old report.lines).has("rotated")
+
   signaled = writer.ask_to_reopen(files, OldLogs { first: 1, end: plan.slots.size }) catch e {
     report.problems.push(match e {
       io.Error(error) => error.unquoted()
@@ -330,6 +337,8 @@ fn signal(
 }
 
 fn delete(files: LogFiles, extra: Surplus, edit report: Report) {
+  claim report.lines.has("rotated") == (old report.lines).has("rotated")
+
   name = files.name_at(extra.number)
   match files.delete_if_closed(extra) {
     :nobody => report.lines.push("deleted {name}")

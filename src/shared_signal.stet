@@ -12,7 +12,7 @@ import ./writer { Copies, Outcome, Unreachable, Writer, were_found_closed }
 pub data Waiting {
   path: Text,
   copies: Copies,
-  was_rotated: Bool,
+  has_shifted: Bool,
   // The signal was owed already, before this run.
   is_overdue: Bool,
   // The journal as the turn left it, or none if the turn failed before that was saved.
@@ -76,7 +76,7 @@ fn settle(writer: Writer, outcome: Outcome, log: Waiting, is_first: Bool, edit r
     }
     :withheld(fault) => {
       writer.confirm_stopped(log.copies.open(), log.copies.old_logs, fault)
-      if log.was_rotated {
+      if log.has_shifted {
         report.lines.push("sent no signal, since the writer isn't running")
       }
 
