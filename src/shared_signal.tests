@@ -234,6 +234,28 @@ test "a doubtful process is signaled only if it writes a copy of a log that need
   })
 }
 
+// How many times any command has read what a process has open.
+fn descriptor_reads() -> Int {
+  Fs.read.calls.count(call => call.args.at is :path(path) and path.display().contains("fdinfo"))
+}
+
+test "however logs share a doubtful process, a preview examines it no more often than a run" {
+  held = each(names)
+  pid_files = names.map(_ => each("web.pid", "./web.pid"))
+  with_server(held, server => {
+    server.put_in_doubt(held)
+    set_entries(List.filled_by(3, at => entry(names[at], fields.replace("web.pid", pid_files[at]))))
+    forecast = foretold()
+    previews_reads = descriptor_reads()
+    lines = rotate().stdout
+      .lines()
+      .filter(line => line.contains("SIG") or line.contains("signal"))
+      .map(line => copy line.trim_prefix("logs/"))
+    expect forecast.sorted() == lines.sorted()
+    expect 0 < previews_reads <= descriptor_reads() - previews_reads
+  })
+}
+
 test "wherever a run is killed, the next puts the server on its fresh logs with one signal" {
   set_time_limit(120s)
   operation = each(1..=600)
