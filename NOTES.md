@@ -76,7 +76,8 @@ None.
 - A run takes a log's lock again to record that a shared signal is no longer owed. If the log is
   busy then, or the disk is full, it gives that error after its line, and a later run signals again.
 - A preview looks ahead: if a doubtful pid file's process writes only a later log's copy, the first
-  log that needs the signal still says `would send`, as it would say `sent` in a run.
+  log that needs the signal still says `would send`, as it would say `sent` in a run. It looks just
+  once at the files that such a process has open, however many logs name it.
 - If the pid file is missing or empty, or its process has gone, no signal is sent. If any copy is
   open for writing, or the system can't tell, as on NFS, the writer can't be confirmed stopped. Then
   the signal stays owed, and each run exits with 1.

@@ -9,9 +9,9 @@ import io
 import settings
 import system
 import ./compression
-import ./journal
-import ./log_files
-import ./plan
+import ./journal { Unusable }
+import ./log_files { BothForms, WouldChangeRights }
+import ./plan { Stuck }
 import ./policy { Policy }
 import ./preview
 import ./report { Report }
@@ -108,23 +108,15 @@ fn load_policies() -> List<Policy> {
   policies
 }
 
-// A run makes one pass over all the logs and then another, so a big copy can't delay a rotation.
-type Pass = rotating(shares_writer: Bool) | compressing | previewing
-
-// Nothing is printed until this returns, so a slow reader can't hold up a rotation halfway.
-fn handle(pass: Pass, log: Policy) -> Report {
+// Does a command's work on one log, and adds any failure to its report. Nothing is printed until
+// this returns, so a slow reader can't hold up a rotation halfway.
+fn handle(log: Policy, work: fn(edit Report) fails io.Error | Unusable | Stuck | WouldChangeRights | BothForms) -> Report {
   var report = Report {}
-  {
-    match pass {
-      :rotating(shares_writer) => rotation.run(log, shares_writer, edit report)
-      :compressing => compression.run(log, edit report)
-      :previewing => report = preview.preview(log)
-    }
-  } catch e {
+  work(edit report) catch e {
     report.problems.push(match e {
       io.Error(error) => error.unquoted()
-      journal.Unusable { reason } | plan.Stuck { reason } => reason
-      log_files.WouldChangeRights { reason } | log_files.BothForms { reason } => reason
+      Unusable { reason } | Stuck { reason } => reason
+      WouldChangeRights { reason } | BothForms { reason } => reason
     })
   }
 
@@ -162,6 +154,11 @@ fn signal_and_print(shared: writer.Writer, logs: [Waiting]) -> u8 {
   exit_code
 }
 
+fn take_turn(log: Policy, shares_writer: Bool) -> Report {
+  handle(log, (edit report) => rotation.run(log, shares_writer, edit report))
+}
+
+// A run makes one pass over all the logs and then another, so a big copy can't delay a rotation.
 fn run_all(policies: [Policy]) -> u8 {
   // A log that shares its writer never signals it in its own turn.
   claim before rotation.run(rotated, shares_writer, _) {
@@ -186,7 +183,7 @@ fn run_all(policies: [Policy]) -> u8 {
     }
 
     last_turn = sharing.last_turn(log)
-    report = handle(:rotating(last_turn is not none), log)
+    report = take_turn(log, last_turn is not none)
     exit_code = max(exit_code, print_report(log.path, report))
     if report.is_past_rotation and log.compress_from is not none { to_compress.push(log) }
 
@@ -199,7 +196,8 @@ fn run_all(policies: [Policy]) -> u8 {
   }
 
   for log in to_compress {
-    exit_code = max(exit_code, print_report(log.path, handle(:compressing, log)))
+    compressed = handle(log, (edit report) => compression.run(log, edit report))
+    exit_code = max(exit_code, print_report(log.path, compressed))
   }
 
   exit_code
@@ -208,8 +206,9 @@ fn run_all(policies: [Policy]) -> u8 {
 fn preview_all(policies: [Policy]) -> u8 {
   sharing = Sharing.new(policies)
   var exit_code: u8 = 0, held = List<Report>(), held_until = 0
+  var seen = writer.Sightings.new()
   for turn, log in policies {
-    held.push(handle(:previewing, log))
+    held.push(handle(log, (edit report) => { report = preview.preview(log, edit seen) }))
 
     // A line about a shared signal can depend on that writer's later logs.
     if sharing.last_turn(log) is some(last) { held_until = max(held_until, last) }

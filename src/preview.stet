@@ -9,13 +9,13 @@ import ./plan { Plan, counts_gz }
 import ./policy { Policy }
 import ./report { Report }
 import ./shift { FileId }
-import ./writer { OldLogs, Recipient, Unreachable, Writer, WriterId }
+import ./writer { OldLogs, Recipient, Sightings, Unreachable, Writer, WriterId }
 
 // Which of a report's lines is about the signal, and the process that would get it.
 pub data SignalLine { at: Size, process: Recipient? }
 
 // Returns the explanation for one log, as if it shared its writer with no other.
-pub fn preview(log: Policy) -> Report {
+pub fn preview(log: Policy, edit seen: Sightings) -> Report {
   claim never uses files except [files.read, io.Folder.lock]
   claim never uses ProcessControl
   claim before io.Folder.lock(_, _, is_shared) { is_shared }
@@ -23,11 +23,11 @@ pub fn preview(log: Policy) -> Report {
   var files = LogFiles.new(io.Folder.open_to_read(log.folder), log.name)
   loop {
     if Journal.open_to_read(files) is some(journal) {
-      return describe(log, edit files, journal.load())
+      return describe(log, edit files, journal.load(), edit seen)
     }
 
     // There's nothing to lock before a log's first run, so look again if that began meanwhile.
-    lines = describe(log, edit files, Record {}) catch e {
+    lines = describe(log, edit files, Record {}, edit seen) catch e {
       if Journal.exists(files) { continue }
       fail e
     }
@@ -57,7 +57,7 @@ pub fn share_signals(logs: [Policy], edit reports: [Report]) {
   }
 }
 
-fn describe(log: Policy, edit files: LogFiles, record: Record) -> Report {
+fn describe(log: Policy, edit files: LogFiles, record: Record, edit seen: Sightings) -> Report {
   files.leftover_gz = none
   if record.compression is some(last) and compression.is_unfinished(files, last) {
     files.leftover_gz = last.number
@@ -85,7 +85,8 @@ fn describe(log: Policy, edit files: LogFiles, record: Record) -> Report {
   var signal_line: SignalLine? = none
   if plan.needs_signal and log.writer is some(writer) {
     first = if plan.steps.last() == :move(0) { 0 } else { 1 }
-    (line, process) = describe_signal(writer, files, OldLogs { first, end: plan.slots.size })
+    old_logs = OldLogs { first, end: plan.slots.size }
+    (line, process) = describe_signal(writer, files, old_logs, edit seen)
     signal_line = SignalLine { at: lines.size, process }
     lines.push(line)
   }
@@ -100,8 +101,8 @@ fn describe(log: Policy, edit files: LogFiles, record: Record) -> Report {
   Report { lines, is_missing: plan.status is :missing, signal_line }
 }
 
-fn describe_signal(writer: Writer, files: LogFiles, old_logs: OldLogs) -> (Text, Recipient?) {
-  found = writer.find(files, old_logs) catch e {
+fn describe_signal(writer: Writer, files: LogFiles, old_logs: OldLogs, edit seen: Sightings) -> (Text, Recipient?) {
+  found = writer.foresee(files, old_logs, edit seen) catch e {
     reason = match e {
       io.Error(error) => error.unquoted()
       Unreachable(unreachable) => unreachable.reason

@@ -17,18 +17,18 @@ pub fn real_user(pid: Int) -> Int? {
 
 // Returns the files that this process can be seen to have open for writing. That's none of them if
 // it has exited or is hidden from this user, or before Linux 5.14, which first listed the inodes.
-pub fn written_by(pid: Int) -> List<OpenFile> {
+pub fn written_by(pid: Int) -> Set<OpenFile> {
   names = io.list_names("/proc/{pid}/fdinfo") catch io.Error { reason: :missing | :denied, .. } {
-    return []
+    return Set()
   }
 
-  var written = List<OpenFile>()
+  var written = Set<OpenFile>()
   for name in names {
     info = io.read("/proc/{pid}/fdinfo/{name}") catch io.Error { reason: :missing | :denied, .. } {
       continue
     }
 
-    if written_file(info) is some(file) { written.push(file) }
+    if written_file(info) is some(file) { written.add(file) }
   }
 
   written

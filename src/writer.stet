@@ -63,7 +63,7 @@ pub fn Writer.ask_to_reopen(self, files: LogFiles, old_logs: OldLogs) -> Recipie
       and was_identified(Recipient { pid: id, start_time })
   }
 
-  process = try @find(files, old_logs)
+  process = try @find(files, old_logs, doubted => doubted.writes_to(files, old_logs))
   if @send_signal(process) { return process }
 
   // It has just exited, but may have handed its log on to another process.
@@ -124,13 +124,32 @@ spec fn was_beyond_doubt(entry: PidEntry, process: Recipient) -> Bool {
     and any Clock.now returned now { entry.written <= now + 2s }
 }
 
+// The files that each process was writing when a preview first looked. Reading them again for each
+// log would take minutes, if the process has thousands of logs and sockets.
+pub type Sightings { written: Map<Recipient, Set<OpenFile>> }
+
+pub fn Sightings.new() -> Sightings { Sightings { written: Map() } }
+
+// Returns the process that `ask_to_reopen` would signal.
+pub fn Writer.foresee(self, files: LogFiles, old_logs: OldLogs, edit seen: Sightings) -> Recipient? {
+  @find(files, old_logs, doubted => {
+    written = seen.written.get_or_insert_by(doubted, () => processes.written_by(doubted.pid))
+    old_logs.has_any(files, written)
+  })
+}
+
 // Returns the process to signal, or none if the writer isn't running.
-pub fn Writer.find(self, files: LogFiles, old_logs: OldLogs) -> Recipient? {
+fn Writer.find(
+  self,
+  files: LogFiles,
+  old_logs: OldLogs,
+  writes_to_old_log: fn(Recipient) -> Bool fails io.Error,
+) -> Recipient? {
   fault = match @named_process() {
     :trusted(process) => return process
     // The real writer's file can be in doubt too, as after a step of the clock, but it has the log.
     :doubted(process, doubt) => {
-      if process.writes_to(files, old_logs) { return process }
+      if writes_to_old_log(process) { return process }
       doubt
     }
     :absent => no_process
@@ -284,7 +303,7 @@ fn Recipient.writes_to_any(self, logs: [Copies]) -> Bool {
   false
 }
 
-fn OldLogs.has_any(self, files: LogFiles, written: [OpenFile]) -> Bool {
+fn OldLogs.has_any(self, files: LogFiles, written: Set<OpenFile>) -> Bool {
   for number in @first..@end {
     file = files.find(number) else continue
     if written.has(OpenFile { inode: file.id.inode, mount: file.mount }) { return true }
