@@ -38,8 +38,9 @@ None.
 - The age says when a log is rotated. Only the number of copies decides what is deleted.
 - A log's start is its creation, or on a disk that doesn't record that, the first run that saw it,
   by whatever clock that run had.
-- A fresh log has the old one's owner, group and mode. If it can't, nothing moves, unless the only
-  difference is a group that has the same rights as everybody else.
+- A fresh log has the old one's owner, group and mode, and its ACL and extended attributes where
+  this user may set them. If it can't have the first three, nothing moves and only the refusal is
+  printed, unless the only difference is a group that has the same rights as everybody else.
 - The log's name is never missing, except for a moment (or after a kill, until the next run) on a
   disk with no hard links or in a folder such as /tmp. A log that the writer creates then is kept.
 - In a folder such as /tmp, a log that has a second hard link is refused, as another user's is. A

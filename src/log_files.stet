@@ -210,23 +210,50 @@ pub fn LogFiles.draft_fresh(self, drafts: io.Folder, number: Int) {
 
 // Makes an empty file in `drafts`, with the owner and permissions of `name`, and opens it.
 pub fn LogFiles.create_draft(self, drafts: io.Folder, kind: Draft, name: Str) -> io.File {
+  original = file_details.metadata_in(@folder, name) else fail @folder.error(name, :missing)
+  refusal = WouldChangeRights {
+    reason: "can't give {kind.noun} the owner, group and mode of {name}",
+  }
+
+  // Only root can give a file to any owner and group. For others, `create_new` narrows the mode,
+  // which could lock the writer out, and warns as if a file had been saved. So a blank one goes
+  // first.
+  if (original.user, original.group) != (Process.user(), Process.group()) {
+    discard_draft(drafts, kind)
+    blank = drafts.create_new(kind.name, none)
+    try_to_give_owner(blank, original)
+    if not @can_inherit(file_details.metadata_of(blank), name, original) { fail refusal }
+  }
+
   discard_draft(drafts, kind)
   draft = drafts.create_new(kind.name, name, replacing_in: @folder)
-  original = file_details.metadata_in(@folder, name) else fail @folder.error(name, :missing)
-
-  // Only root can give a file to any owner and group. For others, `create_new` does what it can
-  // and narrows the mode, which could lock the writer out.
   if not gives_same_rights(original, file_details.metadata_of(draft)) {
-    check_quota(draft, original)
-    fail WouldChangeRights { reason: "can't give {kind.noun} the owner, group and mode of {name}" }
+    try_to_give_owner(draft, original)
+    fail refusal
   }
 
   draft
 }
 
-// Fails with :full if a quota is why the draft can't have the original's owner and group.
-// `create_new` doesn't say, so this asks again.
-fn check_quota(draft: io.File, original: unix.Metadata) {
+// Whether a file with this owner and group could keep the mode of `name`. With an ACL and another
+// group, it would be left to its owner alone.
+fn LogFiles.can_inherit(self, blank: unix.Metadata, name: Str, original: unix.Metadata) -> Bool {
+  if not gives_same_rights(original, unix.Metadata { ..blank, mode: original.mode }) {
+    return false
+  }
+
+  if blank.group == original.group or (original.mode & 0o077) == 0 { return true }
+  file = @folder.open(name)
+  attributes = file_details.attributes(file) catch io.Error { reason: :unsupported, .. } {
+    return true
+  }
+
+  not attributes.has("system.posix_acl_access".bytes)
+}
+
+// Fails only with :full, if a quota is why the draft can't have the original's owner and group.
+// `create_new` doesn't say.
+fn try_to_give_owner(draft: io.File, original: unix.Metadata) {
   claim never uses files except [file_details.set_metadata]
 
   file_details.set_metadata(draft, user: original.user, group: original.group) catch e {

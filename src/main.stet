@@ -30,7 +30,7 @@ claim never uses files except [
   io.Folder.create_new,
   io.Folder.rename_new,
   file_details.make_hard_link_in,
-  log_files.check_quota,
+  log_files.try_to_give_owner,
   io.Folder.sync,
   io.File.sync,
   journal.Journal.save,
@@ -110,7 +110,10 @@ fn load_policies() -> List<Policy> {
 
 // Does a command's work on one log, and adds any failure to its report. Nothing is printed until
 // this returns, so a slow reader can't hold up a rotation halfway.
-fn handle(log: Policy, work: fn(edit Report) fails io.Error | Unusable | Stuck | WouldChangeRights | BothForms) -> Report {
+fn handle(
+  log: Policy,
+  work: fn(edit Report) fails io.Error | Unusable | Stuck | WouldChangeRights | BothForms,
+) -> Report {
   var report = Report {}
   work(edit report) catch e {
     report.problems.push(match e {

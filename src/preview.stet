@@ -101,7 +101,12 @@ fn describe(log: Policy, edit files: LogFiles, record: Record, edit seen: Sighti
   Report { lines, is_missing: plan.status is :missing, signal_line }
 }
 
-fn describe_signal(writer: Writer, files: LogFiles, old_logs: OldLogs, edit seen: Sightings) -> (Text, Recipient?) {
+fn describe_signal(
+  writer: Writer,
+  files: LogFiles,
+  old_logs: OldLogs,
+  edit seen: Sightings,
+) -> (Text, Recipient?) {
   found = writer.foresee(files, old_logs, edit seen) catch e {
     reason = match e {
       io.Error(error) => error.unquoted()

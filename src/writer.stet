@@ -131,7 +131,12 @@ pub type Sightings { written: Map<Recipient, Set<OpenFile>> }
 pub fn Sightings.new() -> Sightings { Sightings { written: Map() } }
 
 // Returns the process that `ask_to_reopen` would signal.
-pub fn Writer.foresee(self, files: LogFiles, old_logs: OldLogs, edit seen: Sightings) -> Recipient? {
+pub fn Writer.foresee(
+  self,
+  files: LogFiles,
+  old_logs: OldLogs,
+  edit seen: Sightings,
+) -> Recipient? {
   @find(files, old_logs, doubted => {
     written = seen.written.get_or_insert_by(doubted, () => processes.written_by(doubted.pid))
     old_logs.has_any(files, written)
