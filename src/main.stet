@@ -11,7 +11,7 @@ import system
 import ./compression
 import ./journal { Unusable }
 import ./log_files { BothForms, WouldChangeRights }
-import ./plan { Stuck }
+import ./plan { Plan, Stuck }
 import ./policy { Policy }
 import ./preview
 import ./report { Report }
@@ -158,6 +158,15 @@ fn signal_and_print(shared: writer.Writer, logs: [Waiting]) -> u8 {
 }
 
 fn take_turn(log: Policy, shares_writer: Bool) -> Report {
+  // Unless its turn fails, which is reported, the log asks for a shared signal that it needs.
+  claim rotation.follow_plan returned _ or not result.problems.is_empty()
+  claim if shares_writer and result.waiting is none {
+    not rotation.follow_plan returned _
+      or (last Plan.make returned planned and not planned.needs_signal)
+  }
+
+  claim if not shares_writer { result.waiting is none }
+
   handle(log, (edit report) => rotation.run(log, shares_writer, edit report))
 }
 
@@ -177,12 +186,30 @@ fn run_all(policies: [Policy]) -> u8 {
     every shared_signal.send(earlier, _) returned _ { earlier.id() != next.id() }
   }
 
+  // Every log has its turn. If it asks for a shared signal, its own writer's is then tried for it.
+  claim take_turn.calls.size == policies.size
+  claim before take_turn(log, _) { identical(policies.get(take_turn.calls.size), some(log)) }
+  claim after take_turn(log, _) returned report {
+    if report.waiting is some(asked) { was_tried(log, asked) }
+  }
+
   sharing = Sharing.new(policies)
   var exit_code: u8 = 0, to_compress = List<Policy>()
   var waiting_for_turn = Map<Size, List<Waiting>>()
   for turn, log in policies {
     invariant every shared_signal.send(signaled, _) returned _ {
       sharing.is_done(signaled.id(), turn)
+    }
+
+    invariant after take_turn(earlier, _) returned report {
+      if report.waiting is some(asked) {
+        was_tried(earlier, asked)
+          or (sharing.last_turn(earlier) is some(last)
+            and turn <= last < policies.size
+            and id_of(policies[last]) == id_of(earlier)
+            and waiting_for_turn.get(last) is some(logs)
+            and includes(logs, asked))
+      }
     }
 
     last_turn = sharing.last_turn(log)
@@ -204,6 +231,16 @@ fn run_all(policies: [Policy]) -> u8 {
   }
 
   exit_code
+}
+
+spec fn was_tried(log: Policy, asked: Waiting) -> Bool {
+  any shared_signal.send(signaled, logs) returned _ {
+    id_of(log) == signaled.id() and includes(logs, asked)
+  }
+}
+
+spec fn includes(logs: [Waiting], asked: Waiting) -> Bool {
+  any log in logs { identical(log, asked) }
 }
 
 fn preview_all(policies: [Policy]) -> u8 {

@@ -24,6 +24,20 @@ pub fn send(writer: Writer, logs: [Waiting]) -> List<Report> {
   claim ProcessControl.signal_exact.calls.size <= 1
   claim result.size == logs.size
 
+  // The signal is tried, going by the copies of all these logs.
+  claim Writer.ask_to_reopen_all called
+  claim before Writer.ask_to_reopen_all(asked, copies) {
+    identical(asked, writer)
+      and copies.size == logs.size
+      and every at in 0..logs.size { identical(copies[at], logs[at].copies) }
+  }
+
+  // No log is passed over in silence.
+  claim every at in 0..logs.size {
+    not result[at].problems.is_empty()
+      or any settle(_, _, settled, _, _) returned _ { identical(settled, logs[at]) }
+  }
+
   // Each log is told what really became of the signal, and any failure is reported.
   claim before settle(_, told, _, _, _) { Writer.ask_to_reopen_all returned told }
   claim if not logs.is_empty() and (Writer.ask_to_reopen_all failed _ or settle failed _) {
@@ -57,6 +71,13 @@ pub fn send(writer: Writer, logs: [Waiting]) -> List<Report> {
 
 // Reports what the outcome means for one log, and records it if the signal is no longer owed.
 fn settle(writer: Writer, outcome: Outcome, log: Waiting, is_first: Bool, edit report: Report) {
+  // It fails unless the signal was sent, or every one of this log's copies is closed.
+  claim if succeeds {
+    outcome is :sent(_) or were_found_closed(log.copies.old_logs)
+  }
+
+  claim before Copies.open(opened) { identical(opened, log.copies) }
+
   // A signal that was already owed has to be sent. A new one needn't be, if every copy is closed.
   claim before Journal.save(_, _) {
     outcome is :sent(_) or (not log.is_overdue and were_found_closed(log.copies.old_logs))

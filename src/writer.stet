@@ -81,6 +81,13 @@ pub fn Writer.ask_to_reopen_all(self, logs: [Copies]) -> Outcome {
     ProcessControl.signal_exact(sent.pid, sent.start_time, @signal) returned :done
   }
 
+  // It's withheld only if the process has gone, or is in doubt and isn't seen to write a copy.
+  claim if succeeds and result is :withheld(_) {
+    ProcessControl.signal_exact returned :failed(:missing)
+      or Writer.named_process returned :absent
+      or (Writer.named_process returned :doubted(_, _) and Recipient.writes_to_any returned false)
+  }
+
   // A bystander is as safe as from `ask_to_reopen`, but a copy of any of these logs will do.
   claim before ProcessControl.signal_exact(pid, start_time, signal) {
     signal == @signal
