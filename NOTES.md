@@ -37,7 +37,8 @@ None.
   that's replaced just as a run begins its shift, with no kill.
 - The age says when a log is rotated. Only the number of copies decides what is deleted.
 - A log's start is its creation, or on a disk that doesn't record that, the first run that saw it,
-  by whatever clock that run had.
+  by whatever clock that run had. A restart of its age is recorded, or forgotten, only by a run that
+  gets as far as saving the journal at the end of the log's turn.
 - A fresh log has the old one's owner, group and mode, and its ACL and extended attributes where
   this user may set them. If it can't have the first three, nothing moves and only the refusal is
   printed, unless the only difference is a group that has the same rights as everybody else.
