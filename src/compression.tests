@@ -147,3 +147,10 @@ test "a preview says which copies would stay plain, by the numbers that they'll 
     })
   })
 }
+
+test "a missing log's copies are still deleted and compressed" {
+  copies: List<Str> = ["log.1=one\n", "log.2=two\n", "log.3.gz=three\n"]
+  with_files(`"size": 1, "copies": 2, "compress_from": 2`, copies, () => {
+    expect rotate() == says(["deleted app.log.3.gz", "compressed app.log.2"])
+  })
+}

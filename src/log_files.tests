@@ -137,3 +137,19 @@ test "no fresh log is made that couldn't be given to the old one's owner" {
     })
   })
 }
+
+test "with no copies kept, a log's own lines go too, and a log under both limits stays" {
+  with_log("", ["new\n", "one\n"], () => {
+    scenes.set_entries([
+      scenes.entry("app.log", `"size": 4, "age": "7d", "copies": 0`),
+      scenes.entry("web.log", `"size": 5, "age": "7d", "copies": 0`),
+    ])
+    scenes.fill_logs(["web.log"])
+    expect rotate() == says([
+      "due: its size of 4 bytes has reached 4 bytes",
+      "rotated",
+      "deleted app.log.2",
+      "deleted app.log.1",
+    ])
+  })
+}

@@ -206,3 +206,36 @@ test "a folder among one log's copies doesn't hold up the next log" {
     }
   })
 }
+
+test "a damaged journal doesn't hold up the next log, wherever the policy is" {
+  with_log("", ["new\n", "one\n"], () => {
+    write_file("logs/.app.log.rotate/journal.json", `{"shift":`)
+    write_file("logs/web.log", "get\n")
+    write_file(
+      "etc/policy.json",
+      """
+        \{"logs": [
+          \{"path": "../logs/app.log", "size": 1, "copies": 0, "compress_from": 1},
+          \{"path": "../logs/web.log", "size": 1, "copies": 1}
+        ]}
+        """,
+    )
+
+    result = run_command("run etc/policy.json")
+    expect result.stdout == "../logs/web.log: {due}\n../logs/web.log: rotated\n"
+    expect result.exit_code == 1 and result.stderr.count("journal.json is damaged") == 1
+  })
+}
+
+test "a policy that's refused rotates no log, even one that comes before the mistake" {
+  with_log("", ["new\n"], () => {
+    write_file("logs/web.log", "get\n")
+    set_policies(["logs/web.log", "logs/app.log", "logs/app.log.2"], `"size": 1, "copies": 3`)
+    expect rotate() == CommandResult {
+      exit_code: 2,
+      stderr: "rotate: policy.json: logs/app.log.2 has the name of a copy of logs/app.log\n",
+    }
+
+    expect read_file("logs/web.log") == "get\n"
+  })
+}

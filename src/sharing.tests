@@ -104,3 +104,35 @@ test "a shared signal comes after the deletions, and before any compression" {
     )
   })
 }
+
+test "a signal that failed stays owed, whether the log shares its writer or not" {
+  db = `"size": 1, "copies": 2, "pid_file": "db.pid"`
+  with_logs([("a", web), ("b", db), ("c", web)], () => {
+    write_file("web.pid", "nginx\n")
+    write_file("db.pid", "1\n")
+    no_pid = "doesn't hold a process id above 1"
+    expect rotate() == CommandResult {
+      ..prints(rotated("a") + rotated("b") + rotated("c")),
+      exit_code: 1,
+      stderr: "rotate: logs/b: db.pid {no_pid}\nrotate: logs/a: web.pid {no_pid}\n"
+        + "rotate: logs/c: web.pid {no_pid}\n",
+    }
+
+    expect preview() == prints([
+      "a: not due: it's empty",
+      "a: would fail to signal the writer: web.pid {no_pid}",
+      "b: not due: it's empty",
+      "b: would fail to signal the writer: db.pid {no_pid}",
+      "c: not due: it's empty",
+      "c: would fail to signal the writer: web.pid {no_pid}",
+    ])
+
+    for name in ["web.pid", "db.pid"] { write_file(name, "") }
+    fill_logs(["a", "b"])
+    expect rotate() == prints(rotated("a") + rotated("b") + ["b: {no_signal}", "a: {no_signal}"])
+    expect preview() == prints(["a", "b", "c"].flat_map(name => [
+      "{name}: not due: it's empty",
+      "{name}: would send no signal, since the writer isn't running",
+    ]))
+  })
+}
