@@ -10,8 +10,9 @@ import io
 import system
 import unix
 import ./due
-import ./journal { Compression, Journal, Record, Unusable }
-import ./log_files { BothForms, Draft, LogFiles, WouldChangeRights, Writers }
+import ./failures
+import ./journal { Compression, Journal, Record }
+import ./log_files { BothForms, Draft, LogFiles, Writers }
 import ./plan { Plan, counts_gz }
 import ./policy { Policy }
 import ./report { Report }
@@ -53,14 +54,9 @@ fn compress_and_report(files: LogFiles, journal: Journal, number: Size, edit rep
     settle(files, journal)
     compress(files, journal, number)
   } catch e {
-    reason = match e {
-      io.Error(error) => error.unquoted()
-      Unusable { reason: why } | WouldChangeRights { reason: why } => why
-      // The whole log is left alone from here on, as it will be by the next run.
-      BothForms(both) => fail both
-    }
-
-    return report.problems.push("can't compress {name}: {reason}")
+    // The whole log is left alone from here on, as it will be by the next run.
+    if e is BothForms(both) { fail both }
+    return report.problems.push("can't compress {name}: {failures.reason(() => fail e)}")
   }
 
   left = "left {name} uncompressed"

@@ -9,6 +9,7 @@ import io
 import settings
 import system
 import ./compression
+import ./failures
 import ./journal { Unusable }
 import ./log_files { BothForms, WouldChangeRights }
 import ./plan { Plan, Stuck }
@@ -115,13 +116,7 @@ fn handle(
   work: fn(edit Report) fails io.Error | Unusable | Stuck | WouldChangeRights | BothForms,
 ) -> Report {
   var report = Report {}
-  work(edit report) catch e {
-    report.problems.push(match e {
-      io.Error(error) => error.unquoted()
-      Unusable { reason } | Stuck { reason } => reason
-      WouldChangeRights { reason } | BothForms { reason } => reason
-    })
-  }
+  work(edit report) catch e { report.problems.push(failures.reason(() => fail e)) }
 
   if log.has_wildcard() and (report.is_missing or lacks_folder(log)) {
     report.problems.push("it doesn't exist, and wildcards aren't supported, so list each log")

@@ -3,13 +3,14 @@ import io
 import unix
 import ./compression
 import ./expiry { Surplus }
+import ./failures
 import ./journal { Journal, Record }
 import ./log_files { LogFiles }
 import ./plan { Plan, counts_gz }
 import ./policy { Policy }
 import ./report { Report }
 import ./shift { FileId }
-import ./writer { OldLogs, Recipient, Sightings, Unreachable, Writer, WriterId }
+import ./writer { OldLogs, Recipient, Sightings, Writer, WriterId }
 
 // Which of a report's lines is about the signal, and the process that would get it.
 pub data SignalLine { at: Size, process: Recipient? }
@@ -108,12 +109,7 @@ fn describe_signal(
   edit seen: Sightings,
 ) -> (Text, Recipient?) {
   found = writer.foresee(files, old_logs, edit seen) catch e {
-    reason = match e {
-      io.Error(error) => error.unquoted()
-      Unreachable(unreachable) => unreachable.reason
-    }
-
-    return ("would fail to signal the writer: {reason}", none)
+    return ("would fail to signal the writer: {failures.reason(() => fail e)}", none)
   }
 
   process = found else return ("would send no signal, since the writer isn't running", none)

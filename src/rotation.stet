@@ -3,13 +3,14 @@ import io
 import ./compression
 import ./due
 import ./expiry { Surplus }
+import ./failures
 import ./journal { Journal, Record, Started }
 import ./log_files { LogFiles }
 import ./plan { Plan, counts_gz }
 import ./policy { Policy }
 import ./report { Report }
 import ./shared_signal { Waiting }
-import ./writer { Copies, OldLogs, Unreachable, Writer }
+import ./writer { Copies, OldLogs, Writer }
 
 // Does all that a run has to for one log before it compresses any, while it holds that log's lock.
 // If the log shares its writer, any signal is left to the caller.
@@ -315,11 +316,7 @@ fn signal(
   claim report.lines.has("rotated") == (old report.lines).has("rotated")
 
   signaled = writer.ask_to_reopen(files, OldLogs { first: 1, end: plan.slots.size }) catch e {
-    report.problems.push(match e {
-      io.Error(error) => error.unquoted()
-      Unreachable { reason } => reason
-    })
-
+    report.problems.push(failures.reason(() => fail e))
     return false
   }
 

@@ -2,11 +2,11 @@
 //
 // Each log's turn saves the signal as owed, and lets go of its lock. So a kill can't lose the
 // signal, and a run never holds one log's lock while it waits for another's.
-import io
 import unix
-import ./journal { Journal, Record, Unusable }
+import ./failures
+import ./journal { Journal, Record }
 import ./report { Report }
-import ./writer { Copies, Outcome, Unreachable, Writer, were_found_closed }
+import ./writer { Copies, Outcome, Writer, were_found_closed }
 
 // A log that has had its turn, and needs the signal.
 pub data Waiting {
@@ -45,22 +45,14 @@ pub fn send(writer: Writer, logs: [Waiting]) -> List<Report> {
   }
 
   outcome = writer.ask_to_reopen_all(logs.map(log => log.copies)) catch e {
-    reason = match e {
-      io.Error(error) => error.unquoted()
-      Unreachable(unreachable) => unreachable.reason
-    }
-
-    return List.filled(logs.size, Report { problems: [reason] })
+    return List.filled(logs.size, Report { problems: [failures.reason(() => fail e)] })
   }
 
   var reports = List<Report>()
   for log in logs {
     var report = Report {}
     settle(writer, outcome, log, reports.is_empty(), edit report) catch e {
-      report.problems.push(match e {
-        io.Error(error) => error.unquoted()
-        Unreachable { reason } | Unusable { reason } => reason
-      })
+      report.problems.push(failures.reason(() => fail e))
     }
 
     reports.push(report)

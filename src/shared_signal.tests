@@ -1,5 +1,6 @@
 // Runs the real main beside a simulated server, which writes the logs a, b and c.
 import file_details
+import io
 import sim
 import sockets
 import unix
