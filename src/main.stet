@@ -62,8 +62,7 @@ claim never uses log_files.LogFiles.delete_if_closed except [
   rotation.make_room,
 ]
 
-claim never uses writer.Writer.ask_to_reopen except [rotation.follow_plan]
-claim never uses writer.Writer.ask_to_reopen_all except [shared_signal.send]
+claim never uses writer.Writer.ask_to_reopen except [rotation.follow_plan, shared_signal.send]
 claim never uses shared_signal.settle except [shared_signal.send]
 claim never uses rotation.follow_plan except [rotation.run]
 claim never uses rotation.make_room except [rotation.run]
@@ -82,11 +81,8 @@ claim never uses compression.run except [carry_out]
 // No lock can hold up the other logs for over 10 seconds.
 claim before io.Folder.lock(_, wait, _) { wait <= 10s }
 
-// These are the only ways to signal a process, and they have claims about which one.
-claim never uses ProcessControl except [
-  writer.Writer.ask_to_reopen,
-  writer.Writer.ask_to_reopen_all,
-]
+// This is the only way to signal a process, and it has claims about which one.
+claim never uses ProcessControl except [writer.Writer.ask_to_reopen]
 
 // Rotates logs by size and age, and completes any rotation that was interrupted.
 data Options { command: Command }

@@ -10,7 +10,8 @@ import ./plan { Plan, counts_gz }
 import ./policy { Policy }
 import ./report { Report }
 import ./shared_signal { Waiting }
-import ./writer { Copies, OldLogs, Writer }
+import ./signal_need { Need }
+import ./writer { Copies, OldLogs, Writer, were_found_closed }
 
 // Does all that a run has to for one log before it compresses any, while it holds that log's lock.
 // If the log shares its writer, any signal is left to the caller.
@@ -98,7 +99,7 @@ fn follow_plan(
   claim before Journal.save(_, record) { record.counts_gz or not files.counts_gz }
 
   // A writer that reopened any sooner would get the old log again.
-  claim before Writer.ask_to_reopen(_, _, _) {
+  claim before Writer.ask_to_reopen(_, _) {
     last Plan.make returned planned and is_complete(planned)
   }
 
@@ -125,7 +126,7 @@ fn follow_plan(
     last Plan.make(_, _, loaded, _) returned planned
       and is_complete(planned)
       and planned.needs_signal
-      and handed.is_overdue == loaded.owes_signal
+      and handed.need.is_overdue == loaded.owes_signal
       and handed.copies.old_logs == OldLogs { first: 1, end: planned.slots.size }
   }
 
@@ -143,7 +144,9 @@ fn follow_plan(
   }
 
   // A signal that fails is reported.
-  claim if succeeds and Writer.ask_to_reopen failed _ { not report.problems.is_empty() }
+  claim if succeeds and (Writer.ask_to_reopen failed _ or Writer.confirm_stopped failed _) {
+    not report.problems.is_empty()
+  }
 
   var saved = journal.load()
   plan = Plan.make(log, files, saved, Clock.now())
@@ -175,24 +178,20 @@ fn follow_plan(
   report.is_past_rotation = true
 
   // This comes before anything else can fail, since the writer has to reopen its log regardless.
+  need = Need { has_shifted: plan.shift is not none, is_overdue: saved.owes_signal }
+  old_logs = OldLogs { first: 1, end: plan.slots.size }
   if shares_writer and plan.needs_signal {
     report.waiting = Waiting {
       path: log.path,
-      copies: Copies {
-        folder: log.folder,
-        name: log.name,
-        counts_gz: files.counts_gz,
-        old_logs: OldLogs { first: 1, end: plan.slots.size },
-      },
-      has_shifted: plan.shift is not none,
-      is_overdue: saved.owes_signal,
+      copies: Copies { folder: log.folder, name: log.name, counts_gz: files.counts_gz, old_logs },
+      need,
     }
   }
 
   // The shift stays in the journal until the signal is tried or owed, so a kill can't lose it.
   owes_signal = plan.needs_signal
     and log.writer is some(process)
-    and (shares_writer or not signal(process, files, plan, saved.owes_signal, edit report))
+    and (shares_writer or not signal(process, files, old_logs, need, edit report))
   record = Record {
     ..saved,
     shift: none,
@@ -276,14 +275,9 @@ spec fn lacks_log(plan: Plan) -> Bool {
 
 // A signal that was already owed has to be sent. A new one needn't be, if every copy is closed.
 spec fn is_signal_settled(plan: Plan, loaded: Record) -> Bool {
-  Writer.ask_to_reopen returned some(_)
-    or (not loaded.owes_signal and (plan.shift is none or was_found_stopped(plan)))
-}
-
-spec fn was_found_stopped(plan: Plan) -> Bool {
-  any Writer.ask_to_reopen(_, _, old_logs) returned none {
-    old_logs.first <= 1 and old_logs.end >= plan.slots.size
-  }
+  Writer.ask_to_reopen returned :sent(_)
+    or (not loaded.owes_signal
+      and (plan.shift is none or were_found_closed(OldLogs { first: 1, end: plan.slots.size })))
 }
 
 // How long a writer may take to move to the fresh log.
@@ -305,32 +299,24 @@ fn report_late_copies(files: LogFiles, plan: Plan, record: Record, edit report: 
   }
 }
 
-// Returns false if the writer may still need the signal.
+// Signals a writer that no other log shares, and returns whether that met the need.
 fn signal(
   writer: Writer,
   files: LogFiles,
-  plan: Plan,
-  is_overdue: Bool,
+  old_logs: OldLogs,
+  need: Need,
   edit report: Report,
 ) -> Bool {
   claim report.lines.has("rotated") == (old report.lines).has("rotated")
 
-  signaled = writer.ask_to_reopen(files, OldLogs { first: 1, end: plan.slots.size }) catch e {
+  {
+    outcome = writer.ask_to_reopen(:own(files, old_logs))
+    if outcome is :withheld(fault) { writer.confirm_stopped(files, old_logs, fault) }
+    need.conclude(writer, outcome, is_first: true, edit report)
+  } catch e {
     report.problems.push(failures.reason(() => fail e))
-    return false
+    false
   }
-
-  if signaled is some(process) {
-    report.lines.push("sent {writer.signal_name()} to process {process.pid}")
-    return true
-  }
-
-  if plan.shift is not none {
-    report.lines.push("sent no signal, since the writer isn't running")
-  }
-
-  // A writer that has missed a signal only seems to have stopped if its file was moved away since.
-  not is_overdue
 }
 
 fn delete(files: LogFiles, extra: Surplus, edit report: Report) {

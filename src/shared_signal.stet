@@ -6,15 +6,14 @@ import unix
 import ./failures
 import ./journal { Journal, Record }
 import ./report { Report }
+import ./signal_need { Need }
 import ./writer { Copies, Outcome, Writer, were_found_closed }
 
 // A log that has had its turn, and needs the signal.
 pub data Waiting {
   path: Text,
   copies: Copies,
-  has_shifted: Bool,
-  // The signal was owed already, before this run.
-  is_overdue: Bool,
+  need: Need,
   // The journal as the turn left it, or none if the turn failed before that was saved.
   record: Record? = none,
 }
@@ -25,9 +24,10 @@ pub fn send(writer: Writer, logs: [Waiting]) -> List<Report> {
   claim result.size == logs.size
 
   // The signal is tried, going by the copies of all these logs.
-  claim Writer.ask_to_reopen_all called
-  claim before Writer.ask_to_reopen_all(asked, copies) {
+  claim Writer.ask_to_reopen called
+  claim before Writer.ask_to_reopen(asked, signaled) {
     identical(asked, writer)
+      and signaled is :shared(copies)
       and copies.size == logs.size
       and every at in 0..logs.size { identical(copies[at], logs[at].copies) }
   }
@@ -39,12 +39,13 @@ pub fn send(writer: Writer, logs: [Waiting]) -> List<Report> {
   }
 
   // Each log is told what really became of the signal, and any failure is reported.
-  claim before settle(_, told, _, _, _) { Writer.ask_to_reopen_all returned told }
-  claim if not logs.is_empty() and (Writer.ask_to_reopen_all failed _ or settle failed _) {
+  claim before settle(_, told, _, _, _) { Writer.ask_to_reopen returned told }
+  claim if not logs.is_empty() and (Writer.ask_to_reopen failed _ or settle failed _) {
     any report in result { not report.problems.is_empty() }
   }
 
-  outcome = writer.ask_to_reopen_all(logs.map(log => log.copies)) catch e {
+  all_copies = logs.map(log => log.copies)
+  outcome = writer.ask_to_reopen(:shared(all_copies)) catch e {
     return List.filled(logs.size, Report { problems: [failures.reason(() => fail e)] })
   }
 
@@ -72,7 +73,7 @@ fn settle(writer: Writer, outcome: Outcome, log: Waiting, is_first: Bool, edit r
 
   // A signal that was already owed has to be sent. A new one needn't be, if every copy is closed.
   claim before Journal.save(_, _) {
-    outcome is :sent(_) or (not log.is_overdue and were_found_closed(log.copies.old_logs))
+    outcome is :sent(_) or (not log.need.is_overdue and were_found_closed(log.copies.old_logs))
   }
 
   // The journal forgets nothing else, nor a signal for any rotation that it has recorded since.
@@ -82,22 +83,11 @@ fn settle(writer: Writer, outcome: Outcome, log: Waiting, is_first: Bool, edit r
       and saved == Record { ..loaded, owes_signal: false }
   }
 
-  match outcome {
-    :sent(process) => {
-      verb = if is_first { "sent" } else { "shared the" }
-      report.lines.push("{verb} {writer.signal_name()} to process {process.pid}")
-    }
-    :withheld(fault) => {
-      writer.confirm_stopped(log.copies.open(), log.copies.old_logs, fault)
-      if log.has_shifted {
-        report.lines.push("sent no signal, since the writer isn't running")
-      }
-
-      // The writer may only seem to have stopped, if its file was moved away since.
-      if log.is_overdue { return }
-    }
+  if outcome is :withheld(fault) {
+    writer.confirm_stopped(log.copies.open(), log.copies.old_logs, fault)
   }
 
+  if not log.need.conclude(writer, outcome, is_first, edit report) { return }
   record = log.record else return
   journal = Journal.open_to_edit(log.copies.open())
 

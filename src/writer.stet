@@ -45,14 +45,26 @@ pub data Unreachable { reason: Text }
 
 pub fn Writer.signal_name(self) -> Text { "SIG{@signal.name.upper_ascii()}" }
 
-// Signals the writer and returns its process, or none if it isn't running.
-pub fn Writer.ask_to_reopen(self, files: LogFiles, old_logs: OldLogs) -> Recipient? {
-  // It succeeds only if the kernel took the signal, or said that every old log is closed.
-  claim if succeeds {
-    match result {
-      some(sent) => ProcessControl.signal_exact(sent.pid, sent.start_time, @signal) returned :done
-      none => were_found_closed(old_logs)
-    }
+// The logs that one signal is for.
+pub type Logs =
+  | own(files: read LogFiles, old_logs: OldLogs)  // One log, during its turn.
+  | shared([Copies])                              // Logs that have had their turns.
+
+// What became of a signal. `fault` is what's wrong with the pid file.
+pub type Outcome = sent(Recipient) | withheld(fault: Text)
+
+// Signals the writer once for these logs. If that's withheld, each has to `confirm_stopped`.
+pub fn Writer.ask_to_reopen(self, logs: Logs) -> Outcome {
+  claim ProcessControl.signal_exact.calls.size <= 1
+  claim if succeeds and result is :sent(sent) {
+    ProcessControl.signal_exact(sent.pid, sent.start_time, @signal) returned :done
+  }
+
+  // It's withheld only if the process has gone, or is in doubt and isn't seen to write a copy.
+  claim if succeeds and result is :withheld(_) {
+    ProcessControl.signal_exact returned :failed(:missing)
+      or Writer.named_process returned :absent
+      or (Writer.named_process returned :doubted(_, _) and Recipient.writes_to returned false)
   }
 
   // The signal could kill a bystander, so it goes only to the process in the pid file, and only if
@@ -63,51 +75,11 @@ pub fn Writer.ask_to_reopen(self, files: LogFiles, old_logs: OldLogs) -> Recipie
       and was_identified(Recipient { pid: id, start_time })
   }
 
-  process = try @find(files, old_logs, doubted => doubted.writes_to(files, old_logs))
-  if @send_signal(process) { return process }
-
-  // It has just exited, but may have handed its log on to another process.
-  @confirm_stopped(files, old_logs, no_process)
-  none
-}
-
-// What became of a shared signal. `fault` is what's wrong with the pid file.
-pub type Outcome = sent(Recipient) | withheld(fault: Text)
-
-// Signals the writer once for all these logs. If that's withheld, each has to `confirm_stopped`.
-pub fn Writer.ask_to_reopen_all(self, logs: [Copies]) -> Outcome {
-  claim ProcessControl.signal_exact.calls.size <= 1
-  claim if succeeds and result is :sent(sent) {
-    ProcessControl.signal_exact(sent.pid, sent.start_time, @signal) returned :done
+  match @choose(doubted => doubted.writes_to(logs)) {
+    // If it has just exited, it may still have handed its log on to another process.
+    :safe(process) => if @send_signal(process) { :sent(process) } else { :withheld(no_process) }
+    :nobody(fault) => :withheld(fault)
   }
-
-  // It's withheld only if the process has gone, or is in doubt and isn't seen to write a copy.
-  claim if succeeds and result is :withheld(_) {
-    ProcessControl.signal_exact returned :failed(:missing)
-      or Writer.named_process returned :absent
-      or (Writer.named_process returned :doubted(_, _) and Recipient.writes_to_any returned false)
-  }
-
-  // A bystander is as safe as from `ask_to_reopen`, but a copy of any of these logs will do.
-  claim before ProcessControl.signal_exact(pid, start_time, signal) {
-    signal == @signal
-      and last Writer.read_pid_file returned some(entry)
-      and entry.pid == pid
-      and (was_beyond_doubt(entry, Recipient { pid: entry.pid, start_time })
-        or Recipient.writes_to_any(Recipient { pid: entry.pid, start_time }, _) returned true)
-  }
-
-  process = match @named_process() {
-    :trusted(named) => named
-    :doubted(named, doubt) => if named.writes_to_any(logs) {
-      named
-    } else {
-      return :withheld(doubt)
-    }
-    :absent => return :withheld(no_process)
-  }
-
-  if @send_signal(process) { :sent(process) } else { :withheld(no_process) }
 }
 
 pub spec fn were_found_closed(old_logs: OldLogs) -> Bool {
@@ -117,7 +89,7 @@ pub spec fn were_found_closed(old_logs: OldLogs) -> Bool {
 spec fn was_identified(process: Recipient) -> Bool {
   last Writer.read_pid_file returned some(entry)
     and entry.pid == process.pid
-    and (was_beyond_doubt(entry, process) or Recipient.writes_to(process, _, _) returned true)
+    and (was_beyond_doubt(entry, process) or Recipient.writes_to(process, _) returned true)
 }
 
 // Only root or the process's own user could have put the pid there, and the file's date is neither
@@ -137,38 +109,41 @@ pub type Sightings { written: Map<Recipient, Set<OpenFile>> }
 
 pub fn Sightings.new() -> Sightings { Sightings { written: Map() } }
 
-// Returns the process that `ask_to_reopen` would signal.
+// Returns the process that `ask_to_reopen` would signal, or none if the writer isn't running.
 pub fn Writer.foresee(
   self,
   files: LogFiles,
   old_logs: OldLogs,
   edit seen: Sightings,
 ) -> Recipient? {
-  @find(files, old_logs, doubted => {
+  choice = @choose(doubted => {
     written = seen.written.get_or_insert_by(doubted, () => processes.written_by(doubted.pid))
     old_logs.has_any(files, written)
   })
+
+  match choice {
+    :safe(process) => process
+    :nobody(fault) => {
+      @confirm_stopped(files, old_logs, fault)
+      none
+    }
+  }
 }
 
-// Returns the process to signal, or none if the writer isn't running.
-fn Writer.find(
-  self,
-  files: LogFiles,
-  old_logs: OldLogs,
-  writes_to_old_log: fn(Recipient) -> Bool fails io.Error,
-) -> Recipient? {
-  fault = match @named_process() {
-    :trusted(process) => return process
-    // The real writer's file can be in doubt too, as after a step of the clock, but it has the log.
-    :doubted(process, doubt) => {
-      if writes_to_old_log(process) { return process }
-      doubt
-    }
-    :absent => no_process
-  }
+// Whom it's safe to signal. `fault` is what's wrong with the pid file.
+type Choice = safe(Recipient) | nobody(fault: Text)
 
-  @confirm_stopped(files, old_logs, fault)
-  none
+fn Writer.choose(self, writes_to_old_log: fn(Recipient) -> Bool fails io.Error) -> Choice {
+  match @named_process() {
+    :trusted(process) => :safe(process)
+    // The real writer's file can be in doubt too, as after a step of the clock, but it has the log.
+    :doubted(process, doubt) => if writes_to_old_log(process) {
+      :safe(process)
+    } else {
+      :nobody(doubt)
+    }
+    :absent => :nobody(no_process)
+  }
 }
 
 // Whom a pid file names.
@@ -285,34 +260,31 @@ fn Recipient.started_after(self, moment: Moment) -> Bool {
 }
 
 // Whether this very process can be seen to have one of the old logs open for writing.
-fn Recipient.writes_to(self, files: LogFiles, old_logs: OldLogs) -> Bool {
+fn Recipient.writes_to(self, logs: Logs) -> Bool {
   claim if succeeds and result {
     last processes.written_by(@pid) returned open_files
       and last LogFiles.find(_, at) returned some(old_log)
-      and old_logs.first <= at < old_logs.end
       and open_files.has(OpenFile { inode: old_log.id.inode, mount: old_log.mount })
-  }
-
-  old_logs.has_any(files, processes.written_by(@pid))
-}
-
-fn Recipient.writes_to_any(self, logs: [Copies]) -> Bool {
-  claim if succeeds and result {
-    last processes.written_by(@pid) returned open_files
-      and last Copies.open(opened) returned _
-      and last LogFiles.find(_, at) returned some(old_log)
-      and opened.old_logs.first <= at < opened.old_logs.end
-      and open_files.has(OpenFile { inode: old_log.id.inode, mount: old_log.mount })
+      and match logs {
+        :own(_, old_logs) => old_logs.first <= at < old_logs.end
+        :shared(_) =>
+          last Copies.open(opened) returned _ and opened.old_logs.first <= at < opened.old_logs.end
+      }
   }
 
   written = processes.written_by(@pid)
-  for log in logs {
-    // Copies that can't be examined show nothing, and mustn't cost the other logs their signal.
-    is_written = log.old_logs.has_any(log.open(), written) catch _ { continue }
-    if is_written { return true }
-  }
+  match logs {
+    :own(files, old_logs) => old_logs.has_any(files, written)
+    :shared(all) => {
+      for log in all {
+        // Copies that can't be examined mustn't cost the other logs their signal.
+        is_written = log.old_logs.has_any(log.open(), written) catch _ { continue }
+        if is_written { return true }
+      }
 
-  false
+      false
+    }
+  }
 }
 
 fn OldLogs.has_any(self, files: LogFiles, written: Set<OpenFile>) -> Bool {
