@@ -16,9 +16,17 @@ import ./log_files { BothForms, Draft, LogFiles, Writers }
 import ./plan { Plan, counts_gz }
 import ./policy { Policy }
 import ./report { Report }
+import ./wildcards
 
 // Compresses the copies that this log's policy asks for, while it holds that log's lock.
-pub fn run(log: Policy, edit report: Report) {
+pub fn run(log: Policy) -> Report {
+  var report = Report {}
+  compress_copies(log, edit report) catch e { report.problems.push(failures.reason(() => fail e)) }
+  wildcards.check(log, is_missing: false, edit report)
+  report
+}
+
+fn compress_copies(log: Policy, edit report: Report) {
   // Only the copies that the policy asks for are compressed, and never during a shift, which knows
   // each file by its inode.
   claim before compress(_, _, number) {

@@ -9,14 +9,12 @@ import io
 import settings
 import system
 import ./compression
-import ./failures
-import ./journal { Unusable }
-import ./log_files { BothForms, WouldChangeRights }
-import ./plan { Plan, Stuck }
+import ./journal
+import ./log_files
 import ./policy { Policy }
-import ./preview
+import ./preview { Forecast }
 import ./report { Report }
-import ./rotation
+import ./rotation { Turn }
 import ./shared_signal { Waiting }
 import ./sharing { Sharing, id_of }
 import ./writer
@@ -105,32 +103,12 @@ fn load_policies() -> List<Policy> {
   policies
 }
 
-// Does a command's work on one log, and adds any failure to its report. Nothing is printed until
-// this returns, so a slow reader can't hold up a rotation halfway.
-fn handle(
-  log: Policy,
-  work: fn(edit Report) fails io.Error | Unusable | Stuck | WouldChangeRights | BothForms,
-) -> Report {
-  var report = Report {}
-  work(edit report) catch e { report.problems.push(failures.reason(() => fail e)) }
-
-  if log.has_wildcard() and (report.is_missing or lacks_folder(log)) {
-    report.problems.push("it doesn't exist, and wildcards aren't supported, so list each log")
-  }
-
-  report
-}
-
-// A folder that can't be examined has had its own error.
-fn lacks_folder(log: Policy) -> Bool {
-  not (io.exists(log.folder) catch _ { true })
-}
-
 fn complain(exit_code: u8, subject: Str, reason: Str) -> u8 {
   io.report(exit_code, "rotate: {system.unquoted_line("{subject}: {reason}")}")
 }
 
-// Prints a log's report, and returns the exit code that it calls for.
+// Prints a log's report, and returns the exit code that it calls for. That comes after the log's
+// work, so a slow reader can't hold up a rotation halfway.
 fn print_report(path: Str, report: Report) -> u8 {
   var exit_code: u8 = 0
   for line in report.lines { Console.line(system.unquoted_line("{path}: {line}")) }
@@ -146,19 +124,6 @@ fn signal_and_print(shared: writer.Writer, logs: [Waiting]) -> u8 {
   }
 
   exit_code
-}
-
-fn take_turn(log: Policy, shares_writer: Bool) -> Report {
-  // Unless its turn fails, which is reported, the log asks for a shared signal that it needs.
-  claim rotation.follow_plan returned _ or not result.problems.is_empty()
-  claim if shares_writer and result.waiting is none {
-    not rotation.follow_plan returned _
-      or (last Plan.make returned planned and not planned.needs_signal)
-  }
-
-  claim if not shares_writer { result.waiting is none }
-
-  handle(log, (edit report) => rotation.run(log, shares_writer, edit report))
 }
 
 // A run makes one pass over all the logs and then another, so a big copy can't delay a rotation.
@@ -178,10 +143,13 @@ fn run_all(policies: [Policy]) -> u8 {
   }
 
   // Every log has its turn. If it asks for a shared signal, its own writer's is then tried for it.
-  claim take_turn.calls.size == policies.size
-  claim before take_turn(log, _) { identical(policies.get(take_turn.calls.size), some(log)) }
-  claim after take_turn(log, _) returned report {
-    if report.waiting is some(asked) { was_tried(log, asked) }
+  claim rotation.take_turn.calls.size == policies.size
+  claim before rotation.take_turn(log, _) {
+    identical(policies.get(rotation.take_turn.calls.size), some(log))
+  }
+
+  claim after rotation.take_turn(log, _) returned taken {
+    if taken.waiting is some(asked) { was_tried(log, asked) }
   }
 
   sharing = Sharing.new(policies)
@@ -192,8 +160,8 @@ fn run_all(policies: [Policy]) -> u8 {
       sharing.is_done(signaled.id(), turn)
     }
 
-    invariant after take_turn(earlier, _) returned report {
-      if report.waiting is some(asked) {
+    invariant after rotation.take_turn(earlier, _) returned taken {
+      if taken.waiting is some(asked) {
         was_tried(earlier, asked)
           or (sharing.last_turn(earlier) is some(last)
             and turn <= last < policies.size
@@ -204,12 +172,12 @@ fn run_all(policies: [Policy]) -> u8 {
     }
 
     last_turn = sharing.last_turn(log)
-    report = take_turn(log, last_turn is not none)
+    Turn { report, is_past_rotation, waiting, .. } = rotation.take_turn(log, last_turn is not none)
     exit_code = max(exit_code, print_report(log.path, report))
-    if report.is_past_rotation and log.compress_from is not none { to_compress.push(log) }
+    if is_past_rotation and log.compress_from is not none { to_compress.push(log) }
 
     if last_turn is some(last) and log.writer is some(shared) {
-      if report.waiting is some(waiting) { waiting_for_turn.get_or_insert(last, []).push(waiting) }
+      if waiting is some(asking) { waiting_for_turn.get_or_insert(last, []).push(asking) }
       if turn == last and waiting_for_turn.get(turn) is some(logs) {
         exit_code = max(exit_code, signal_and_print(shared, logs))
       }
@@ -217,8 +185,7 @@ fn run_all(policies: [Policy]) -> u8 {
   }
 
   for log in to_compress {
-    compressed = handle(log, (edit report) => compression.run(log, edit report))
-    exit_code = max(exit_code, print_report(log.path, compressed))
+    exit_code = max(exit_code, print_report(log.path, compression.run(log)))
   }
 
   exit_code
@@ -236,18 +203,17 @@ spec fn includes(logs: [Waiting], asked: Waiting) -> Bool {
 
 fn preview_all(policies: [Policy]) -> u8 {
   sharing = Sharing.new(policies)
-  var exit_code: u8 = 0, held = List<Report>(), held_until = 0
+  var exit_code: u8 = 0, held = List<Forecast>(), held_until = 0
   var seen = writer.Sightings.new()
   for turn, log in policies {
-    held.push(handle(log, (edit report) => { report = preview.preview(log, edit seen) }))
+    held.push(preview.forecast(log, edit seen))
 
     // A line about a shared signal can depend on that writer's later logs.
     if sharing.last_turn(log) is some(last) { held_until = max(held_until, last) }
     if turn < held_until { continue }
 
     logs = policies[..turn + 1].last_items(held.size)
-    preview.share_signals(logs, edit held)
-    for at, report in held {
+    for at, report in preview.reports(logs, held) {
       exit_code = max(exit_code, print_report(logs[at].path, report))
     }
 

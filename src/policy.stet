@@ -22,9 +22,6 @@ pub data Policy {
   writer: Writer?,
 }
 
-// Whether the log's own name would be a pattern to a shell. Here it's only ever a name.
-pub fn Policy.has_wildcard(self) -> Bool { @name.bytes.any(byte => byte is '*' | '?' | '[') }
-
 pub type CopyNumber = Int where it >= 1, "must be 1 or more"
 
 pub data Invalid { reason: Text }

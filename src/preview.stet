@@ -10,17 +10,35 @@ import ./plan { Plan, counts_gz }
 import ./policy { Policy }
 import ./report { Report }
 import ./shift { FileId }
+import ./wildcards
 import ./writer { OldLogs, Recipient, Sightings, Writer, WriterId }
 
-// Which of a report's lines is about the signal, and the process that would get it.
-pub data SignalLine { at: Size, process: Recipient? }
+// What a run would do with one log. The line about its signal can't be worded until the other logs
+// that share its writer have been examined too.
+pub type Forecast {
+  is_missing: Bool = false,
+  before_signal: Report = Report {},
+  signal: Signal? = none,
+  after_signal: Report = Report {},
+}
 
-// Returns the explanation for one log, as if it shared its writer with no other.
-pub fn preview(log: Policy, edit seen: Sightings) -> Report {
+// What would become of a log's signal, if it shared its writer with no other.
+type Signal = reaches(Recipient) | finds_no_writer | goes_wrong(reason: Text)
+
+pub fn forecast(log: Policy, edit seen: Sightings) -> Forecast {
   claim never uses files except [files.read, io.Folder.lock]
   claim never uses ProcessControl
   claim before io.Folder.lock(_, _, is_shared) { is_shared }
 
+  var found = examine(log, edit seen) catch e {
+    Forecast { before_signal: Report { problems: [failures.reason(() => fail e)] } }
+  }
+
+  wildcards.check(log, found.is_missing, edit found.after_signal)
+  found
+}
+
+fn examine(log: Policy, edit seen: Sightings) -> Forecast {
   var files = LogFiles.new(io.Folder.open_to_read(log.folder), log.name)
   loop {
     if Journal.open_to_read(files) is some(journal) {
@@ -28,37 +46,53 @@ pub fn preview(log: Policy, edit seen: Sightings) -> Report {
     }
 
     // There's nothing to lock before a log's first run, so look again if that began meanwhile.
-    lines = describe(log, edit files, Record {}, edit seen) catch e {
+    found = describe(log, edit files, Record {}, edit seen) catch e {
       if Journal.exists(files) { continue }
       fail e
     }
 
-    if not Journal.exists(files) { return lines }
+    if not Journal.exists(files) { return found }
   }
 }
 
-// Rewords these logs' reports, since a signal that one of them would get sent serves all that share
-// its writer. That includes an earlier log whose own copies wouldn't clear a doubtful pid file.
-pub fn share_signals(logs: [Policy], edit reports: [Report]) {
+// Returns a report for each of these logs. A signal that one of them would get sent serves all that
+// share its writer, even an earlier log whose own copies wouldn't clear a doubtful pid file.
+pub fn reports(logs: [Policy], forecasts: [Forecast]) -> List<Report> {
   var recipients = Map<WriterId, Recipient>()
   for at, log in logs {
-    if log.writer is some(writer) and reports[at].signal_line?.process is some(process) {
+    if log.writer is some(writer) and forecasts[at].signal is some(:reaches(process)) {
       recipients[writer.id()] = process
     }
   }
 
-  var announced = Set<WriterId>()
-  for at, edit report in reports {
-    writer = logs[at].writer else continue
-    process = recipients.get(writer.id()) else continue
-    line = report.signal_line else continue
-    verb = if announced.has(writer.id()) { "share the" } else { "send" }
-    report.lines[line.at] = would_signal(verb, writer, process)
-    announced.add(writer.id())
+  var finished = List<Report>(), announced = Set<WriterId>()
+  for at, found in forecasts {
+    var report = copy found.before_signal
+    if logs[at].writer is some(writer) and found.signal is some(alone) {
+      signal: Signal = if recipients.get(writer.id()) is some(to) { :reaches(to) } else { alone }
+      report.lines.push(signal.describe(writer, is_first: not announced.has(writer.id())))
+      announced.add(writer.id())
+    }
+
+    report.append(found.after_signal)
+    finished.push(report)
+  }
+
+  finished
+}
+
+fn Signal.describe(self, writer: Writer, is_first: Bool) -> Text {
+  match self {
+    :reaches(process) => {
+      verb = if is_first { "send" } else { "share the" }
+      "would {verb} {writer.signal_name()} to process {process.pid}"
+    }
+    :finds_no_writer => "would send no signal, since the writer isn't running"
+    :goes_wrong(reason) => "would fail to signal the writer: {reason}"
   }
 }
 
-fn describe(log: Policy, edit files: LogFiles, record: Record, edit seen: Sightings) -> Report {
+fn describe(log: Policy, edit files: LogFiles, record: Record, edit seen: Sightings) -> Forecast {
   files.leftover_gz = none
   if record.compression is some(last) and compression.is_unfinished(files, last) {
     files.leftover_gz = last.number
@@ -66,58 +100,58 @@ fn describe(log: Policy, edit files: LogFiles, record: Record, edit seen: Sighti
 
   files.counts_gz = counts_gz(log, files, record)
   plan = Plan.make(log, files, record, Clock.now())
-  var lines: List<Text> = [plan.explain(files)]
+  Forecast {
+    is_missing: plan.status is :missing,
+    before_signal: describe_rotation(files, plan),
+    signal: foresee_signal(log, files, plan, edit seen),
+    after_signal: describe_old_copies(log, files, plan),
+  }
+}
+
+fn describe_rotation(files: LogFiles, plan: Plan) -> Report {
+  var report = Report {}
+  report.lines.push(plan.explain(files))
 
   // A writer that ignores its signal leaves the log empty, and so never due, while the copy grows.
   if plan.shift is none {
     for number in 1..plan.slots.size {
       if files.writers(number) is :somebody {
-        lines.push("{files.name_at(number)} is still open for writing")
+        report.lines.push("{files.name_at(number)} is still open for writing")
       }
     }
   }
 
   for step in plan.steps {
     (:move(number) | :unlink(number)) = step
-    lines.push("would move {files.name_at(number)} to {files.next_name(number)}")
+    report.lines.push("would move {files.name_at(number)} to {files.next_name(number)}")
   }
 
-  if plan.needs_fresh_log() { lines.push("would create a fresh {files.name}") }
-  var signal_line: SignalLine? = none
-  if plan.needs_signal and log.writer is some(writer) {
-    first = if plan.steps.last() == :move(0) { 0 } else { 1 }
-    old_logs = OldLogs { first, end: plan.slots.size }
-    (line, process) = describe_signal(writer, files, old_logs, edit seen)
-    signal_line = SignalLine { at: lines.size, process }
-    lines.push(line)
+  if plan.needs_fresh_log() { report.lines.push("would create a fresh {files.name}") }
+  report
+}
+
+// Returns none if the log would need no signal.
+fn foresee_signal(log: Policy, files: LogFiles, plan: Plan, edit seen: Sightings) -> Signal? {
+  if not plan.needs_signal { return none }
+  writer = try log.writer
+  first = if plan.steps.last() == :move(0) { 0 } else { 1 }
+  found = writer.foresee(files, OldLogs { first, end: plan.slots.size }, edit seen) catch e {
+    return :goes_wrong(failures.reason(() => fail e))
   }
 
-  for extra in reverse plan.surplus { lines.push(describe_deletion(files, extra)) }
+  if found is some(process) { :reaches(process) } else { :finds_no_writer }
+}
+
+fn describe_old_copies(log: Policy, files: LogFiles, plan: Plan) -> Report {
+  var report = Report {}
+  for extra in reverse plan.surplus { report.lines.push(describe_deletion(files, extra)) }
   if files.counts_gz {
     for number in plan.numbers_to_compress(log) {
-      if describe_compression(files, plan, number) is some(line) { lines.push(line) }
+      if describe_compression(files, plan, number) is some(line) { report.lines.push(line) }
     }
   }
 
-  Report { lines, is_missing: plan.status is :missing, signal_line }
-}
-
-fn describe_signal(
-  writer: Writer,
-  files: LogFiles,
-  old_logs: OldLogs,
-  edit seen: Sightings,
-) -> (Text, Recipient?) {
-  found = writer.foresee(files, old_logs, edit seen) catch e {
-    return ("would fail to signal the writer: {failures.reason(() => fail e)}", none)
-  }
-
-  process = found else return ("would send no signal, since the writer isn't running", none)
-  (would_signal("send", writer, process), process)
-}
-
-fn would_signal(verb: Str, writer: Writer, process: Recipient) -> Text {
-  "would {verb} {writer.signal_name()} to process {process.pid}"
+  report
 }
 
 fn describe_deletion(files: LogFiles, extra: Surplus) -> Text {

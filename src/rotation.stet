@@ -11,11 +11,41 @@ import ./policy { Policy }
 import ./report { Report }
 import ./shared_signal { Waiting }
 import ./signal_need { Need }
+import ./wildcards
 import ./writer { Copies, OldLogs, Writer, were_found_closed }
+
+// What came of one log's turn, however far it got.
+pub data Turn {
+  report: Report = Report {},
+  // The log doesn't exist, and no rotation of it is under way.
+  is_missing: Bool = false,
+  // The log has been rotated or didn't need to be, so its copies may be compressed.
+  is_past_rotation: Bool = false,
+  // The log needs a signal that it shares with others.
+  waiting: Waiting? = none,
+}
 
 // Does all that a run has to for one log before it compresses any, while it holds that log's lock.
 // If the log shares its writer, any signal is left to the caller.
-pub fn run(log: Policy, shares_writer: Bool, edit report: Report) {
+pub fn take_turn(log: Policy, shares_writer: Bool) -> Turn {
+  // Unless its turn fails, which is reported, the log asks for a shared signal that it needs.
+  claim follow_plan returned _ or not result.report.problems.is_empty()
+  claim if shares_writer and result.waiting is none {
+    not follow_plan returned _ or (last Plan.make returned planned and not planned.needs_signal)
+  }
+
+  claim if not shares_writer { result.waiting is none }
+
+  var turn = Turn {}
+  run(log, shares_writer, edit turn) catch e {
+    turn.report.problems.push(failures.reason(() => fail e))
+  }
+
+  wildcards.check(log, turn.is_missing, edit turn.report)
+  turn
+}
+
+fn run(log: Policy, shares_writer: Bool, edit turn: Turn) {
   claim follow_plan.calls.size <= 1
   claim before follow_plan(policy, _, _, _, _) {
     (policy.copies, policy.limits, policy.writer is none)
@@ -29,16 +59,18 @@ pub fn run(log: Policy, shares_writer: Bool, edit report: Report) {
   claim before follow_plan(_, _, _, _, _) { compression.recover returned _ }
 
   // A rotation that fails is reported, even once room has been made.
-  claim if succeeds { follow_plan returned _ or not report.problems.is_empty() }
+  claim if succeeds {
+    follow_plan returned _ or not turn.report.problems.is_empty()
+  }
 
   var files = LogFiles.new(io.Folder.open_to_edit(log.folder), log.name)
   journal = Journal.open_to_edit(files)
   compression.recover(files, journal)
   take_over_gz(log, edit files, journal)
-  follow_plan(log, shares_writer, files, journal, edit report) catch io.Error(error) {
+  follow_plan(log, shares_writer, files, journal, edit turn) catch io.Error(error) {
     if error.reason is not :full { fail error }
-    report.problems.push(error.unquoted())
-    make_room(log, files, journal, edit report)
+    turn.report.problems.push(error.unquoted())
+    make_room(log, files, journal, edit turn.report)
   }
 }
 
@@ -62,7 +94,7 @@ fn follow_plan(
   shares_writer: Bool,
   files: LogFiles,
   journal: Journal,
-  edit report: Report,
+  edit turn: Turn,
 ) {
   // It has one plan, which is made from this log's policy and from what the journal held.
   claim Plan.make.calls.size <= 1
@@ -122,7 +154,7 @@ fn follow_plan(
   // A shared signal is never sent from here. It's handed on exactly if it's needed, and only once
   // the shift is complete.
   claim if shares_writer { Writer.ask_to_reopen never called }
-  claim if old report.waiting is none and report.waiting is some(handed) {
+  claim if old turn.waiting is none and turn.waiting is some(handed) {
     last Plan.make(_, _, loaded, _) returned planned
       and is_complete(planned)
       and planned.needs_signal
@@ -131,11 +163,11 @@ fn follow_plan(
   }
 
   claim if succeeds and shares_writer {
-    last Plan.make returned planned and (report.waiting is not none or not planned.needs_signal)
+    last Plan.make returned planned and (turn.waiting is not none or not planned.needs_signal)
   }
 
   // It says "rotated" only once it has completed a shift that leaves the old log as copy 1.
-  claim if not (old report.lines).has("rotated") and report.lines.has("rotated") {
+  claim if not (old turn.report.lines).has("rotated") and turn.report.lines.has("rotated") {
     last Plan.make returned planned
       and is_complete(planned)
       and planned.shift is some(done)
@@ -145,17 +177,17 @@ fn follow_plan(
 
   // A signal that fails is reported.
   claim if succeeds and (Writer.ask_to_reopen failed _ or Writer.confirm_stopped failed _) {
-    not report.problems.is_empty()
+    not turn.report.problems.is_empty()
   }
 
   var saved = journal.load()
   plan = Plan.make(log, files, saved, Clock.now())
-  report.is_missing = plan.status is :missing
+  turn.is_missing = plan.status is :missing
 
   if plan.shift is none {
-    report_late_copies(files, plan, saved, edit report)
+    report_late_copies(files, plan, saved, edit turn.report)
   } else {
-    report.lines.push(plan.explain(files))
+    turn.report.lines.push(plan.explain(files))
     {
       // If no fresh log can be made, it's better to find that out before anything moves.
       if saved.shift is none { files.draft_fresh(journal.folder, 0) }
@@ -163,7 +195,7 @@ fn follow_plan(
       // A recovery saves and syncs too, since what a killed run wrote last may not be durable yet.
       journal.save(Record { ..saved, shift: plan.shift, counts_gz: files.counts_gz })
     } catch e {
-      if saved.shift is none { report_late_copies(files, plan, saved, edit report) }
+      if saved.shift is none { report_late_copies(files, plan, saved, edit turn.report) }
       fail e
     }
 
@@ -172,16 +204,16 @@ fn follow_plan(
 
     for step in plan.steps { files.perform(step) }
     if plan.needs_fresh_log() { files.install_fresh(journal.folder) }
-    if plan.rotates_log() { report.lines.push("rotated") }
+    if plan.rotates_log() { turn.report.lines.push("rotated") }
   }
 
-  report.is_past_rotation = true
+  turn.is_past_rotation = true
 
   // This comes before anything else can fail, since the writer has to reopen its log regardless.
   need = Need { has_shifted: plan.shift is not none, is_overdue: saved.owes_signal }
   old_logs = OldLogs { first: 1, end: plan.slots.size }
   if shares_writer and plan.needs_signal {
-    report.waiting = Waiting {
+    turn.waiting = Waiting {
       path: log.path,
       copies: Copies { folder: log.folder, name: log.name, counts_gz: files.counts_gz, old_logs },
       need,
@@ -191,7 +223,7 @@ fn follow_plan(
   // The shift stays in the journal until the signal is tried or owed, so a kill can't lose it.
   owes_signal = plan.needs_signal
     and log.writer is some(process)
-    and (shares_writer or not signal(process, files, old_logs, need, edit report))
+    and (shares_writer or not signal(process, files, old_logs, need, edit turn.report))
   record = Record {
     ..saved,
     shift: none,
@@ -202,12 +234,12 @@ fn follow_plan(
   }
 
   if record != saved { journal.save(record) }
-  if edit report.waiting is some(waiting) { waiting.record = record }
-  spec said_rotated = report.lines.has("rotated")
+  if edit turn.waiting is some(waiting) { waiting.record = record }
+  spec said_rotated = turn.report.lines.has("rotated")
   for extra in reverse plan.surplus {
-    invariant report.lines.has("rotated") == said_rotated
+    invariant turn.report.lines.has("rotated") == said_rotated
 
-    delete(files, extra, edit report)
+    delete(files, extra, edit turn.report)
   }
 }
 
