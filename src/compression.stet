@@ -20,8 +20,8 @@ import ./wildcards
 
 // Compresses the copies that this log's policy asks for, while it holds that log's lock.
 pub fn run(log: Policy) -> Report {
-  var report = Report {}
-  compress_copies(log, edit report) catch e { report.problems.push(failures.reason(() => fail e)) }
+  var report = Report.new()
+  compress_copies(log, edit report) catch e { report.complain(failures.reason(() => fail e)) }
   wildcards.check(log, is_missing: false, edit report)
   report
 }
@@ -64,14 +64,14 @@ fn compress_and_report(files: LogFiles, journal: Journal, number: Size, edit rep
   } catch e {
     // The whole log is left alone from here on, as it will be by the next run.
     if e is BothForms(both) { fail both }
-    return report.problems.push("can't compress {name}: {failures.reason(() => fail e)}")
+    return report.complain("can't compress {name}: {failures.reason(() => fail e)}")
   }
 
   left = "left {name} uncompressed"
   match writers {
-    :nobody => report.lines.push("compressed {name}")
-    :somebody => report.lines.push("{left}, since it's still being written")
-    :unknown => report.problems.push("{left}, since the system can't say whether it's open")
+    :nobody => report.say("compressed {name}")
+    :somebody => report.say("{left}, since it's still being written")
+    :unknown => report.complain("{left}, since the system can't say whether it's open")
   }
 }
 

@@ -62,6 +62,7 @@ claim never uses log_files.LogFiles.delete_if_closed except [
 
 claim never uses writer.Writer.ask_to_reopen except [rotation.follow_plan, shared_signal.send]
 claim never uses shared_signal.settle except [shared_signal.send]
+claim never uses Report.say_rotated except [rotation.follow_plan]
 claim never uses rotation.follow_plan except [rotation.run]
 claim never uses rotation.make_room except [rotation.run]
 claim never uses compression.compress except [compression.run]

@@ -156,9 +156,6 @@ fn same_file(files: LogFiles, first: Int, second: Int) -> Stuck {
 
 // Says why the log is due or isn't, or where the last run died.
 pub fn Plan.explain(self, files: LogFiles) -> Text {
-  // That line is kept for a rotation that has happened.
-  claim if succeeds { result != "rotated" }
-
   if @shift is not none and not @rotates_log() {
     return "interrupted: the file being rotated has been replaced or removed"
   }

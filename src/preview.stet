@@ -17,9 +17,9 @@ import ./writer { OldLogs, Recipient, Sightings, Writer, WriterId }
 // that share its writer have been examined too.
 pub type Forecast {
   is_missing: Bool = false,
-  before_signal: Report = Report {},
+  before_signal: Report = Report.new(),
   signal: Signal? = none,
-  after_signal: Report = Report {},
+  after_signal: Report = Report.new(),
 }
 
 // What would become of a log's signal, if it shared its writer with no other.
@@ -31,7 +31,7 @@ pub fn forecast(log: Policy, edit seen: Sightings) -> Forecast {
   claim before io.Folder.lock(_, _, is_shared) { is_shared }
 
   var found = examine(log, edit seen) catch e {
-    Forecast { before_signal: Report { problems: [failures.reason(() => fail e)] } }
+    Forecast { before_signal: Report.of_problem(failures.reason(() => fail e)) }
   }
 
   wildcards.check(log, found.is_missing, edit found.after_signal)
@@ -70,7 +70,7 @@ pub fn reports(logs: [Policy], forecasts: [Forecast]) -> List<Report> {
     var report = copy found.before_signal
     if logs[at].writer is some(writer) and found.signal is some(alone) {
       signal: Signal = if recipients.get(writer.id()) is some(to) { :reaches(to) } else { alone }
-      report.lines.push(signal.describe(writer, is_first: not announced.has(writer.id())))
+      report.say(signal.describe(writer, is_first: not announced.has(writer.id())))
       announced.add(writer.id())
     }
 
@@ -109,24 +109,24 @@ fn describe(log: Policy, edit files: LogFiles, record: Record, edit seen: Sighti
 }
 
 fn describe_rotation(files: LogFiles, plan: Plan) -> Report {
-  var report = Report {}
-  report.lines.push(plan.explain(files))
+  var report = Report.new()
+  report.say(plan.explain(files))
 
   // A writer that ignores its signal leaves the log empty, and so never due, while the copy grows.
   if plan.shift is none {
     for number in 1..plan.slots.size {
       if files.writers(number) is :somebody {
-        report.lines.push("{files.name_at(number)} is still open for writing")
+        report.say("{files.name_at(number)} is still open for writing")
       }
     }
   }
 
   for step in plan.steps {
     (:move(number) | :unlink(number)) = step
-    report.lines.push("would move {files.name_at(number)} to {files.next_name(number)}")
+    report.say("would move {files.name_at(number)} to {files.next_name(number)}")
   }
 
-  if plan.needs_fresh_log() { report.lines.push("would create a fresh {files.name}") }
+  if plan.needs_fresh_log() { report.say("would create a fresh {files.name}") }
   report
 }
 
@@ -143,11 +143,11 @@ fn foresee_signal(log: Policy, files: LogFiles, plan: Plan, edit seen: Sightings
 }
 
 fn describe_old_copies(log: Policy, files: LogFiles, plan: Plan) -> Report {
-  var report = Report {}
-  for extra in reverse plan.surplus { report.lines.push(describe_deletion(files, extra)) }
+  var report = Report.new()
+  for extra in reverse plan.surplus { report.say(describe_deletion(files, extra)) }
   if files.counts_gz {
     for number in plan.numbers_to_compress(log) {
-      if describe_compression(files, plan, number) is some(line) { report.lines.push(line) }
+      if describe_compression(files, plan, number) is some(line) { report.say(line) }
     }
   }
 

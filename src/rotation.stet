@@ -16,7 +16,7 @@ import ./writer { Copies, OldLogs, Writer, were_found_closed }
 
 // What came of one log's turn, however far it got.
 pub data Turn {
-  report: Report = Report {},
+  report: Report = Report.new(),
   // The log doesn't exist, and no rotation of it is under way.
   is_missing: Bool = false,
   // The log has been rotated or didn't need to be, so its copies may be compressed.
@@ -37,9 +37,7 @@ pub fn take_turn(log: Policy, shares_writer: Bool) -> Turn {
   claim if not shares_writer { result.waiting is none }
 
   var turn = Turn {}
-  run(log, shares_writer, edit turn) catch e {
-    turn.report.problems.push(failures.reason(() => fail e))
-  }
+  run(log, shares_writer, edit turn) catch e { turn.report.complain(failures.reason(() => fail e)) }
 
   wildcards.check(log, turn.is_missing, edit turn.report)
   turn
@@ -69,7 +67,7 @@ fn run(log: Policy, shares_writer: Bool, edit turn: Turn) {
   take_over_gz(log, edit files, journal)
   follow_plan(log, shares_writer, files, journal, edit turn) catch io.Error(error) {
     if error.reason is not :full { fail error }
-    turn.report.problems.push(error.unquoted())
+    turn.report.complain(error.unquoted())
     make_room(log, files, journal, edit turn.report)
   }
 }
@@ -167,7 +165,7 @@ fn follow_plan(
   }
 
   // It says "rotated" only once it has completed a shift that leaves the old log as copy 1.
-  claim if not (old turn.report.lines).has("rotated") and turn.report.lines.has("rotated") {
+  claim before Report.say_rotated(_) {
     last Plan.make returned planned
       and is_complete(planned)
       and planned.shift is some(done)
@@ -187,7 +185,7 @@ fn follow_plan(
   if plan.shift is none {
     report_late_copies(files, plan, saved, edit turn.report)
   } else {
-    turn.report.lines.push(plan.explain(files))
+    turn.report.say(plan.explain(files))
     {
       // If no fresh log can be made, it's better to find that out before anything moves.
       if saved.shift is none { files.draft_fresh(journal.folder, 0) }
@@ -204,7 +202,7 @@ fn follow_plan(
 
     for step in plan.steps { files.perform(step) }
     if plan.needs_fresh_log() { files.install_fresh(journal.folder) }
-    if plan.rotates_log() { turn.report.lines.push("rotated") }
+    if plan.rotates_log() { turn.report.say_rotated() }
   }
 
   turn.is_past_rotation = true
@@ -235,12 +233,7 @@ fn follow_plan(
 
   if record != saved { journal.save(record) }
   if edit turn.waiting is some(waiting) { waiting.record = record }
-  spec said_rotated = turn.report.lines.has("rotated")
-  for extra in reverse plan.surplus {
-    invariant turn.report.lines.has("rotated") == said_rotated
-
-    delete(files, extra, edit turn.report)
-  }
+  for extra in reverse plan.surplus { delete(files, extra, edit turn.report) }
 }
 
 // Deletes the copies that are surplus as the files stand, which takes no space. It looks at the
@@ -323,7 +316,7 @@ fn report_late_copies(files: LogFiles, plan: Plan, record: Record, edit report: 
     modified = files.folder.stat(name)?.modified else continue
     if modified.moment() > started.at + 1m * minutes_to_reopen
         and files.writers(number) is :somebody {
-      report.problems.push(
+      report.complain(
         "{name} is still open for writing, and was written to over {minutes_to_reopen} minutes "
           + "after {files.name} was started"
       )
@@ -339,26 +332,22 @@ fn signal(
   need: Need,
   edit report: Report,
 ) -> Bool {
-  claim report.lines.has("rotated") == (old report.lines).has("rotated")
-
   {
     outcome = writer.ask_to_reopen(:own(files, old_logs))
     if outcome is :withheld(fault) { writer.confirm_stopped(files, old_logs, fault) }
     need.conclude(writer, outcome, is_first: true, edit report)
   } catch e {
-    report.problems.push(failures.reason(() => fail e))
+    report.complain(failures.reason(() => fail e))
     false
   }
 }
 
 fn delete(files: LogFiles, extra: Surplus, edit report: Report) {
-  claim report.lines.has("rotated") == (old report.lines).has("rotated")
-
   name = files.name_at(extra.number)
   match files.delete_if_closed(extra) {
-    :nobody => report.lines.push("deleted {name}")
-    :somebody => report.lines.push("kept {name}, which is open for writing")
-    :unknown => report.problems.push("kept {name}, since the system can't say whether it's open")
+    :nobody => report.say("deleted {name}")
+    :somebody => report.say("kept {name}, which is open for writing")
+    :unknown => report.complain("kept {name}, since the system can't say whether it's open")
   }
 }
 

@@ -46,14 +46,14 @@ pub fn send(writer: Writer, logs: [Waiting]) -> List<Report> {
 
   all_copies = logs.map(log => log.copies)
   outcome = writer.ask_to_reopen(:shared(all_copies)) catch e {
-    return List.filled(logs.size, Report { problems: [failures.reason(() => fail e)] })
+    return List.filled(logs.size, Report.of_problem(failures.reason(() => fail e)))
   }
 
   var reports = List<Report>()
   for log in logs {
-    var report = Report {}
+    var report = Report.new()
     settle(writer, outcome, log, reports.is_empty(), edit report) catch e {
-      report.problems.push(failures.reason(() => fail e))
+      report.complain(failures.reason(() => fail e))
     }
 
     reports.push(report)

@@ -23,13 +23,11 @@ pub fn Need.conclude(
   match outcome {
     :sent(process) => {
       verb = if is_first { "sent" } else { "shared the" }
-      report.lines.push("{verb} {writer.signal_name()} to process {process.pid}")
+      report.say("{verb} {writer.signal_name()} to process {process.pid}")
       true
     }
     :withheld(_) => {
-      if @has_shifted {
-        report.lines.push("sent no signal, since the writer isn't running")
-      }
+      if @has_shifted { report.say("sent no signal, since the writer isn't running") }
 
       // A writer that has missed a signal only seems to have stopped if its file was moved away.
       not @is_overdue

@@ -8,7 +8,7 @@ import ./report { Report }
 pub fn check(log: Policy, is_missing: Bool, edit report: Report) {
   has_wildcard = log.name.bytes.any(byte => byte is '*' | '?' | '[')
   if has_wildcard and (is_missing or lacks_folder(log)) {
-    report.problems.push("it doesn't exist, and wildcards aren't supported, so list each log")
+    report.complain("it doesn't exist, and wildcards aren't supported, so list each log")
   }
 }
 
