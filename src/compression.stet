@@ -9,7 +9,6 @@ import gzip
 import io
 import system
 import unix
-import ./due
 import ./failures
 import ./journal { Compression, Journal, Record }
 import ./log_files { BothForms, Draft, LogFiles, Writers }
@@ -45,8 +44,7 @@ fn compress_copies(log: Policy, edit report: Report) {
   saved = journal.load()
   if saved.shift is not none { return }
   files.counts_gz = counts_gz(log, files, saved)
-  never_due = Policy { ..log, limits: due.Limits {} }
-  plan = Plan.make(never_due, files, saved, Clock.now())
+  plan = Plan.make(log, files, saved, shift: none)
 
   for number in plan.numbers_to_compress(log) {
     if files.form_at(number) is :plain { compress_and_report(files, journal, number, edit report) }

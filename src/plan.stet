@@ -12,7 +12,6 @@ pub type Status =
   | interrupted  // An earlier run's rotation has to be completed, and no other is begun.
 
 pub data Plan {
-  status: Status,
   shift: Shift?,
   steps: List<Step>,
   // The slots, and the copies to delete, once those steps have been taken.
@@ -42,23 +41,34 @@ pub fn counts_gz(log: Policy, files: LogFiles, record: Record) -> Bool {
   true
 }
 
-pub fn Plan.make(log: Policy, files: LogFiles, record: Record, now: Moment) -> Plan {
+// Measures the log, and plans a rotation if it's due.
+pub fn Plan.decide(log: Policy, files: LogFiles, record: Record, now: Moment) -> (Status, Plan) {
   claim never uses files except [files.read]
 
   // An interrupted shift is never dropped or replaced by another.
-  claim if succeeds and record.shift is not none { result.shift == record.shift }
+  claim if succeeds and record.shift is not none { result.1.shift == record.shift }
 
   // Any other is begun exactly when the log is due.
   claim if succeeds and record.shift is none {
-    if result.status is :measured(measured) and measured.is_due() {
-      last Shift.begin returned begun and result.shift == begun
+    if result.0 is :measured(measured) and measured.is_due() {
+      last Shift.begin returned begun and result.1.shift == begun
     } else {
-      result.shift is none
+      result.1.shift is none
     }
   }
 
   // It's measured against this log's own limits.
-  claim if succeeds and result.status is :measured(measured) { measured.limits == log.limits }
+  claim if succeeds and result.0 is :measured(measured) { measured.limits == log.limits }
+
+  status = if record.shift is none { measure(log, files, record, now) } else { :interrupted }
+  is_due = status is :measured(reading) and reading.is_due()
+  (status, Plan.make(log, files, record, if is_due { begin_shift(files) } else { record.shift }))
+}
+
+// Plans what's left of this shift, if there is one, and the deletions that follow it.
+pub fn Plan.make(log: Policy, files: LogFiles, record: Record, shift: Shift?) -> Plan {
+  claim never uses files except [files.read]
+  claim if succeeds { result.shift == shift }
 
   // The steps are the ones that this shift still needs, given the files that were found.
   claim if succeeds {
@@ -79,9 +89,6 @@ pub fn Plan.make(log: Policy, files: LogFiles, record: Record, now: Moment) -> P
     result.needs_signal == (result.shift is not none or record.owes_signal)
   }
 
-  status = if record.shift is none { measure(log, files, record, now) } else { :interrupted }
-  is_due = status is :measured(reading) and reading.is_due()
-  shift = if is_due { begin_shift(files) } else { record.shift }
   moving = shift else Shift { files: [] }
 
   // A shift fills the first gap, which joins the files after it to the set.
@@ -97,14 +104,7 @@ pub fn Plan.make(log: Policy, files: LogFiles, record: Record, now: Moment) -> P
   }
 
   surplus = expiry.surplus(slots, log.copies)
-  Plan {
-    status,
-    shift,
-    steps,
-    slots,
-    surplus,
-    needs_signal: shift is not none or record.owes_signal,
-  }
+  Plan { shift, steps, slots, surplus, needs_signal: shift is not none or record.owes_signal }
 }
 
 pub fn Plan.highest_number(self) -> Size { @slots.find_last_where(slot => slot is not none) else 0 }
@@ -155,12 +155,12 @@ fn same_file(files: LogFiles, first: Int, second: Int) -> Stuck {
 }
 
 // Says why the log is due or isn't, or where the last run died.
-pub fn Plan.explain(self, files: LogFiles) -> Text {
+pub fn Plan.explain(self, status: Status, files: LogFiles) -> Text {
   if @shift is not none and not @rotates_log() {
     return "interrupted: the file being rotated has been replaced or removed"
   }
 
-  match @status {
+  match status {
     :missing => "not due: it doesn't exist"
     :measured(reading) => reading.explain()
     :interrupted => "interrupted: the last run stopped {@stopping_point(files)}"

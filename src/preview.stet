@@ -6,7 +6,7 @@ import ./expiry { Surplus }
 import ./failures
 import ./journal { Journal, Record }
 import ./log_files { LogFiles }
-import ./plan { Plan, counts_gz }
+import ./plan { Plan, Status, counts_gz }
 import ./policy { Policy }
 import ./report { Report }
 import ./shift { FileId }
@@ -99,18 +99,18 @@ fn describe(log: Policy, edit files: LogFiles, record: Record, edit seen: Sighti
   }
 
   files.counts_gz = counts_gz(log, files, record)
-  plan = Plan.make(log, files, record, Clock.now())
+  (status, plan) = Plan.decide(log, files, record, Clock.now())
   Forecast {
-    is_missing: plan.status is :missing,
-    before_signal: describe_rotation(files, plan),
+    is_missing: status is :missing,
+    before_signal: describe_rotation(files, status, plan),
     signal: foresee_signal(log, files, plan, edit seen),
     after_signal: describe_old_copies(log, files, plan),
   }
 }
 
-fn describe_rotation(files: LogFiles, plan: Plan) -> Report {
+fn describe_rotation(files: LogFiles, status: Status, plan: Plan) -> Report {
   var report = Report.new()
-  report.say(plan.explain(files))
+  report.say(plan.explain(status, files))
 
   // A writer that ignores its signal leaves the log empty, and so never due, while the copy grows.
   if plan.shift is none {

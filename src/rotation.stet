@@ -1,7 +1,6 @@
 // Carries out the plan for one log.
 import io
 import ./compression
-import ./due
 import ./expiry { Surplus }
 import ./failures
 import ./journal { Journal, Record, Started }
@@ -96,7 +95,7 @@ fn follow_plan(
 ) {
   // It has one plan, which is made from this log's policy and from what the journal held.
   claim Plan.make.calls.size <= 1
-  claim before Plan.make(policy, _, record, _) {
+  claim before Plan.decide(policy, _, record, _) {
     (policy.copies, policy.limits) == (log.copies, log.limits)
       and last Journal.load returned loaded
       and record == loaded
@@ -179,13 +178,13 @@ fn follow_plan(
   }
 
   var saved = journal.load()
-  plan = Plan.make(log, files, saved, Clock.now())
-  turn.is_missing = plan.status is :missing
+  (status, plan) = Plan.decide(log, files, saved, Clock.now())
+  turn.is_missing = status is :missing
 
   if plan.shift is none {
     report_late_copies(files, plan, saved, edit turn.report)
   } else {
-    turn.report.say(plan.explain(files))
+    turn.report.say(plan.explain(status, files))
     {
       // If no fresh log can be made, it's better to find that out before anything moves.
       if saved.shift is none { files.draft_fresh(journal.folder, 0) }
@@ -263,8 +262,7 @@ fn make_room(log: Policy, files: LogFiles, journal: Journal, edit report: Report
   }
 
   saved = journal.load()
-  never_due = Policy { ..log, limits: due.Limits {} }
-  plan = Plan.make(never_due, files, saved, Clock.now())
+  plan = Plan.make(log, files, saved, saved.shift)
   if not plan.steps.is_empty() or plan.needs_fresh_log() { return }
   for extra in reverse plan.surplus { delete(files, extra, edit report) }
 
