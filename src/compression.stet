@@ -10,9 +10,10 @@ import io
 import system
 import unix
 import ./failures
+import ./gz_copies
 import ./journal { Compression, Journal, Record }
 import ./log_files { BothForms, Draft, LogFiles, Writers }
-import ./plan { Plan, counts_gz }
+import ./plan { Plan }
 import ./policy { Policy }
 import ./report { Report }
 import ./wildcards
@@ -31,29 +32,32 @@ fn compress_copies(log: Policy, edit report: Report) {
   claim before compress(_, _, number) {
     log.compress_from is some(first)
       and number >= first
-      and last Plan.make(_, _, record, _) returned _
+      and last Plan.make(_, _, record, _) returned planned
       and record.shift is none
+      and planned.shift is none
       and Journal.load returned record
   }
 
-  var files = LogFiles.new(io.Folder.open_to_edit(log.folder), log.name)
-  journal = Journal.open_to_edit(files)
+  folder = io.Folder.open_to_edit(log.folder)
+  journal = Journal.open_to_edit(folder, log.name)
 
   // Another run may have come, and even died, since this one rotated the log.
-  recover(files, journal)
+  recover(folder, log.name, journal)
   saved = journal.load()
   if saved.shift is not none { return }
-  files.counts_gz = counts_gz(log, files, saved)
+  files = gz_copies.files_of(log, folder, saved)
   plan = Plan.make(log, files, saved, shift: none)
 
   for number in plan.numbers_to_compress(log) {
     if files.form_at(number) is :plain { compress_and_report(files, journal, number, edit report) }
   }
 
-  recover(files, journal)
+  recover(folder, log.name, journal)
 }
 
 fn compress_and_report(files: LogFiles, journal: Journal, number: Size, edit report: Report) {
+  proved require files.gz is :counted
+
   name = files.name_as(number, :plain)
   writers = {
     // The journal has room for one compression, so the last has to be over.
@@ -76,6 +80,8 @@ fn compress_and_report(files: LogFiles, journal: Journal, number: Size, edit rep
 // Replaces a plain copy with its .gz if nobody is writing to it, and returns who is. However it
 // ends, `settle` has to follow.
 fn compress(files: LogFiles, journal: Journal, number: Size) -> Writers {
+  proved require files.gz is :counted
+
   // A .gz gets its name only once it's whole and synced, and the journal can explain it.
   claim before io.Folder.rename_new(_, from, to, durable, _) {
     (from == Draft.compressed.name and to == files.name_as(number, :gz) and durable)
@@ -124,7 +130,7 @@ fn compress(files: LogFiles, journal: Journal, number: Size) -> Writers {
   writers = writers_since(files, name, original)
   if writers is not :nobody { return writers }
 
-  journal.save(Record { ..journal.load(), counts_gz: true, compression })
+  journal.save(gz_copies.noted_in(Record { ..journal.load(), compression }, files))
   journal.folder.rename_new(Draft.compressed.name, files.name_as(number, :gz), into: files.folder)
 
   // Those syncs took time, so this looks once more.
@@ -197,7 +203,9 @@ fn remove_if_untouched(files: LogFiles, name: Str, original: unix.Metadata) -> W
 
 // Removes what an interrupted compression left. On a full disk the journal may go on listing it,
 // which does no harm once the copy has one form.
-pub fn recover(files: LogFiles, journal: Journal) {
+pub fn recover(folder: io.Folder, log_name: Str, journal: Journal) {
+  // Only a log whose .gz files count can have had a compression.
+  files = LogFiles.new(folder, log_name, :counted)
   settle(files, journal) catch io.Error { reason: :full, .. } {}
 }
 

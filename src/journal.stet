@@ -6,7 +6,6 @@ import file_details
 import io
 import json { Json }
 import unix
-import ./log_files { LogFiles }
 import ./shift { FileId, Shift }
 
 pub data Record {
@@ -76,19 +75,19 @@ const record_name = "journal.json"
 const max_lock_wait = 10s
 
 // Waits a while for any other run at work on this log, and keeps others out until it's dropped.
-pub fn Journal.open_to_edit(files: LogFiles) -> Journal {
-  files.folder.make_folders(folder_name(files), mode: 0o700)
-  open_locked(files, shared: false)
+pub fn Journal.open_to_edit(log_folder: io.Folder, log_name: Str) -> Journal {
+  log_folder.make_folders(folder_name(log_name), mode: 0o700)
+  open_locked(log_folder, log_name, shared: false)
 }
 
 // Like `open_to_edit`, but it lets other readers in, and returns none if no run has made a journal.
-pub fn Journal.open_to_read(files: LogFiles) -> Journal? {
-  if not Journal.exists(files) { return none }
-  open_locked(files, shared: true)
+pub fn Journal.open_to_read(log_folder: io.Folder, log_name: Str) -> Journal? {
+  if not Journal.exists(log_folder, log_name) { return none }
+  open_locked(log_folder, log_name, shared: true)
 }
 
-fn open_locked(files: LogFiles, shared: Bool) -> Journal {
-  folder = open_own_folder(files)
+fn open_locked(log_folder: io.Folder, log_name: Str, shared: Bool) -> Journal {
+  folder = open_own_folder(log_folder, log_name)
   lock = folder.lock(max_lock_wait, shared) catch io.Error { reason: :busy, .. } {
     fail Unusable { reason: "it's busy: {folder.name} is still locked after {max_lock_wait}" }
   }
@@ -96,13 +95,19 @@ fn open_locked(files: LogFiles, shared: Bool) -> Journal {
   Journal { folder, lock }
 }
 
-pub fn Journal.exists(files: LogFiles) -> Bool { files.folder.exists(folder_name(files)) }
+pub fn Journal.exists(log_folder: io.Folder, log_name: Str) -> Bool {
+  log_folder.exists(folder_name(log_name))
+}
 
 pub fn Journal.load(self) -> Record { read_record(@folder) }
 
 // Reads the journal without waiting for its lock, so a run may be about to change it.
-pub fn peek(files: LogFiles) -> Record {
-  if Journal.exists(files) { read_record(open_own_folder(files)) } else { Record {} }
+pub fn peek(log_folder: io.Folder, log_name: Str) -> Record {
+  if Journal.exists(log_folder, log_name) {
+    read_record(open_own_folder(log_folder, log_name))
+  } else {
+    Record {}
+  }
 }
 
 fn read_record(folder: io.Folder) -> Record {
@@ -123,11 +128,11 @@ pub fn Journal.save(self, record: Record) {
   @folder.save(record_name, json.encode(record))
 }
 
-fn folder_name(files: LogFiles) -> Text { ".{files.name}.rotate" }
+fn folder_name(log_name: Str) -> Text { ".{log_name}.rotate" }
 
 // A service that can write in its log's folder could plant a journal there for root to follow.
-fn open_own_folder(files: LogFiles) -> io.Folder {
-  folder = files.folder.subfolder(folder_name(files))
+fn open_own_folder(log_folder: io.Folder, log_name: Str) -> io.Folder {
+  folder = log_folder.subfolder(folder_name(log_name))
   if file_details.metadata_of(folder).user != Process.user() {
     fail Unusable { reason: "{folder.name} belongs to another user" }
   }

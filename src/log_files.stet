@@ -6,13 +6,19 @@ import ./expiry { Surplus }
 import ./shift { FileId, Step }
 
 pub program_only type LogFiles {
-  pub readonly folder: io.Folder,
-  pub readonly name: Text,
-  // Whether a name such as app.log.3.gz is a copy's.
-  pub counts_gz: Bool = false,
-  // The number whose .gz a preview overlooks, since a run would begin by removing it.
-  pub leftover_gz: Size? = none,
+  pub readonly folder: read io.Folder,
+  pub readonly name: Str,
+  pub readonly gz: GzRule,
 }
+
+// Whether a name such as app.log.3.gz is a copy's. src/gz_copies.stet decides.
+pub type GzRule =
+  | ignored
+  | ignored_during_shift  // They'll count once the shift that's under way is over.
+  | counted
+  | counted_except(leftover: Size)  // A preview overlooks a .gz that a run would begin by removing.
+
+pub fn GzRule.counts(self) -> Bool { self is :counted | :counted_except(_) }
 
 pub table Form | ending: Str {
   plain        | ""
@@ -21,7 +27,9 @@ pub table Form | ending: Str {
 
 pub data Found { id: FileId, form: Form, size: Int, mount: Int? }
 
-pub fn LogFiles.new(take folder: io.Folder, name: Str) -> LogFiles { LogFiles { folder, name } }
+pub fn LogFiles.new(folder: io.Folder, name: Str, gz: GzRule) -> LogFiles {
+  LogFiles { folder, name, gz }
+}
 
 pub fn LogFiles.name_as(self, number: Int, form: Form) -> Text {
   claim (result == @name) == (number == 0)
@@ -31,9 +39,9 @@ pub fn LogFiles.name_as(self, number: Int, form: Form) -> Text {
 
 // Returns the form of the file that has this number now. A free number counts as plain.
 pub fn LogFiles.form_at(self, number: Int) -> Form {
-  claim if not @counts_gz { succeeds and result is :plain }
+  claim if not @gz.counts() { succeeds and result is :plain }
 
-  if not @counts_gz or number == 0 or @leftover_gz == number { return :plain }
+  if not @gz.counts() or number == 0 or @gz == :counted_except(number) { return :plain }
   if @folder.exists(@name_as(number, :gz)) { :gz } else { :plain }
 }
 

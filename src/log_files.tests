@@ -117,7 +117,8 @@ test "a log that the writer creates during a rotation isn't overwritten" {
 test "a file that has taken a surplus copy's name isn't deleted" {
   with_log(keep_two, ["", "mine"], () => {
     main_host().run_function(() => {
-      files = LogFiles.new(io.Folder.open_to_edit("logs") catch e { panic("{e}") }, "app.log")
+      folder = io.Folder.open_to_edit("logs") catch e { panic("{e}") }
+      files = LogFiles.new(folder, "app.log", :ignored)
       expect files.delete_if_closed(Surplus {
         number: 1,
         file: FileId { inode: -1 },
@@ -132,7 +133,8 @@ test "no fresh log is made that couldn't be given to the old one's owner" {
   with_log(keep_two, ["a"], () => {
     main_host().edit_disk(disk => disk.user = 1000)
     main_host().run_function(() => {
-      files = LogFiles.new(io.Folder.open_to_edit("logs") catch e { panic("{e}") }, "app.log")
+      folder = io.Folder.open_to_edit("logs") catch e { panic("{e}") }
+      files = LogFiles.new(folder, "app.log", :ignored)
       expect files.draft_fresh(files.folder, 0) fails WouldChangeRights { .. }
     })
   })

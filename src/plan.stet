@@ -23,24 +23,6 @@ pub data Plan {
 // The files are in a state that only the administrator can sort out.
 pub data Stuck { reason: Text }
 
-// Whether this log's .gz files are copies.
-pub fn counts_gz(log: Policy, files: LogFiles, record: Record) -> Bool {
-  claim if record.counts_gz or record.shift is none or log.compress_from is none {
-    succeeds and result == (record.counts_gz or log.compress_from is not none)
-  }
-
-  if record.counts_gz { return true }
-  if log.compress_from is none { return false }
-
-  // A shift that began by ignoring them could never be completed if one had a number that it needs.
-  begun = record.shift else return true
-  for number in 1..=begun.files.size {
-    if files.folder.exists(files.name_as(number, :gz)) { return false }
-  }
-
-  true
-}
-
 // Measures the log, and plans a rotation if it's due.
 pub fn Plan.decide(log: Policy, files: LogFiles, record: Record, now: Moment) -> (Status, Plan) {
   claim never uses files except [files.read]

@@ -8,7 +8,6 @@ import time
 import unix
 import ./due
 import ./journal
-import ./log_files { LogFiles }
 import ./writer { PidFile, Writer }
 
 // What to do with one log. `path` is as the administrator wrote it, and names the log in messages.
@@ -165,5 +164,5 @@ fn Policy.has_had_compress_from(self) -> Bool {
   if @compress_from is not none { return true }
 
   // A log whose journal can't be read is left alone, and reported when its turn comes.
-  journal.peek(LogFiles.new(io.Folder.open_to_read(@folder), @name)).counts_gz catch _ { false }
+  journal.peek(io.Folder.open_to_read(@folder), @name).counts_gz catch _ { false }
 }

@@ -4,9 +4,10 @@ import unix
 import ./compression
 import ./expiry { Surplus }
 import ./failures
+import ./gz_copies
 import ./journal { Journal, Record }
 import ./log_files { LogFiles }
-import ./plan { Plan, Status, counts_gz }
+import ./plan { Plan, Status }
 import ./policy { Policy }
 import ./report { Report }
 import ./shift { FileId }
@@ -39,19 +40,19 @@ pub fn forecast(log: Policy, edit seen: Sightings) -> Forecast {
 }
 
 fn examine(log: Policy, edit seen: Sightings) -> Forecast {
-  var files = LogFiles.new(io.Folder.open_to_read(log.folder), log.name)
+  folder = io.Folder.open_to_read(log.folder)
   loop {
-    if Journal.open_to_read(files) is some(journal) {
-      return describe(log, edit files, journal.load(), edit seen)
+    if Journal.open_to_read(folder, log.name) is some(journal) {
+      return describe(log, folder, journal.load(), edit seen)
     }
 
     // There's nothing to lock before a log's first run, so look again if that began meanwhile.
-    found = describe(log, edit files, Record {}, edit seen) catch e {
-      if Journal.exists(files) { continue }
+    found = describe(log, folder, Record {}, edit seen) catch e {
+      if Journal.exists(folder, log.name) { continue }
       fail e
     }
 
-    if not Journal.exists(files) { return found }
+    if not Journal.exists(folder, log.name) { return found }
   }
 }
 
@@ -92,13 +93,8 @@ fn Signal.describe(self, writer: Writer, is_first: Bool) -> Text {
   }
 }
 
-fn describe(log: Policy, edit files: LogFiles, record: Record, edit seen: Sightings) -> Forecast {
-  files.leftover_gz = none
-  if record.compression is some(last) and compression.is_unfinished(files, last) {
-    files.leftover_gz = last.number
-  }
-
-  files.counts_gz = counts_gz(log, files, record)
+fn describe(log: Policy, folder: io.Folder, record: Record, edit seen: Sightings) -> Forecast {
+  files = files_once_recovered(log, folder, record)
   (status, plan) = Plan.decide(log, files, record, Clock.now())
   Forecast {
     is_missing: status is :missing,
@@ -106,6 +102,16 @@ fn describe(log: Policy, edit files: LogFiles, record: Record, edit seen: Sighti
     signal: foresee_signal(log, files, plan, edit seen),
     after_signal: describe_old_copies(log, files, plan),
   }
+}
+
+// Returns the files as a run would find them, once it had undone any interrupted compression.
+fn files_once_recovered(log: Policy, folder: io.Folder, record: Record) -> LogFiles {
+  from log, folder
+
+  files = gz_copies.files_of(log, folder, record)
+  last = record.compression else return files
+  if not (compression.is_unfinished(files, last) and files.gz.counts()) { return files }
+  LogFiles.new(folder, log.name, :counted_except(last.number))
 }
 
 fn describe_rotation(files: LogFiles, status: Status, plan: Plan) -> Report {
@@ -145,7 +151,7 @@ fn foresee_signal(log: Policy, files: LogFiles, plan: Plan, edit seen: Sightings
 fn describe_old_copies(log: Policy, files: LogFiles, plan: Plan) -> Report {
   var report = Report.new()
   for extra in reverse plan.surplus { report.say(describe_deletion(files, extra)) }
-  if files.counts_gz {
+  if files.gz.counts() {
     for number in plan.numbers_to_compress(log) {
       if describe_compression(files, plan, number) is some(line) { report.say(line) }
     }

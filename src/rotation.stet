@@ -3,9 +3,10 @@ import io
 import ./compression
 import ./expiry { Surplus }
 import ./failures
+import ./gz_copies
 import ./journal { Journal, Record, Started }
 import ./log_files { LogFiles }
-import ./plan { Plan, counts_gz }
+import ./plan { Plan }
 import ./policy { Policy }
 import ./report { Report }
 import ./shared_signal { Waiting }
@@ -60,10 +61,10 @@ fn run(log: Policy, shares_writer: Bool, edit turn: Turn) {
     follow_plan returned _ or not turn.report.problems.is_empty()
   }
 
-  var files = LogFiles.new(io.Folder.open_to_edit(log.folder), log.name)
-  journal = Journal.open_to_edit(files)
-  compression.recover(files, journal)
-  take_over_gz(log, edit files, journal)
+  folder = io.Folder.open_to_edit(log.folder)
+  journal = Journal.open_to_edit(folder, log.name)
+  compression.recover(folder, log.name, journal)
+  files = take_over_gz(log, folder, journal)
   follow_plan(log, shares_writer, files, journal, edit turn) catch io.Error(error) {
     if error.reason is not :full { fail error }
     turn.report.complain(error.unquoted())
@@ -72,17 +73,23 @@ fn run(log: Policy, shares_writer: Bool, edit turn: Turn) {
 }
 
 // Decides whether .gz files are copies, and records it, whatever becomes of the rest of the run.
-fn take_over_gz(log: Policy, edit files: LogFiles, journal: Journal) {
+fn take_over_gz(log: Policy, folder: io.Folder, journal: Journal) -> LogFiles {
+  from log, folder
+
   claim before Journal.save(_, record) {
     last Journal.load returned loaded and record == Record { ..loaded, counts_gz: true }
   }
 
   saved = journal.load()
-  files.counts_gz = counts_gz(log, files, saved)
-  if files.counts_gz and not saved.counts_gz {
-    // On a full disk, it's left to the run's next save.
-    journal.save(Record { ..saved, counts_gz: true }) catch io.Error { reason: :full, .. } {}
+  files = gz_copies.files_of(log, folder, saved)
+  record = gz_copies.noted_in(saved, files)
+
+  // On a full disk, it's left to the run's next save.
+  if record != saved {
+    journal.save(record) catch io.Error { reason: :full, .. } {}
   }
+
+  files
 }
 
 // Rotates the log if it's due, or completes its last rotation, and then deletes surplus copies.
@@ -125,7 +132,7 @@ fn follow_plan(
   }
 
   // Whichever run reads the journal next will take the same files for copies.
-  claim before Journal.save(_, record) { record.counts_gz or not files.counts_gz }
+  claim before Journal.save(_, record) { record.counts_gz or not files.gz.counts() }
 
   // A writer that reopened any sooner would get the old log again.
   claim before Writer.ask_to_reopen(_, _) {
@@ -190,7 +197,7 @@ fn follow_plan(
       if saved.shift is none { files.draft_fresh(journal.folder, 0) }
 
       // A recovery saves and syncs too, since what a killed run wrote last may not be durable yet.
-      journal.save(Record { ..saved, shift: plan.shift, counts_gz: files.counts_gz })
+      journal.save(gz_copies.noted_in(Record { ..saved, shift: plan.shift }, files))
     } catch e {
       if saved.shift is none { report_late_copies(files, plan, saved, edit turn.report) }
       fail e
@@ -212,7 +219,7 @@ fn follow_plan(
   if shares_writer and plan.needs_signal {
     turn.waiting = Waiting {
       path: log.path,
-      copies: Copies { folder: log.folder, name: log.name, counts_gz: files.counts_gz, old_logs },
+      copies: Copies { folder: log.folder, name: log.name, gz: files.gz, old_logs },
       need,
     }
   }
@@ -221,15 +228,9 @@ fn follow_plan(
   owes_signal = plan.needs_signal
     and log.writer is some(process)
     and (shares_writer or not signal(process, files, old_logs, need, edit turn.report))
-  record = Record {
-    ..saved,
-    shift: none,
-    owes_signal,
-    started: current_start(files, saved),
-    reach: max(saved.reach, plan.highest_number()),
-    counts_gz: files.counts_gz or log.compress_from is not none,
-  }
-
+  started = current_start(files, saved)
+  reach = max(saved.reach, plan.highest_number())
+  record = gz_copies.noted_in(Record { ..saved, shift: none, owes_signal, started, reach }, files)
   if record != saved { journal.save(record) }
   if edit turn.waiting is some(waiting) { waiting.record = record }
   for extra in reverse plan.surplus { delete(files, extra, edit turn.report) }
@@ -243,6 +244,7 @@ fn make_room(log: Policy, files: LogFiles, journal: Journal, edit report: Report
     last Journal.load returned loaded
       and last Plan.make(_, _, record, _) returned planned
       and record == loaded
+      and planned.shift == loaded.shift
       and planned.steps.is_empty()
       and (loaded.shift is none or not lacks_log(planned))
   }
@@ -257,8 +259,7 @@ fn make_room(log: Policy, files: LogFiles, journal: Journal, edit report: Report
   // The journal keeps its shift and any signal that's owed.
   claim before Journal.save(_, record) {
     last Journal.load returned loaded
-      and record
-        == Record { ..loaded, reach: record.reach, counts_gz: loaded.counts_gz or files.counts_gz }
+      and record == gz_copies.noted_in(Record { ..loaded, reach: record.reach }, files)
   }
 
   saved = journal.load()
@@ -267,12 +268,8 @@ fn make_room(log: Policy, files: LogFiles, journal: Journal, edit report: Report
   for extra in reverse plan.surplus { delete(files, extra, edit report) }
 
   // A copy that was kept may now be beyond a gap, and there may be room to record that.
-  record = Record {
-    ..saved,
-    reach: max(saved.reach, plan.highest_number()),
-    counts_gz: saved.counts_gz or files.counts_gz,
-  }
-
+  reach = max(saved.reach, plan.highest_number())
+  record = gz_copies.noted_in(Record { ..saved, reach }, files)
   if record != saved {
     journal.save(record) catch io.Error { reason: :full, .. } {}
   }

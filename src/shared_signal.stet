@@ -69,7 +69,7 @@ fn settle(writer: Writer, outcome: Outcome, log: Waiting, is_first: Bool, edit r
     outcome is :sent(_) or were_found_closed(log.copies.old_logs)
   }
 
-  claim before Copies.open(opened) { identical(opened, log.copies) }
+  claim before Copies.open_folder(opened) { identical(opened, log.copies) }
 
   // A signal that was already owed has to be sent. A new one needn't be, if every copy is closed.
   claim before Journal.save(_, _) {
@@ -84,12 +84,13 @@ fn settle(writer: Writer, outcome: Outcome, log: Waiting, is_first: Bool, edit r
   }
 
   if outcome is :withheld(fault) {
-    writer.confirm_stopped(log.copies.open(), log.copies.old_logs, fault)
+    folder = log.copies.open_folder()
+    writer.confirm_stopped(log.copies.files_in(folder), log.copies.old_logs, fault)
   }
 
   if not log.need.conclude(writer, outcome, is_first, edit report) { return }
   record = log.record else return
-  journal = Journal.open_to_edit(log.copies.open())
+  journal = Journal.open_to_edit(log.copies.open_folder(), log.copies.name)
 
   // Another run may have rotated the log since the signal, and then a new one is owed.
   if journal.load() == record { journal.save(Record { ..record, owes_signal: false }) }

@@ -3,7 +3,7 @@ import file_details
 import io
 import unix
 import ./processes { OpenFile }
-import ./log_files { LogFiles }
+import ./log_files { GzRule, LogFiles }
 
 pub data Writer { pid_file: PidFile, signal: unix.SignalKind }
 
@@ -33,13 +33,11 @@ pub data OldLogs { first: Size, end: Size }
 
 // Where to find a log's copies again after its turn. Keeping each log's folder open instead would
 // limit how many can share a writer.
-pub data Copies { folder: Path, name: Text, counts_gz: Bool, old_logs: OldLogs }
+pub data Copies { folder: Path, name: Text, gz: GzRule, old_logs: OldLogs }
 
-pub fn Copies.open(self) -> LogFiles {
-  var files = LogFiles.new(io.Folder.open_to_edit(@folder), @name)
-  files.counts_gz = @counts_gz
-  files
-}
+pub fn Copies.open_folder(self) -> io.Folder { io.Folder.open_to_edit(@folder) }
+
+pub fn Copies.files_in(self, folder: io.Folder) -> LogFiles { LogFiles.new(folder, @name, @gz) }
 
 pub data Unreachable { reason: Text }
 
@@ -267,8 +265,8 @@ fn Recipient.writes_to(self, logs: Logs) -> Bool {
       and open_files.has(OpenFile { inode: old_log.id.inode, mount: old_log.mount })
       and match logs {
         :own(_, old_logs) => old_logs.first <= at < old_logs.end
-        :shared(_) =>
-          last Copies.open(opened) returned _ and opened.old_logs.first <= at < opened.old_logs.end
+        :shared(_) => last Copies.open_folder(opened) returned _
+          and opened.old_logs.first <= at < opened.old_logs.end
       }
   }
 
@@ -278,7 +276,10 @@ fn Recipient.writes_to(self, logs: Logs) -> Bool {
     :shared(all) => {
       for log in all {
         // Copies that can't be examined mustn't cost the other logs their signal.
-        is_written = log.old_logs.has_any(log.open(), written) catch _ { continue }
+        is_written = log.old_logs.has_any(log.files_in(log.open_folder()), written) catch _ {
+          continue
+        }
+
         if is_written { return true }
       }
 
