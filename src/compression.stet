@@ -9,10 +9,11 @@ import gzip
 import io
 import system
 import unix
+import ./drafts { Draft, create_draft, discard_draft }
 import ./failures
 import ./gz_copies
 import ./journal { Compression, Journal, Record }
-import ./log_files { BothForms, Draft, LogFiles, Writers }
+import ./log_files { BothForms, LogFiles, Writers }
 import ./plan { Plan }
 import ./policy { Policy }
 import ./report { Report }
@@ -150,7 +151,7 @@ fn write_draft(
 ) -> Compression {
   claim never uses files except [
     files.read,
-    LogFiles.create_draft,
+    create_draft,
     io.File.add,
     file_details.set_metadata,
     io.File.sync,
@@ -158,7 +159,7 @@ fn write_draft(
   claim before io.File.add(_, _) { io.File.sync never called }
   claim if succeeds { io.File.sync returned _ and result.number == number }
 
-  draft = files.create_draft(drafts, :compressed, files.name_as(number, :plain))
+  draft = create_draft(files, drafts, :compressed, files.name_as(number, :plain))
   gzip.Compressor.new(:gzip)
     .compress_to(bytes => draft.add(bytes), pack => plain.read_with(chunk => pack(chunk)))
   file_details.set_metadata(draft, modified: original.modified)
@@ -228,7 +229,7 @@ fn settle(files: LogFiles, journal: Journal) {
 
   saved = journal.load()
   if saved.compression is none and not journal.folder.exists(Draft.compressed.name) { return }
-  log_files.discard_draft(journal.folder, :compressed)
+  discard_draft(journal.folder, :compressed)
   if saved.compression is some(compression) and is_unfinished(files, compression) {
     undo(files, compression)
   }

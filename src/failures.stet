@@ -1,7 +1,8 @@
 // Puts into words whatever can go wrong with one log.
 import io
+import ./drafts { WouldChangeRights }
 import ./journal { Unusable }
-import ./log_files { BothForms, WouldChangeRights }
+import ./log_files { BothForms }
 import ./plan { Stuck }
 import ./writer { Unreachable }
 

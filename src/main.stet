@@ -9,8 +9,10 @@ import io
 import settings
 import system
 import ./compression
+import ./deletion
+import ./drafts
 import ./journal
-import ./log_files
+import ./moves
 import ./policy { Policy }
 import ./preview { Forecast }
 import ./report { Report }
@@ -29,14 +31,14 @@ claim never uses files except [
   io.Folder.create_new,
   io.Folder.rename_new,
   file_details.make_hard_link_in,
-  log_files.try_to_give_owner,
+  drafts.try_to_give_owner,
   io.Folder.sync,
   io.File.sync,
   journal.Journal.save,
-  log_files.discard_draft,
-  log_files.LogFiles.unlink_old_name,
-  log_files.LogFiles.replace_linked_log,
-  log_files.LogFiles.delete_if_closed,
+  drafts.discard_draft,
+  moves.unlink_old_name,
+  moves.replace_linked_log,
+  deletion.delete_if_closed,
   compression.write_draft,
   compression.remove_if_untouched,
   compression.undo,
@@ -52,13 +54,10 @@ claim never uses journal.Journal.save except [
   shared_signal.settle,
 ]
 
-claim never uses log_files.LogFiles.perform except [rotation.follow_plan]
-claim never uses log_files.LogFiles.install_fresh except [rotation.follow_plan]
+claim never uses moves.perform except [rotation.follow_plan]
+claim never uses moves.install_fresh except [rotation.follow_plan]
 
-claim never uses log_files.LogFiles.delete_if_closed except [
-  rotation.follow_plan,
-  rotation.make_room,
-]
+claim never uses deletion.delete_if_closed except [rotation.follow_plan, rotation.make_room]
 
 claim never uses writer.Writer.ask_to_reopen except [rotation.follow_plan, shared_signal.send]
 claim never uses shared_signal.settle except [shared_signal.send]

@@ -1,11 +1,14 @@
 // Carries out the plan for one log.
 import io
 import ./compression
-import ./expiry { Surplus }
+import ./deletion
+import ./drafts
+import ./expiry
 import ./failures
 import ./gz_copies
 import ./journal { Journal, Record, Started }
 import ./log_files { LogFiles }
+import ./moves
 import ./plan { Plan }
 import ./policy { Policy }
 import ./report { Report }
@@ -109,14 +112,14 @@ fn follow_plan(
   }
 
   // The steps that are taken are the plan's, in order, and its shift is in the journal meanwhile.
-  claim before LogFiles.perform(_, step) {
+  claim before moves.perform(_, step) {
     last Plan.make returned planned
       and is_in_journal(planned)
-      and LogFiles.perform never failed
-      and planned.steps.get(LogFiles.perform.calls.size) == step
+      and moves.perform never failed
+      and planned.steps.get(moves.perform.calls.size) == step
   }
 
-  claim before LogFiles.install_fresh(_, _) {
+  claim before moves.install_fresh(_, _) {
     last Plan.make returned planned and is_in_journal(planned) and has_taken_all_steps(planned)
   }
 
@@ -140,7 +143,7 @@ fn follow_plan(
   }
 
   // Only the plan's surplus copies are deleted, and only once they have the numbers that it gave.
-  claim before LogFiles.delete_if_closed(_, extra) {
+  claim before deletion.delete_if_closed(_, extra) {
     last Plan.make returned planned
       and is_complete(planned)
       and planned.surplus.has(extra)
@@ -194,7 +197,7 @@ fn follow_plan(
     turn.report.say(plan.explain(status, files))
     {
       // If no fresh log can be made, it's better to find that out before anything moves.
-      if saved.shift is none { files.draft_fresh(journal.folder, 0) }
+      if saved.shift is none { drafts.draft_fresh(files, journal.folder, 0) }
 
       // A recovery saves and syncs too, since what a killed run wrote last may not be durable yet.
       journal.save(gz_copies.noted_in(Record { ..saved, shift: plan.shift }, files))
@@ -206,8 +209,8 @@ fn follow_plan(
     saved.shift = plan.shift
     files.folder.sync()
 
-    for step in plan.steps { files.perform(step) }
-    if plan.needs_fresh_log() { files.install_fresh(journal.folder) }
+    for step in plan.steps { moves.perform(files, step) }
+    if plan.needs_fresh_log() { moves.install_fresh(files, journal.folder) }
     if plan.rotates_log() { turn.report.say_rotated() }
   }
 
@@ -233,14 +236,14 @@ fn follow_plan(
   record = gz_copies.noted_in(Record { ..saved, shift: none, owes_signal, started, reach }, files)
   if record != saved { journal.save(record) }
   if edit turn.waiting is some(waiting) { waiting.record = record }
-  for extra in reverse plan.surplus { delete(files, extra, edit turn.report) }
+  deletion.delete_surplus(files, plan.surplus, edit turn.report)
 }
 
 // Deletes the copies that are surplus as the files stand, which takes no space. It looks at the
 // journal and the files afresh, since a change that failed may still have been made.
 fn make_room(log: Policy, files: LogFiles, journal: Journal, edit report: Report) {
   // Nothing is deleted during an unfinished shift.
-  claim before LogFiles.delete_if_closed(_, _) {
+  claim before deletion.delete_if_closed(_, _) {
     last Journal.load returned loaded
       and last Plan.make(_, _, record, _) returned planned
       and record == loaded
@@ -250,7 +253,7 @@ fn make_room(log: Policy, files: LogFiles, journal: Journal, edit report: Report
   }
 
   // The newer copies are on the disk now, so a rotation that never happened can't cost one.
-  claim before LogFiles.delete_if_closed(_, extra) {
+  claim before deletion.delete_if_closed(_, extra) {
     last LogFiles.survey returned found
       and expiry.are_distinct(found)
       and extra.is_surplus_in(found, log.copies)
@@ -265,7 +268,7 @@ fn make_room(log: Policy, files: LogFiles, journal: Journal, edit report: Report
   saved = journal.load()
   plan = Plan.make(log, files, saved, saved.shift)
   if not plan.steps.is_empty() or plan.needs_fresh_log() { return }
-  for extra in reverse plan.surplus { delete(files, extra, edit report) }
+  deletion.delete_surplus(files, plan.surplus, edit report)
 
   // A copy that was kept may now be beyond a gap, and there may be room to record that.
   reach = max(saved.reach, plan.highest_number())
@@ -280,13 +283,13 @@ spec fn is_in_journal(plan: Plan) -> Bool {
 }
 
 spec fn has_taken_all_steps(plan: Plan) -> Bool {
-  LogFiles.perform.calls.size == plan.steps.size and LogFiles.perform never failed
+  moves.perform.calls.size == plan.steps.size and moves.perform never failed
 }
 
 // Whether every step has succeeded, and so has the fresh log if the shift freed the log's number.
 spec fn is_complete(plan: Plan) -> Bool {
   plan.shift is none
-    or (has_taken_all_steps(plan) and (not lacks_log(plan) or LogFiles.install_fresh returned _))
+    or (has_taken_all_steps(plan) and (not lacks_log(plan) or moves.install_fresh returned _))
 }
 
 spec fn lacks_log(plan: Plan) -> Bool {
@@ -334,15 +337,6 @@ fn signal(
   } catch e {
     report.complain(failures.reason(() => fail e))
     false
-  }
-}
-
-fn delete(files: LogFiles, extra: Surplus, edit report: Report) {
-  name = files.name_at(extra.number)
-  match files.delete_if_closed(extra) {
-    :nobody => report.say("deleted {name}")
-    :somebody => report.say("kept {name}, which is open for writing")
-    :unknown => report.complain("kept {name}, since the system can't say whether it's open")
   }
 }
 

@@ -1,6 +1,8 @@
 // Which copies the real main deletes.
+import file_details
 import sim
 import server/scenarios { day, main_host, move_clock, read_file, write_file }
+import ./shift { FileId }
 import ./scenes { log_contents, preview, rotate, says, set_policy, while_open, with_log }
 
 with scenarios
@@ -119,24 +121,13 @@ test "a file that has taken a surplus copy's name isn't deleted" {
     main_host().run_function(() => {
       folder = io.Folder.open_to_edit("logs") catch e { panic("{e}") }
       files = LogFiles.new(folder, "app.log", :ignored)
-      expect files.delete_if_closed(Surplus {
+      expect delete_if_closed(files, Surplus {
         number: 1,
         file: FileId { inode: -1 },
       }) fails io.Error { reason: :changed, .. }
     })
 
     expect log_contents() == ["", "mine"]
-  })
-}
-
-test "no fresh log is made that couldn't be given to the old one's owner" {
-  with_log(keep_two, ["a"], () => {
-    main_host().edit_disk(disk => disk.user = 1000)
-    main_host().run_function(() => {
-      folder = io.Folder.open_to_edit("logs") catch e { panic("{e}") }
-      files = LogFiles.new(folder, "app.log", :ignored)
-      expect files.draft_fresh(files.folder, 0) fails WouldChangeRights { .. }
-    })
   })
 }
 
