@@ -19,6 +19,7 @@ import ./report { Report }
 import ./rotation { Turn }
 import ./shared_signal { Waiting }
 import ./sharing { Sharing, id_of }
+import ./shifting
 import ./writer
 
 // These are the only calls that change the disk. The first group can't destroy a file, and each
@@ -49,19 +50,23 @@ claim never uses journal.Journal.save except [
   compression.compress,
   compression.settle,
   rotation.take_over_gz,
-  rotation.follow_plan,
+  shifting.run,
+  rotation.record_turn,
   rotation.make_room,
   shared_signal.settle,
 ]
 
-claim never uses moves.perform except [rotation.follow_plan]
-claim never uses moves.install_fresh except [rotation.follow_plan]
+claim never uses moves.perform except [shifting.run]
+claim never uses moves.install_fresh except [shifting.run]
 
 claim never uses deletion.delete_if_closed except [rotation.follow_plan, rotation.make_room]
 
-claim never uses writer.Writer.ask_to_reopen except [rotation.follow_plan, shared_signal.send]
+claim never uses writer.Writer.ask_to_reopen except [rotation.see_to_signal, shared_signal.send]
 claim never uses shared_signal.settle except [shared_signal.send]
-claim never uses Report.say_rotated except [rotation.follow_plan]
+claim never uses Report.say_rotated except [shifting.run]
+claim never uses shifting.run except [rotation.follow_plan]
+claim never uses rotation.see_to_signal except [rotation.follow_plan]
+claim never uses rotation.record_turn except [rotation.follow_plan]
 claim never uses rotation.follow_plan except [rotation.run]
 claim never uses rotation.make_room except [rotation.run]
 claim never uses compression.compress except [compression.run]

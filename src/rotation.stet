@@ -2,17 +2,17 @@
 import io
 import ./compression
 import ./deletion
-import ./drafts
 import ./expiry
 import ./failures
 import ./gz_copies
-import ./journal { Journal, Record, Started }
+import ./journal { Journal, Record }
+import ./late_copies
 import ./log_files { LogFiles }
-import ./moves
 import ./plan { Plan }
 import ./policy { Policy }
 import ./report { Report }
 import ./shared_signal { Waiting }
+import ./shifting
 import ./signal_need { Need }
 import ./wildcards
 import ./writer { Copies, OldLogs, Writer, were_found_closed }
@@ -37,7 +37,20 @@ pub fn take_turn(log: Policy, shares_writer: Bool) -> Turn {
     not follow_plan returned _ or (last Plan.make returned planned and not planned.needs_signal)
   }
 
-  claim if not shares_writer { result.waiting is none }
+  // It asks for no other, nor before its shift is complete, and it lists all of its copies.
+  claim if result.waiting is some(handed) {
+    shares_writer
+      and last Plan.decide(_, _, loaded, _) returned (_, planned)
+      and has_shifted(planned)
+      and planned.needs_signal
+      and handed.need.is_overdue == loaded.owes_signal
+      and handed.copies.old_logs == OldLogs { first: 1, end: planned.slots.size }
+  }
+
+  // A signal that fails is reported.
+  claim if Writer.ask_to_reopen failed _ or Writer.confirm_stopped failed _ {
+    not result.report.problems.is_empty()
+  }
 
   var turn = Turn {}
   run(log, shares_writer, edit turn) catch e { turn.report.complain(failures.reason(() => fail e)) }
@@ -95,7 +108,8 @@ fn take_over_gz(log: Policy, folder: io.Folder, journal: Journal) -> LogFiles {
   files
 }
 
-// Rotates the log if it's due, or completes its last rotation, and then deletes surplus copies.
+// Rotates the log if it's due, or completes its last rotation, and then deletes surplus copies. The
+// claims here are about the order of those stages, and each stage has claims about its own work.
 fn follow_plan(
   log: Policy,
   shares_writer: Bool,
@@ -111,132 +125,122 @@ fn follow_plan(
       and record == loaded
   }
 
-  // The steps that are taken are the plan's, in order, and its shift is in the journal meanwhile.
-  claim before moves.perform(_, step) {
-    last Plan.make returned planned
-      and is_in_journal(planned)
-      and moves.perform never failed
-      and planned.steps.get(moves.perform.calls.size) == step
+  claim shifting.run.calls.size <= 1
+  claim before shifting.run(listed, _, record, planned, _) {
+    listed.gz == files.gz and is_the_plan(planned, record)
   }
 
-  claim before moves.install_fresh(_, _) {
-    last Plan.make returned planned and is_in_journal(planned) and has_taken_all_steps(planned)
+  // A writer that reopened before the shift was complete would get the old log again.
+  claim if succeeds { see_to_signal.calls.size == 1 }
+  claim before see_to_signal(policy, is_shared, _, record, planned, _) {
+    (policy.writer is none, is_shared) == (log.writer is none, shares_writer)
+      and is_the_plan(planned, record)
+      and has_shifted(planned)
   }
 
-  // A shift leaves the journal only once it's complete, and the signal is settled or saved as owed.
-  claim before Journal.save(_, record) {
-    last Plan.make(_, _, loaded, _) returned planned
-      and if record.shift is none {
-        is_complete(planned)
-          and (record.owes_signal or log.writer is none or is_signal_settled(planned, loaded))
-      } else {
-        record.shift == planned.shift and record.owes_signal == loaded.owes_signal
-      }
-  }
-
-  // Whichever run reads the journal next will take the same files for copies.
-  claim before Journal.save(_, record) { record.counts_gz or not files.gz.counts() }
-
-  // A writer that reopened any sooner would get the old log again.
-  claim before Writer.ask_to_reopen(_, _) {
-    last Plan.make returned planned and is_complete(planned)
+  // A shift leaves the journal only after that, so a kill can't lose the signal.
+  claim before record_turn(listed, _, _, _, owes_signal) {
+    listed.gz == files.gz and last see_to_signal returned owes_signal
   }
 
   // Only the plan's surplus copies are deleted, and only once they have the numbers that it gave.
   claim before deletion.delete_if_closed(_, extra) {
     last Plan.make returned planned
-      and is_complete(planned)
+      and has_shifted(planned)
       and planned.surplus.has(extra)
       and extra.is_surplus_in(planned.slots, log.copies)
   }
 
-  // A run that gets to its end has completed its shift, and tried any signal that's needed.
-  claim if succeeds { last Plan.make returned planned and is_complete(planned) }
-  claim if succeeds and log.writer is not none and not shares_writer {
-    last Plan.make(_, _, loaded, _) returned planned
-      and Writer.ask_to_reopen.calls.size
-        == if planned.shift is not none or loaded.owes_signal { 1 } else { 0 }
-  }
-
-  // A shared signal is never sent from here. It's handed on exactly if it's needed, and only once
-  // the shift is complete.
-  claim if shares_writer { Writer.ask_to_reopen never called }
-  claim if old turn.waiting is none and turn.waiting is some(handed) {
-    last Plan.make(_, _, loaded, _) returned planned
-      and is_complete(planned)
-      and planned.needs_signal
-      and handed.need.is_overdue == loaded.owes_signal
-      and handed.copies.old_logs == OldLogs { first: 1, end: planned.slots.size }
-  }
-
-  claim if succeeds and shares_writer {
-    last Plan.make returned planned and (turn.waiting is not none or not planned.needs_signal)
-  }
-
-  // It says "rotated" only once it has completed a shift that leaves the old log as copy 1.
-  claim before Report.say_rotated(_) {
-    last Plan.make returned planned
-      and is_complete(planned)
-      and planned.shift is some(done)
-      and done.files.first() is some(old_log)
-      and planned.slots.get(1) == some(some(old_log))
-  }
-
-  // A signal that fails is reported.
-  claim if succeeds and (Writer.ask_to_reopen failed _ or Writer.confirm_stopped failed _) {
-    not turn.report.problems.is_empty()
-  }
-
-  var saved = journal.load()
+  saved = journal.load()
   (status, plan) = Plan.decide(log, files, saved, Clock.now())
   turn.is_missing = status is :missing
-
   if plan.shift is none {
-    report_late_copies(files, plan, saved, edit turn.report)
+    late_copies.check(files, plan, saved, edit turn.report)
   } else {
     turn.report.say(plan.explain(status, files))
-    {
-      // If no fresh log can be made, it's better to find that out before anything moves.
-      if saved.shift is none { drafts.draft_fresh(files, journal.folder, 0) }
-
-      // A recovery saves and syncs too, since what a killed run wrote last may not be durable yet.
-      journal.save(gz_copies.noted_in(Record { ..saved, shift: plan.shift }, files))
-    } catch e {
-      if saved.shift is none { report_late_copies(files, plan, saved, edit turn.report) }
-      fail e
-    }
-
-    saved.shift = plan.shift
-    files.folder.sync()
-
-    for step in plan.steps { moves.perform(files, step) }
-    if plan.needs_fresh_log() { moves.install_fresh(files, journal.folder) }
-    if plan.rotates_log() { turn.report.say_rotated() }
+    shifting.run(files, journal, saved, plan, edit turn.report)
   }
 
   turn.is_past_rotation = true
 
   // This comes before anything else can fail, since the writer has to reopen its log regardless.
+  is_owed = see_to_signal(log, shares_writer, files, saved, plan, edit turn)
+  recorded = record_turn(files, journal, saved, plan, is_owed)
+  if edit turn.waiting is some(waiting) { waiting.record = recorded }
+  deletion.delete_surplus(files, plan.surplus, edit turn.report)
+}
+
+spec fn is_the_plan(plan: Plan, record: Record) -> Bool {
+  last Plan.decide(_, _, loaded, _) returned (_, decided) and plan == decided and record == loaded
+}
+
+spec fn has_shifted(plan: Plan) -> Bool { plan.shift is none or shifting.run returned _ }
+
+// Sends the log's signal if it needs one, or hands it on if it's shared. Returns whether it's owed.
+fn see_to_signal(
+  log: Policy,
+  shares_writer: Bool,
+  files: LogFiles,
+  saved: Record,
+  plan: Plan,
+  edit turn: Turn,
+) -> Bool {
+  proved require plan.needs_signal == (plan.shift is not none or saved.owes_signal)
+
+  // A log's own signal is tried exactly if it's needed, and a shared one is never sent from here.
+  claim Writer.ask_to_reopen.calls.size
+    == if plan.needs_signal and log.writer is not none and not shares_writer { 1 } else { 0 }
+
+  // It stops being owed only once it's settled.
+  claim result or log.writer is none or is_signal_settled(plan, saved)
+
+  if not plan.needs_signal { return false }
   need = Need { has_shifted: plan.shift is not none, is_overdue: saved.owes_signal }
   old_logs = OldLogs { first: 1, end: plan.slots.size }
-  if shares_writer and plan.needs_signal {
-    turn.waiting = Waiting {
-      path: log.path,
-      copies: Copies { folder: log.folder, name: log.name, gz: files.gz, old_logs },
-      need,
-    }
+  if shares_writer {
+    copies = Copies { folder: log.folder, name: log.name, gz: files.gz, old_logs }
+    turn.waiting = Waiting { path: log.path, copies, need }
+    return true
   }
 
-  // The shift stays in the journal until the signal is tried or owed, so a kill can't lose it.
-  owes_signal = plan.needs_signal
-    and log.writer is some(process)
-    and (shares_writer or not signal(process, files, old_logs, need, edit turn.report))
-  started = current_start(files, saved)
+  writer = log.writer else return false
+  {
+    outcome = writer.ask_to_reopen(:own(files, old_logs))
+    if outcome is :withheld(fault) { writer.confirm_stopped(files, old_logs, fault) }
+    not need.conclude(writer, outcome, is_first: true, edit turn.report)
+  } catch e {
+    turn.report.complain(failures.reason(() => fail e))
+    true
+  }
+}
+
+// A signal that was already owed has to be sent. A new one needn't be, if every copy is closed.
+spec fn is_signal_settled(plan: Plan, loaded: Record) -> Bool {
+  Writer.ask_to_reopen returned :sent(_)
+    or (not loaded.owes_signal
+      and (plan.shift is none or were_found_closed(OldLogs { first: 1, end: plan.slots.size })))
+}
+
+// Takes any shift out of the journal and brings the rest up to date. Returns what it then holds.
+fn record_turn(
+  files: LogFiles,
+  journal: Journal,
+  saved: Record,
+  plan: Plan,
+  owes_signal: Bool,
+) -> Record {
+  // A signal that's owed is saved as such, and the next run will take the same files for copies.
+  claim before Journal.save(_, record) {
+    record.shift is none
+      and record.owes_signal == owes_signal
+      and (record.counts_gz or not files.gz.counts())
+  }
+
+  started = files.find(0).map(log => saved.start_of(log.id, Clock.now()))
   reach = max(saved.reach, plan.highest_number())
-  record = gz_copies.noted_in(Record { ..saved, shift: none, owes_signal, started, reach }, files)
-  if record != saved { journal.save(record) }
-  if edit turn.waiting is some(waiting) { waiting.record = record }
-  deletion.delete_surplus(files, plan.surplus, edit turn.report)
+  ended = gz_copies.noted_in(Record { ..saved, shift: none, owes_signal, started, reach }, files)
+  if plan.shift is not none or ended != saved { journal.save(ended) }
+  ended
 }
 
 // Deletes the copies that are surplus as the files stand, which takes no space. It looks at the
@@ -249,7 +253,7 @@ fn make_room(log: Policy, files: LogFiles, journal: Journal, edit report: Report
       and record == loaded
       and planned.shift == loaded.shift
       and planned.steps.is_empty()
-      and (loaded.shift is none or not lacks_log(planned))
+      and (loaded.shift is none or not shifting.lacks_log(planned))
   }
 
   // The newer copies are on the disk now, so a rotation that never happened can't cost one.
@@ -276,71 +280,4 @@ fn make_room(log: Policy, files: LogFiles, journal: Journal, edit report: Report
   if record != saved {
     journal.save(record) catch io.Error { reason: :full, .. } {}
   }
-}
-
-spec fn is_in_journal(plan: Plan) -> Bool {
-  plan.shift is not none and last Journal.save(_, latest) returned _ and latest.shift == plan.shift
-}
-
-spec fn has_taken_all_steps(plan: Plan) -> Bool {
-  moves.perform.calls.size == plan.steps.size and moves.perform never failed
-}
-
-// Whether every step has succeeded, and so has the fresh log if the shift freed the log's number.
-spec fn is_complete(plan: Plan) -> Bool {
-  plan.shift is none
-    or (has_taken_all_steps(plan) and (not lacks_log(plan) or moves.install_fresh returned _))
-}
-
-spec fn lacks_log(plan: Plan) -> Bool {
-  plan.slots.size > 1 and plan.slots[0] is none and plan.slots[1] is not none
-}
-
-// A signal that was already owed has to be sent. A new one needn't be, if every copy is closed.
-spec fn is_signal_settled(plan: Plan, loaded: Record) -> Bool {
-  Writer.ask_to_reopen returned :sent(_)
-    or (not loaded.owes_signal
-      and (plan.shift is none or were_found_closed(OldLogs { first: 1, end: plan.slots.size })))
-}
-
-// How long a writer may take to move to the fresh log.
-const minutes_to_reopen = 5
-
-// A writer that ignores its signal leaves the log empty, and so never due, while its copy grows.
-fn report_late_copies(files: LogFiles, plan: Plan, record: Record, edit report: Report) {
-  started = current_start(files, record) else return
-  for number in 1..plan.slots.size {
-    name = files.name_at(number)
-    modified = files.folder.stat(name)?.modified else continue
-    if modified.moment() > started.at + 1m * minutes_to_reopen
-        and files.writers(number) is :somebody {
-      report.complain(
-        "{name} is still open for writing, and was written to over {minutes_to_reopen} minutes "
-          + "after {files.name} was started"
-      )
-    }
-  }
-}
-
-// Signals a writer that no other log shares, and returns whether that met the need.
-fn signal(
-  writer: Writer,
-  files: LogFiles,
-  old_logs: OldLogs,
-  need: Need,
-  edit report: Report,
-) -> Bool {
-  {
-    outcome = writer.ask_to_reopen(:own(files, old_logs))
-    if outcome is :withheld(fault) { writer.confirm_stopped(files, old_logs, fault) }
-    need.conclude(writer, outcome, is_first: true, edit report)
-  } catch e {
-    report.complain(failures.reason(() => fail e))
-    false
-  }
-}
-
-fn current_start(files: LogFiles, record: Record) -> Started? {
-  log = try files.find(0)
-  record.start_of(log.id, Clock.now())
 }
