@@ -21,13 +21,6 @@ import ./wildcards
 
 // Compresses the copies that this log's policy asks for, while it holds that log's lock.
 pub fn run(log: Policy) -> Report {
-  var report = Report.new()
-  compress_copies(log, edit report) catch e { report.complain(failures.reason(() => fail e)) }
-  wildcards.check(log, is_missing: false, edit report)
-  report
-}
-
-fn compress_copies(log: Policy, edit report: Report) {
   // Only the copies that the policy asks for are compressed, and never during a shift, which knows
   // each file by its inode.
   claim before compress(_, _, number) {
@@ -39,6 +32,13 @@ fn compress_copies(log: Policy, edit report: Report) {
       and Journal.load returned record
   }
 
+  var report = Report.new()
+  compress_copies(log, edit report) catch e { report.complain(failures.reason(() => fail e)) }
+  wildcards.check(log, is_missing: false, edit report)
+  report
+}
+
+fn compress_copies(log: Policy, edit report: Report) {
   folder = io.Folder.open_to_edit(log.folder)
   journal = Journal.open_to_edit(folder, log.name)
 
@@ -62,7 +62,7 @@ fn compress_and_report(files: LogFiles, journal: Journal, number: Size, edit rep
   name = files.name_as(number, :plain)
   writers = {
     // The journal has room for one compression, so the last has to be over.
-    settle(files, journal)
+    clear_up_last(files, journal)
     compress(files, journal, number)
   } catch e {
     // The whole log is left alone from here on, as it will be by the next run.
@@ -79,7 +79,7 @@ fn compress_and_report(files: LogFiles, journal: Journal, number: Size, edit rep
 }
 
 // Replaces a plain copy with its .gz if nobody is writing to it, and returns who is. However it
-// ends, `settle` has to follow.
+// ends, `clear_up_last` has to follow.
 fn compress(files: LogFiles, journal: Journal, number: Size) -> Writers {
   proved require files.gz is :counted
 
@@ -101,11 +101,9 @@ fn compress(files: LogFiles, journal: Journal, number: Size) -> Writers {
       and compared == before_reading
   }
 
-  // It never removes both forms, nor a .gz that has lines of its own.
-  claim before undo(_, undone) {
-    last remove_if_untouched returned found
-      and found is not :nobody
-      and last is_unfinished(_, undone) returned true
+  // It never removes both forms.
+  claim before undo(_, _) {
+    last remove_if_untouched returned found and found is not :nobody
   }
 
   claim before Journal.save(_, record) {
@@ -137,7 +135,7 @@ fn compress(files: LogFiles, journal: Journal, number: Size) -> Writers {
   // Those syncs took time, so this looks once more.
   writers = remove_if_untouched(files, name, original)
   if writers is :nobody { return writers }
-  if is_unfinished(files, compression) { undo(files, compression) }
+  if unpack_and_compare(files, compression) is :redundant { undo(files, compression) }
   if files.form_at(number) is :gz { files.check_has_no_plain(number) }
   writers
 }
@@ -207,30 +205,32 @@ fn remove_if_untouched(files: LogFiles, name: Str, original: unix.Metadata) -> W
 pub fn recover(folder: io.Folder, log_name: Str, journal: Journal) {
   // Only a log whose .gz files count can have had a compression.
   files = LogFiles.new(folder, log_name, :counted)
-  settle(files, journal) catch io.Error { reason: :full, .. } {}
+  clear_up_last(files, journal) catch io.Error { reason: :full, .. } {}
 }
 
 // Undoes the last compression if it didn't finish, and takes it out of the journal.
-fn settle(files: LogFiles, journal: Journal) {
-  // A .gz is given up only if the journal lists it, and its plain copy still has its lines.
+fn clear_up_last(files: LogFiles, journal: Journal) {
+  // A .gz is given up only if the journal lists it.
   claim before undo(_, undone) {
-    last Journal.load returned loaded
-      and loaded.compression == undone
-      and last is_unfinished(_, undone) returned true
+    last Journal.load returned loaded and loaded.compression == undone
   }
 
   // The journal forgets a compression only once there's nothing to undo, and forgets no more.
   claim before Journal.save(_, record) {
     last Journal.load returned loaded
       and record == Record { ..loaded, compression: none }
-      and (loaded.compression is none or is_unfinished returned false or undo returned _)
+      and (loaded.compression is none
+        or unpack_and_compare returned :absent
+        or unpack_and_compare returned :needed
+        or undo returned _)
       and io.Folder.sync returned _
   }
 
   saved = journal.load()
   if saved.compression is none and not journal.folder.exists(Draft.compressed.name) { return }
   discard_draft(journal.folder, :compressed)
-  if saved.compression is some(compression) and is_unfinished(files, compression) {
+  if saved.compression is some(compression)
+      and unpack_and_compare(files, compression) is :redundant {
     undo(files, compression)
   }
 
@@ -241,26 +241,31 @@ fn settle(files: LogFiles, journal: Journal) {
   journal.save(Record { ..saved, compression: none })
 }
 
-// Whether this compression's .gz is in the log's folder, and its plain copy still has all its
-// lines.
-pub fn is_unfinished(files: LogFiles, compression: Compression) -> Bool {
-  claim if succeeds and result {
+// What has become of the .gz that a compression made.
+pub type GzState =
+  | absent     // It isn't in the log's folder, though another file may have its name.
+  | redundant  // Its plain copy still has all its lines.
+  | needed     // Its plain copy has gone, or has lost lines.
+
+// Unpacks the whole .gz if both forms exist, so this can take a while.
+pub fn unpack_and_compare(files: LogFiles, compression: Compression) -> GzState {
+  claim if succeeds and result is :redundant {
     LogFiles.find_as(_, compression.number, :plain) returned some(_)
       and last plain_begins_with_gz(_, compression.number) returned true
   }
 
-  if not has_gz(files, compression) { return false }
+  if not has_gz(files, compression) { return :absent }
   name = files.name_as(compression.number, :plain)
 
   // A change meanwhile may be to a part that has been compared, so it calls for a second look. That
   // one lets the copy grow, since a writer may never stop adding lines.
   for is_second_look in [false, true] {
-    if files.find_as(compression.number, :plain) is none { return false }
+    if files.find_as(compression.number, :plain) is none { return :needed }
     before = details_of(files, name)
-    if not plain_begins_with_gz(files, compression.number) { return false }
+    if not plain_begins_with_gz(files, compression.number) { return :needed }
     now = details_of(files, name)
     has_grown = now.is_same_file(before) and now.size > before.size
-    if is_unchanged(before, now) or (is_second_look and has_grown) { return true }
+    if is_unchanged(before, now) or (is_second_look and has_grown) { return :redundant }
   }
 
   fail files.folder.error(name, :changed)

@@ -48,21 +48,19 @@ claim never uses files except [
 // No other code can get around the order that these functions claim for their calls.
 claim never uses journal.Journal.save except [
   compression.compress,
-  compression.settle,
+  compression.clear_up_last,
   rotation.take_over_gz,
   shifting.run,
   rotation.record_turn,
   rotation.make_room,
-  shared_signal.settle,
+  shared_signal.report_and_record,
 ]
 
 claim never uses moves.perform except [shifting.run]
 claim never uses moves.install_fresh except [shifting.run]
-
 claim never uses deletion.delete_if_closed except [rotation.follow_plan, rotation.make_room]
-
 claim never uses writer.Writer.ask_to_reopen except [rotation.see_to_signal, shared_signal.send]
-claim never uses shared_signal.settle except [shared_signal.send]
+claim never uses shared_signal.report_and_record except [shared_signal.send]
 claim never uses Report.say_rotated except [shifting.run]
 claim never uses shifting.run except [rotation.follow_plan]
 claim never uses rotation.see_to_signal except [rotation.follow_plan]
@@ -71,10 +69,12 @@ claim never uses rotation.follow_plan except [rotation.run]
 claim never uses rotation.make_room except [rotation.run]
 claim never uses compression.compress except [compression.run]
 claim never uses compression.remove_if_untouched except [compression.compress]
-claim never uses compression.undo except [compression.compress, compression.settle]
+claim never uses compression.undo except [compression.compress, compression.clear_up_last]
 
 // Whoever gives up a .gz has just found that its plain copy still has its lines.
-claim before compression.undo(_, undone) { last compression.is_unfinished(_, undone) returned true }
+claim before compression.undo(_, undone) {
+  last compression.unpack_and_compare(_, undone) returned :redundant
+}
 
 // No code can get around `carry_out`, which claims that a preview isn't a run.
 claim never uses rotation.run except [carry_out]

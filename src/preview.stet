@@ -110,7 +110,8 @@ fn files_once_recovered(log: Policy, folder: io.Folder, record: Record) -> LogFi
 
   files = gz_copies.files_of(log, folder, record)
   last = record.compression else return files
-  if not (compression.is_unfinished(files, last) and files.gz.counts()) { return files }
+  is_leftover = compression.unpack_and_compare(files, last) is :redundant
+  if not is_leftover or not files.gz.counts() { return files }
   LogFiles.new(folder, log.name, :counted_except(last.number))
 }
 

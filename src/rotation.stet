@@ -246,6 +246,9 @@ fn record_turn(
 // Deletes the copies that are surplus as the files stand, which takes no space. It looks at the
 // journal and the files afresh, since a change that failed may still have been made.
 fn make_room(log: Policy, files: LogFiles, journal: Journal, edit report: Report) {
+  // The failure that led here stays in the report.
+  claim report.problems.size >= (old report.problems).size
+
   // Nothing is deleted during an unfinished shift.
   claim before deletion.delete_if_closed(_, _) {
     last Journal.load returned loaded

@@ -35,12 +35,12 @@ pub fn send(writer: Writer, logs: [Waiting]) -> List<Report> {
   // No log is passed over in silence.
   claim every at in 0..logs.size {
     not result[at].problems.is_empty()
-      or any settle(_, _, settled, _, _) returned _ { identical(settled, logs[at]) }
+      or any report_and_record(_, _, told, _, _) returned _ { identical(told, logs[at]) }
   }
 
   // Each log is told what really became of the signal, and any failure is reported.
-  claim before settle(_, told, _, _, _) { Writer.ask_to_reopen returned told }
-  claim if not logs.is_empty() and (Writer.ask_to_reopen failed _ or settle failed _) {
+  claim before report_and_record(_, told, _, _, _) { Writer.ask_to_reopen returned told }
+  claim if not logs.is_empty() and (Writer.ask_to_reopen failed _ or report_and_record failed _) {
     any report in result { not report.problems.is_empty() }
   }
 
@@ -52,7 +52,7 @@ pub fn send(writer: Writer, logs: [Waiting]) -> List<Report> {
   var reports = List<Report>()
   for log in logs {
     var report = Report.new()
-    settle(writer, outcome, log, reports.is_empty(), edit report) catch e {
+    report_and_record(writer, outcome, log, reports.is_empty(), edit report) catch e {
       report.complain(failures.reason(() => fail e))
     }
 
@@ -63,7 +63,13 @@ pub fn send(writer: Writer, logs: [Waiting]) -> List<Report> {
 }
 
 // Reports what the outcome means for one log, and records it if the signal is no longer owed.
-fn settle(writer: Writer, outcome: Outcome, log: Waiting, is_first: Bool, edit report: Report) {
+fn report_and_record(
+  writer: Writer,
+  outcome: Outcome,
+  log: Waiting,
+  is_first: Bool,
+  edit report: Report,
+) {
   // It fails unless the signal was sent, or every one of this log's copies is closed.
   claim if succeeds {
     outcome is :sent(_) or were_found_closed(log.copies.old_logs)
