@@ -1,7 +1,9 @@
 // What the real main compresses, and what it leaves plain.
-import system
-import server/scenarios { CommandResult, main_host, read_file_bytes, write_file }
-import ./scenes { listing, preview, rotate, says, set_policies, set_policy, while_open, with_files }
+import server/scenarios { CommandResult, read_file_bytes, write_file }
+import ./scenes {
+  listing, metadata_of, on_host, preview, rotate, says, set_policies, set_policy, while_open,
+  with_files,
+}
 
 with scenarios
 
@@ -98,18 +100,14 @@ test "a log that was left alone isn't compressed, but the next one is" {
 test "a compressed copy has the plain one's owner, group, mode and time" {
   time = system.FileTime.from_seconds(1_000_000_000, 123)
   with_files(compress_all, ["log=", "log.1=a"], () => {
-    main_host().run_function(() => {
-      file = io.open_to_write("logs/app.log.1") catch e { panic("{e}") }
-      file_details.set_metadata(file, mode: 0o640, modified: time, user: 33, group: 4) catch e {
-        panic("{e}")
-      }
+    on_host(() => {
+      file = io.open_to_write("logs/app.log.1")
+      file_details.set_metadata(file, mode: 0o640, modified: time, user: 33, group: 4)
     })
 
     expect rotate() == says(["compressed app.log.1"])
-    packed = main_host()
-      .run_function(() => file_details.metadata("logs/app.log.1.gz", false) catch _ { none })
-    expect packed is some(file)
-      and (file.user, file.group, file.mode, file.modified) == (33, 4, 0o640, time)
+    packed = metadata_of("logs/app.log.1.gz")
+    expect (packed.user, packed.group, packed.mode, packed.modified) == (33, 4, 0o640, time)
   })
 }
 

@@ -8,7 +8,8 @@ import server/scenarios {
   set_disk_fault, start_command, write_file,
 }
 import ./scenes {
-  kill_run_at, listing, preview, rotate, says, set_creation_time, set_policy, with_files,
+  hold_open, kill_run_at, listing, on_host, preview, release, rotate, says, set_creation_time,
+  set_policy, with_files,
 }
 
 with scenarios
@@ -29,16 +30,11 @@ fn with_copies(copies: [Str], scene: fn()) {
 }
 
 fn has_no_leftovers() -> Bool {
-  names =
-    main_host().run_function(() => io.list_names("logs/.app.log.rotate") catch e { panic("{e}") })
-  names == ["journal.json"]
+  on_host(() => io.list_names("logs/.app.log.rotate")) == ["journal.json"]
 }
 
 // Adds to copy 1 as `>>` would.
-fn add_to_copy(text: Str) {
-  main_host()
-    .run_function(() => io.open_to_write("logs/app.log.1").add(text) catch e { panic("{e}") })
-}
+fn add_to_copy(text: Str) { on_host(() => io.open_to_write("logs/app.log.1").add(text)) }
 
 // Starts a slow run, and returns once this copy's .gz is beside it.
 fn start_run_until_both_forms(number: Int) -> HostProcess {
@@ -122,11 +118,7 @@ test "wherever a run is killed, a full disk loses its leftovers and its surplus 
 
 // Returns copy 1 if it's left open.
 fn disturb_copy(change: Str) -> io.File? {
-  if change == "open" {
-    return main_host()
-      .run_function(() => io.open_to_write("logs/app.log.1") catch e { panic("{e}") })
-  }
-
+  if change == "open" { return hold_open("logs/app.log.1") }
   if change == "add" { add_to_copy("b") } else { write_file("logs/app.log.1", "") }
   none
 }
@@ -160,8 +152,7 @@ test "a copy that's changed or opened at any point before its last check stays p
       expect has_no_leftovers()
     }
 
-    var held = paused
-    main_host().run_function(() => { _ = held.take() })
+    release(paused)
   })
 }
 
@@ -268,7 +259,7 @@ fn looks_at_copy() -> Int {
 test "lines that an editor has added since a kill, by replacing the plain copy, are kept" {
   with_copies(["log.1=a"], () => {
     kill_run_with_both_forms(1)
-    main_host().run_function(() => io.save("logs/app.log.1", "ab") catch e { panic("{e}") })
+    on_host(() => io.save("logs/app.log.1", "ab"))
     expect rotate() == says(["compressed app.log.1"])
     expect listing() == ["log=", "log.1.gz=ab"]
   })
@@ -311,14 +302,10 @@ test "a copy stays plain if the system can't say whether it's open, and the run 
 
 test "a copy stays plain if its group can't be kept" {
   with_files(compress_all, ["log=", "log.1=a"], () => {
-    main_host().run_function(() => {
-      {
-        file_details.chown("logs", 33, 33)
-        file_details.chown("logs/app.log.1", 33, 4)
-        file_details.chmod("logs/app.log.1", 0o640)
-      } catch e {
-        panic("{e}")
-      }
+    on_host(() => {
+      file_details.chown("logs", 33, 33)
+      file_details.chown("logs/app.log.1", 33, 4)
+      file_details.chmod("logs/app.log.1", 0o640)
     })
 
     main_host().edit_disk(disk => {

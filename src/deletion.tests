@@ -1,9 +1,13 @@
 // Which copies the real main deletes.
 import file_details
 import sim
+import unix
 import server/scenarios { day, main_host, move_clock, read_file, write_file }
+import ./scenes {
+  entry, fill_logs, log_contents, on_host, preview, rotate, says, set_entries, set_policy,
+  while_open, with_log,
+}
 import ./shift { FileId }
-import ./scenes { log_contents, preview, rotate, says, set_policy, while_open, with_log }
 
 with scenarios
 
@@ -34,9 +38,7 @@ test "two names for one file don't count as two newer copies" {
   log = each("", "a")  // The log isn't due, or it is but its shift ends before the links.
   with_log(`"size": 1, "copies": 3`, [log, "-", "b", "-", "c", "d"], () => {
     write_file("logs/.app.log.rotate/journal.json", `{"reach": 5}`)
-    main_host().run_function(() => {
-      file_details.make_hard_link("logs/app.log.2", "logs/app.log.3") catch e { panic("{e}") }
-    })
+    on_host(() => file_details.make_hard_link("logs/app.log.2", "logs/app.log.3"))
 
     result = rotate()
     expect log_contents() == [log, "-", "b", "b", "c", "d"]
@@ -118,8 +120,8 @@ test "a log that the writer creates during a rotation isn't overwritten" {
 
 test "a file that has taken a surplus copy's name isn't deleted" {
   with_log(keep_two, ["", "mine"], () => {
-    main_host().run_function(() => {
-      folder = io.Folder.open_to_edit("logs") catch e { panic("{e}") }
+    on_host(() => {
+      folder = io.Folder.open_to_edit("logs")
       files = LogFiles.new(folder, "app.log", :ignored)
       expect delete_if_closed(files, Surplus {
         number: 1,
@@ -133,11 +135,11 @@ test "a file that has taken a surplus copy's name isn't deleted" {
 
 test "with no copies kept, a log's own lines go too, and a log under both limits stays" {
   with_log("", ["new\n", "one\n"], () => {
-    scenes.set_entries([
-      scenes.entry("app.log", `"size": 4, "age": "7d", "copies": 0`),
-      scenes.entry("web.log", `"size": 5, "age": "7d", "copies": 0`),
+    set_entries([
+      entry("app.log", `"size": 4, "age": "7d", "copies": 0`),
+      entry("web.log", `"size": 5, "age": "7d", "copies": 0`),
     ])
-    scenes.fill_logs(["web.log"])
+    fill_logs(["web.log"])
     expect rotate() == says([
       "due: its size of 4 bytes has reached 4 bytes",
       "rotated",

@@ -1,14 +1,14 @@
 // The owner, group and mode that a new file gets.
 import server/scenarios { main_host }
-import ./scenes { with_log }
+import ./scenes { on_host, with_log }
 
 with scenarios
 
 test "no fresh log is made that couldn't be given to the old one's owner" {
   with_log(`"size": 1, "copies": 2`, ["a"], () => {
     main_host().edit_disk(disk => disk.user = 1000)
-    main_host().run_function(() => {
-      folder = io.Folder.open_to_edit("logs") catch e { panic("{e}") }
+    on_host(() => {
+      folder = io.Folder.open_to_edit("logs")
       files = LogFiles.new(folder, "app.log", :ignored)
       expect draft_fresh(files, files.folder, 0) fails WouldChangeRights { .. }
     })

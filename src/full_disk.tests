@@ -4,8 +4,8 @@ import sim
 import unix
 import server/scenarios { CommandResult, main_host, set_disk_fault, write_file }
 import ./scenes {
-  kill_run_at, log_contents, path_at, preview, rotate, says, set_policy, while_all_open, while_open,
-  with_log,
+  kill_run_at, log_contents, on_host, path_at, preview, rotate, says, set_policy, while_all_open,
+  while_open, with_log,
 }
 
 with scenarios
@@ -126,11 +126,9 @@ test "an open copy that no journal knew of is still found beyond the gap that a 
 test "surplus copies go if the fresh log can't be given to an owner who is over quota" {
   with_copies_changed(1, () => {
     // The system only tells a file's owner whether it's open.
-    main_host().run_function(
-      () => for number in 1..=4 {
-        file_details.chown(path_at(number), 1000, 1000) catch e { panic("{e}") }
-      }
-    )
+    for number in 1..=4 {
+      on_host(() => file_details.chown(path_at(number), 1000, 1000))
+    }
 
     main_host().edit_disk(disk => disk.user = 1000)
     FileControl.chown_in.answer_next(:failed(:full))

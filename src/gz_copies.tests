@@ -1,7 +1,9 @@
 // How the real main treats .gz copies that it didn't make.
-import io
 import server/scenarios { CommandResult, main_host, write_file }
-import ./scenes { kill_run_at, listing, preview, rotate, says, set_policy, while_open, with_files }
+import ./scenes {
+  hold_open, kill_run_at, listing, preview, release, rotate, says, set_policies, set_policy,
+  while_open, with_files,
+}
 
 with scenarios
 
@@ -56,13 +58,10 @@ test "a log is left alone if a number has both forms" {
 
 test "a compressed copy that's open for writing is kept" {
   with_files(`"size": 1, "copies": 0, "compress_from": 9`, ["log=", "log.1.gz=a"], () => {
-    var file: io.File? = main_host().run_function(() => {
-      io.open_to_write("logs/app.log.1.gz") catch e { panic("{e}") }
-    })
-
+    file = hold_open("logs/app.log.1.gz")
     expect preview().stdout.contains("app.log.1.gz is still open for writing")
     expect rotate() == says(["kept app.log.1.gz, which is open for writing"])
-    main_host().run_function(() => { _ = file.take() })
+    release(file)
     expect rotate() == says(["deleted app.log.1.gz"])
   })
 }
@@ -107,7 +106,7 @@ test "nor does such a .gz hide an open copy from a shared signal" {
     if not preview().stdout.contains("interrupted") { return }
     expect operation < 200  // So no operation was left out.
 
-    scenes.set_policies(paths, fields + `, "compress_from": 9`)
+    set_policies(paths, fields + `, "compress_from": 9`)
     expect rotate().stderr.contains("app.log.2 is open, but app.pid names no running process")
   }))
 }

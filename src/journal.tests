@@ -4,7 +4,7 @@ import server/scenarios {
   becomes_true, check_concurrent, main_host, power_loss, remove_file, set_disk_fault, start_command,
   write_file,
 }
-import ./scenes { log_contents, path_at, preview, rotate, says, with_log }
+import ./scenes { kill_run_at, log_contents, on_host, path_at, preview, rotate, says, with_log }
 
 with scenarios
 
@@ -27,12 +27,10 @@ fn use_disk(kind: DiskKind) {
 
 const like_tmp = 0o1777
 
-fn set_folder_mode(mode: Int) {
-  main_host().run_function(() => file_details.chmod("logs", mode) catch e { panic("{e}") })
-}
+fn set_folder_mode(mode: Int) { on_host(() => file_details.chmod("logs", mode)) }
 
 // Starts a run, and kills it as soon as the files have these contents.
-fn kill_run_at(contents: List<Text>) {
+fn kill_run_once_files_are(contents: List<Text>) {
   set_disk_fault(:slow(1s))
   run = start_command("run policy.json")
   expect becomes_true(1m, () => log_contents() == contents)
@@ -57,7 +55,7 @@ test "whatever fails in a recovery, each file is still shifted exactly once" {
   halfway: List<Text> = each(["new", "mid", "-", "old"], ["new", "new", "mid", "old"])
   mode = each(0o755, like_tmp)
   with_log(keep_three, ["new", "mid", "old"], () => {
-    kill_run_at(halfway)
+    kill_run_once_files_are(halfway)
     set_folder_mode(mode)
     _ = simulate(rotate)
     expect_recovery(may_lack_log: mode == like_tmp)
@@ -78,7 +76,7 @@ fn expect_recovery(may_lack_log: Bool) {
 
 test "a preview tells where the last run died" {
   with_log(keep_three, ["new", "mid", "old"], () => {
-    kill_run_at(["new", "mid", "-", "old"])
+    kill_run_once_files_are(["new", "mid", "-", "old"])
     expect preview() == says([
       "interrupted: the last run stopped before moving app.log.1 to app.log.2",
       "would move app.log.1 to app.log.2",
@@ -87,7 +85,7 @@ test "a preview tells where the last run died" {
     ])
     expect log_contents() == ["new", "mid", "-", "old"]
 
-    kill_run_at(["new", "new", "mid", "old"])
+    kill_run_once_files_are(["new", "new", "mid", "old"])
     expect rotate()
       == says(["interrupted: the last run stopped before creating a fresh log", "rotated"])
     expect log_contents() == ["", "new", "mid", "old"]
@@ -96,7 +94,7 @@ test "a preview tells where the last run died" {
 
 test "a fresh log that has filled up since the crash isn't taken for the old one" {
   with_log(keep_three, ["new", "old"], () => {
-    kill_run_at(["", "new", "old"])
+    kill_run_once_files_are(["", "new", "old"])
     write_file("logs/app.log", "newer")
     expect rotate() == says(["interrupted: the last run stopped after the shift", "rotated"])
     expect log_contents() == ["newer", "new", "old"]
@@ -106,7 +104,7 @@ test "a fresh log that has filled up since the crash isn't taken for the old one
 test "a log that the writer created since the crash is kept" {
   with_log(keep_three, ["new", "old"], () => {
     use_disk(:without_links)
-    kill_run_at(["-", "new", "old"])
+    kill_run_once_files_are(["-", "new", "old"])
     write_file("logs/app.log", "newer")
     expect rotate().exit_code == 0
     expect log_contents() == ["newer", "new", "old"]
@@ -116,7 +114,7 @@ test "a log that the writer created since the crash is kept" {
 // There the log moves by a rename, which a disk such as NFS makes of a link and an unlink.
 test "a log that was left with both names in a folder such as /tmp is replaced" {
   with_log(keep_three, ["new", "old"], () => {
-    kill_run_at(["new", "new", "old"])
+    kill_run_once_files_are(["new", "new", "old"])
     set_folder_mode(like_tmp)
     expect rotate()
       == says(["interrupted: the last run stopped before creating a fresh log", "rotated"])
@@ -126,7 +124,7 @@ test "a log that was left with both names in a folder such as /tmp is replaced" 
 
 test "a file that was put in the gap isn't overwritten" {
   with_log(keep_three, ["new", "mid", "old"], () => {
-    kill_run_at(["new", "mid", "-", "old"])
+    kill_run_once_files_are(["new", "mid", "-", "old"])
     write_file("logs/app.log.2", "mine")
     expect rotate().stderr
       == "rotate: logs/app.log: app.log.2 is in the way of a shift, so move it elsewhere\n"
@@ -159,7 +157,7 @@ type Meddling = nothing | edit_log | remove_log | remove_first_copy | replace_al
 
 fn meddle(how: Meddling) {
   contents = log_contents()
-  main_host().run_function(() => change_files(how, contents) catch e { panic("{e}") })
+  on_host(() => change_files(how, contents))
 }
 
 fn change_files(how: Meddling, contents: [Text]) {
@@ -183,7 +181,7 @@ test "whatever is done after a kill, a run says `rotated` exactly if the old log
   how = each(Meddling.all)
   operation = each(1..=170)
   with_log(keep_three + `, "pid_file": "app.pid"`, ["new", "old"], () => {
-    scenes.kill_run_at(operation)
+    kill_run_at(operation)
     if not preview().stdout.contains("interrupted") { return }
     expect operation < 170  // So no operation was left out.
 

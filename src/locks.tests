@@ -1,7 +1,6 @@
 // What the real main does while another process holds a log's lock.
-import io
-import server/scenarios { HostProcess, main_host, read_file, start_command, wait, write_file }
-import ./scenes { log_contents, rotate, says, set_policies, with_log }
+import server/scenarios { HostProcess, read_file, start_command, wait, write_file }
+import ./scenes { hold_lock, log_contents, release, rotate, says, set_policies, with_log }
 
 with scenarios
 
@@ -19,12 +18,9 @@ fn with_two_logs(scene: fn()) {
 }
 
 fn while_locked(names: [Str], is_shared: Bool, scene: fn()) {
-  var locks = main_host().run_function(() => names.map(name => {
-    io.lock("logs/.{name}.rotate/", shared: is_shared) catch e { panic("{e}") }
-  }))
-
+  locks = names.map(name => hold_lock(name, is_shared))
   scene()
-  main_host().run_function(() => locks.clear())
+  release(locks)
 }
 
 test "one held lock doesn't stall the next log" {

@@ -1,6 +1,6 @@
 // These tests run the real main on a simulated machine.
-import server/scenarios { CommandResult, main_host, read_file, run_command, write_file }
-import ./scenes { preview, rotate, says, set_policies, with_log }
+import server/scenarios { CommandResult, read_file, run_command, write_file }
+import ./scenes { on_host, preview, rotate, says, set_policies, with_log }
 
 with scenarios
 
@@ -131,9 +131,7 @@ fn set_up_two_logs() {
 test "a pid file that's a link to the policy is only its own log's trouble" {
   on_machine(() => {
     set_up_two_logs()
-    main_host().run_function(() => {
-      file_details.make_symlink("../policy.json", "run/app.pid") catch e { panic("{e}") }
-    })
+    on_host(() => file_details.make_symlink("../policy.json", "run/app.pid"))
 
     result = run_command("run policy.json")
     expect (result.exit_code, read_file("logs/app.log.1")) == (1, "b")
@@ -158,7 +156,7 @@ test "whatever a writer puts in place of its own files, the next log is rotated"
   (name, thing) = (each(writers_names), each(planted))
   on_machine(() => {
     set_up_two_logs()
-    main_host().run_function(() => plant(thing, system.any_path(name)) catch e { panic("{e}") })
+    on_host(() => plant(thing, system.any_path(name)))
     expect run_command("run policy.json").stdout.ends_with("logs/app.log: rotated\n")
     expect (read_file("logs/app.log"), read_file("logs/app.log.1")) == ("", "b")
   })

@@ -1,7 +1,7 @@
 // Compares the real main with a plain list of files, over generated histories.
 import io
-import server/scenarios { main_host, remove_file, write_file }
-import ./scenes { kill_run_at, listing, preview, rotate, set_policy, with_log }
+import server/scenarios { remove_file, write_file }
+import ./scenes { hold_open, kill_run_at, listing, preview, release, rotate, set_policy, with_log }
 
 with scenarios
 
@@ -102,16 +102,12 @@ test "the files agree with a plain list, however runs are killed" (actions: Acti
           model.files[index + 1] = "-"
         }
         :hold_copy(index) => if model.files.get(index + 1) is some(file) and file != "-" {
-          main_host().run_function(() => {
-            open_file = io.open_to_write("logs/app.{model.name_at(index + 1)}") catch e {
-              panic("{e}")
-            }
-          })
-
+          release(open_file.take())
+          open_file = hold_open("logs/app.{model.name_at(index + 1)}")
           model.held = file
         }
         :release => {
-          main_host().run_function(() => { _ = open_file.take() })
+          release(open_file.take())
           model.held = none
         }
       }

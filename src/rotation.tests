@@ -7,8 +7,8 @@ import server/scenarios {
   write_file,
 }
 import ./scenes {
-  log_contents, path_at, preview, rotate, says, set_creation_time, set_policy, while_all_open,
-  while_open, with_log,
+  log_contents, metadata_of, must, on_host, path_at, preview, rotate, says, set_creation_time,
+  set_policy, while_all_open, while_open, with_log,
 }
 
 with scenarios
@@ -36,23 +36,21 @@ test "the fresh log has the old one's owner and mode" {
   with_log(keep_five, ["new"], () => {
     set_log_permissions(33, 4, 0o640)
     expect rotate().exit_code == 0
-    fresh =
-      main_host().run_function(() => file_details.metadata("logs/app.log", false) catch _ { none })
-    expect fresh is some(file)
-      and (file.size, file.user, file.group, file.mode) == (0, 33, 4, 0o640)
+    fresh = metadata_of("logs/app.log")
+    expect (fresh.size, fresh.user, fresh.group, fresh.mode) == (0, 33, 4, 0o640)
   })
 }
 
 fn set_log_permissions(user: Int, group: Int, mode: Int) {
-  main_host().run_function(() => {
-    file_details.chown("logs/app.log", user, group) catch e { panic("{e}") }
-    file_details.chmod("logs/app.log", mode) catch e { panic("{e}") }
+  on_host(() => {
+    file_details.chown("logs/app.log", user, group)
+    file_details.chmod("logs/app.log", mode)
   })
 }
 
 // Runs as a user who owns the log's folder, and whose only group has the same number.
 fn rotate_as(user: Int) -> CommandResult {
-  main_host().run_function(() => file_details.chown("logs", user, user) catch e { panic("{e}") })
+  on_host(() => file_details.chown("logs", user, user))
   main_host().edit_disk(disk => {
     disk.user = user
     disk.group = user
@@ -74,9 +72,7 @@ test "a log isn't rotated by an owner who can't give the fresh one its group" {
 
 // Returns the permission bits that the log gives to a user who is in just this group.
 fn rights_to_log(user: Int, group: Int) -> Int {
-  log = main_host()
-      .run_function(() => file_details.metadata("logs/app.log", false) catch _ { none })
-    else panic("there's a log")
+  log = metadata_of("logs/app.log")
   (log.mode >> if user == log.user { 6 } else if group == log.group { 3 } else { 0 }) & 0o7
 }
 
@@ -101,9 +97,7 @@ test "whoever rotates a log, everybody keeps exactly the rights that they had to
 
 test "a symbolic link among the copies stops the rotation before anything moves" {
   with_log(keep_five, ["new", "-", "old"], () => {
-    main_host().run_function(() => {
-      file_details.make_symlink("other", "logs/app.log.1") catch e { panic("{e}") }
-    })
+    on_host(() => file_details.make_symlink("other", "logs/app.log.1"))
 
     result = rotate()
     expect result.exit_code == 1 and result.stderr.contains("app.log.1: it's a symbolic link")
@@ -123,9 +117,7 @@ test "a damaged journal is reported, and its log is left alone" {
 test "a journal that another user planted isn't followed" {
   with_log(keep_five, ["new"], () => {
     write_file("logs/.app.log.rotate/journal.json", "\{}")
-    main_host().run_function(() => {
-      file_details.chown("logs/.app.log.rotate", 33, 33) catch e { panic("{e}") }
-    })
+    on_host(() => file_details.chown("logs/.app.log.rotate", 33, 33))
 
     expect rotate().stderr == "rotate: logs/app.log: logs/.app.log.rotate belongs to another user\n"
     expect log_contents() == ["new"]
@@ -183,7 +175,7 @@ test "wherever the clock goes, a log's age counts from its start once that's pas
   has_creation_time = each(false, true)
   with_log(`"age": "99d", "copies": 1`, ["new"], () => {
     // Without a creation time, it's started by the first run that sees it.
-    started = main_host().run_function(() => Clock.now())
+    started = on_host(() => Clock.now())
     if not has_creation_time { expect rotate() == says([]) } else { set_creation_time(started) }
 
     // The earliest that any run has found the clock, since one last found it caught up.
@@ -283,12 +275,9 @@ test "a late copy is reported if a rotation can't begin, but not if it isn't kno
 // Dates a copy this long after the start that the journal has for the log.
 fn date_copy(number: Int, after_start: Duration) {
   saved = read_file("logs/.app.log.rotate/journal.json") else panic("there has been a run")
-  started = (json.decode_saved<Record>(saved) catch e { panic("{e}") }).started
-    else panic("it has seen the log")
+  started = must(() => json.decode_saved<Record>(saved)).started else panic("it has seen the log")
   time = system.FileTime.of(started.at + after_start)
-  main_host().run_function(() => file_details.set_times(path_at(number), time, time) catch e {
-    panic("{e}")
-  })
+  on_host(() => file_details.set_times(path_at(number), time, time))
 }
 
 fn late_error(number: Int) -> Text {

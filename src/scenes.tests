@@ -1,4 +1,5 @@
 // Helpers for the tests that run the real main on a simulated machine.
+import file_details
 import gzip
 import io
 import sim
@@ -37,6 +38,33 @@ pub fn fill_logs(names: [Str]) {
   for name in names { write_file("logs/{name}", "new\n") }
 }
 
+// Runs a step of a test that has to succeed.
+pub fn must<T, E: Shown>(step: fn() -> T fails E) -> T {
+  step() catch e { panic("{e}") }
+}
+
+// Like `must`, for a step that uses the simulated machine's files.
+pub fn on_host<T, E: Shown>(step: fn() -> T fails E) -> T {
+  main_host().run_function(() => must(step))
+}
+
+pub fn metadata_of(path: Path) -> unix.Metadata {
+  on_host(() => file_details.metadata(path, false)) else panic("{path.display()} is missing")
+}
+
+pub fn hold_open(path: Path) -> io.File { on_host(() => io.open_to_write(path)) }
+
+// Takes the lock of the log of this name in logs/.
+pub fn hold_lock(name: Str, is_shared: Bool = false) -> io.Lock {
+  on_host(() => io.lock("logs/.{name}.rotate/", shared: is_shared))
+}
+
+// Lets go of files or locks, which has to happen on their own machine.
+pub fn release<T>(take held: T) {
+  var slot: T? = some(held)
+  main_host().run_function(() => { _ = slot.take() })
+}
+
 pub fn path_at(number: Int) -> Path {
   if number == 0 { "logs/app.log" } else { "logs/app.log.{number}" }
 }
@@ -44,10 +72,8 @@ pub fn path_at(number: Int) -> Path {
 // Returns the contents of the log and its copies, as `with_log` takes them. It doesn't use
 // `read_file`, which sees only one name of a file that has two.
 pub fn log_contents() -> List<Text> {
-  var contents = main_host().run_function(() => List.filled_by(16, number => {
-    io.read_text(path_at(number)) catch e {
-      if e.reason is :missing { "-" } else { panic("{e}") }
-    }
+  var contents = on_host(() => List.filled_by(16, number => {
+    io.read_text(path_at(number)) catch io.Error { reason: :missing, .. } { "-" }
   }))
 
   while contents.last() == "-" { _ = contents.pop() }
@@ -89,19 +115,14 @@ pub fn prints(lines: [Text]) -> CommandResult {
 pub fn while_open(number: Int, scene: fn()) { while_all_open([number], scene) }
 
 pub fn while_all_open(numbers: [Int], scene: fn()) {
-  var files = main_host().run_function(() => numbers.map(number => {
-    io.open_to_write(path_at(number)) catch e { panic("{e}") }
-  }))
-
+  files = numbers.map(number => hold_open(path_at(number)))
   scene()
-  main_host().run_function(() => files.clear())
+  release(files)
 }
 
 // Returns "NAME=CONTENTS" for the log and each file that's named after it, in the order of their
 // names and without the "app." in front. What's in gzip's format is unpacked, and has to be whole.
-pub fn listing() -> List<Text> {
-  main_host().run_function(() => list_files() catch e { panic("{e}") })
-}
+pub fn listing() -> List<Text> { on_host(list_files) }
 
 fn list_files() -> List<Text> {
   io.list_names("logs").filter(name => name.starts_with("app.log")).map(name => {

@@ -3,12 +3,14 @@ import file_details
 import io
 import sim
 import sockets
-import unix
 import server/scenarios {
-  CommandResult, HostProcess, main_host, read_file, remove_file, set_disk_fault, start_command,
-  wait, write_file,
+  CommandResult, HostProcess, read_file, remove_file, set_disk_fault, start_command, wait,
+  write_file,
 }
-import ./scenes { entry, fill_logs, kill_run_at, preview, prints, rotate, set_entries }
+import ./scenes {
+  entry, fill_logs, hold_lock, kill_run_at, metadata_of, must, on_host, preview, prints, release,
+  rotate, set_entries,
+}
 import ./main
 
 with scenarios
@@ -19,15 +21,13 @@ const no_signal = "sent no signal, since the writer isn't running"
 
 // Prints its pid, holds these logs open, and reopens them at each signal.
 fn serve(held: Str) -> u8 {
-  sockets.receive_signals([:usr1], signals => {
+  must(() => sockets.receive_signals([:usr1], signals => {
     io.write_stdout("{Process.pid()}\n")
     loop {
       _logs = held.words().map(name => io.open_to_write("logs/{name}"))
       if signals.next() is none { break }
     }
-  }) catch e {
-    panic("{e}")
-  }
+  }))
 
   0
 }
@@ -79,17 +79,7 @@ fn foretold() -> List<Text> {
   })
 }
 
-fn is_open(name: Str) -> Bool {
-  main_host().run_function(() => io.is_open_for_writing("logs/{name}") catch _ { none }) == true
-}
-
-fn lock(name: Str) -> io.Lock? {
-  main_host().run_function(() => io.lock("logs/.{name}.rotate/") catch e { panic("{e}") })
-}
-
-fn release(edit held: io.Lock?) {
-  main_host().run_function(() => { _ = held.take() })
-}
+fn is_open(name: Str) -> Bool { on_host(() => io.is_open_for_writing("logs/{name}")) == true }
 
 test "one signal is sent for whichever logs are due, and none if none is" {
   due = names.filter(_ => each(false, true))
@@ -147,10 +137,10 @@ test "a log that fails or is busy doesn't cost the others their signal" {
   (broken, is_busy) = (each(names), each(false, true))
   with_server("a b c", server => {
     write_file("logs/.{broken}.rotate/journal.json", "damaged")
-    var held = if is_busy { lock(broken) } else { none }
+    held = if is_busy { some(hold_lock(broken)) } else { none }
     others = names.filter(name => name != broken)
     result = rotate()
-    release(edit held)
+    release(held)
     expect result.stdout == prints(rotated(others) + server.sent_for(others)).stdout
     expect (result.exit_code, signal_count()) == (1, 1)
   })
@@ -200,12 +190,9 @@ test "if the process exits just before its signal, each log is judged by its own
 
 // Makes the pid file doubtful, and has /proc show that the server writes to this file.
 fn Server.put_in_doubt(self, written: Str) {
-  inode = main_host().run_function(() => {
-    file_details.chmod("web.pid", 0o666) catch e { panic("{e}") }
-    (file_details.metadata("logs/{written}", false) catch _ { none })?.inode
-  })
-
-  write_file("/proc/{@pid}/fdinfo/3", "flags:\t01\nino:\t{inode else panic("it exists")}\n")
+  on_host(() => file_details.chmod("web.pid", 0o666))
+  inode = metadata_of("logs/{written}").inode
+  write_file("/proc/{@pid}/fdinfo/3", "flags:\t01\nino:\t{inode}\n")
 }
 
 test "a doubtful process is signaled only if it writes a copy of a log that needs the signal" {
@@ -213,11 +200,7 @@ test "a doubtful process is signaled only if it writes a copy of a log that need
   due = names.filter(_ => each(false, true))
   with_server(held, server => {
     server.put_in_doubt(held)
-    if not due.has(held) {
-      main_host().run_function(() => {
-        io.rename("logs/{held}", "logs/{held}.1") catch e { panic("{e}") }
-      })
-    }
+    if not due.has(held) { on_host(() => io.rename("logs/{held}", "logs/{held}.1")) }
 
     for name in names {
       if not due.has(name) { write_file("logs/{name}", "") }
@@ -302,14 +285,14 @@ test "whenever the disk fills up, that run signals for the logs that it has rota
 }
 
 // Starts a run, and returns once it has sent the signal and is waiting for the first log's lock.
-fn stall_run_after_signal() -> (HostProcess, io.Lock?) {
+fn stall_run_after_signal() -> (HostProcess, io.Lock) {
   write_file("logs/.c.rotate/journal.json", "\{}")
-  var last = lock("c")
+  last = hold_lock("c")
   run = start_command("run policy.json")
   wait(1s)
   expect signal_count() == 0
-  first = lock("a")
-  release(edit last)
+  first = hold_lock("a")
+  release(last)
   wait(1s)
   expect signal_count() == 1
   (run, first)
@@ -317,12 +300,12 @@ fn stall_run_after_signal() -> (HostProcess, io.Lock?) {
 
 test "a run doesn't clear a signal that another run has come to owe since" {
   with_server("a b c", server => {
-    var (run, held) = stall_run_after_signal()
+    (run, held) = stall_run_after_signal()
     set_entries([entry("b", fields), entry("c", fields)])
     fill_logs(["b"])
     remove_file("web.pid")
     expect rotate().exit_code == 1
-    release(edit held)
+    release(held)
     expect run.wait_for_exit(2s) == 0 and not is_open("b")
 
     write_file("web.pid", server.pid)
@@ -333,11 +316,11 @@ test "a run doesn't clear a signal that another run has come to owe since" {
 
 test "a log that's busy once the signal has been sent is signaled for again" {
   with_server("a b c", server => {
-    var (run, held) = stall_run_after_signal()
+    (run, held) = stall_run_after_signal()
     expect run.wait_for_exit(10s) == 1
     expect run.stdout() == prints(rotated(names) + server.sent_for(names)).stdout
     expect run.stderr() == "rotate: logs/a: it's busy: logs/.a.rotate is still locked after 10s\n"
-    release(edit held)
+    release(held)
     expect rotate() == prints(server.sent_for(["a"]))
   })
 }

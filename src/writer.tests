@@ -1,14 +1,13 @@
 // Runs the real main beside a simulated writer.
-import io
 import sim
 import sockets
 import system
 import tasks
-import unix
-import server/scenarios {
-  HostProcess, main_host, read_file, remove_file, start_command, wait, write_file,
+import server/scenarios { HostProcess, read_file, remove_file, start_command, wait, write_file }
+import ./scenes {
+  kill_run_at, log_contents, metadata_of, must, on_host, preview, rotate, says, set_policy,
+  while_open,
 }
-import ./scenes { kill_run_at, log_contents, preview, rotate, says, set_policy, while_open }
 import ./main
 
 with scenarios
@@ -29,9 +28,9 @@ fn write_log(signals: sockets.SignalQueue) {
 
 // The scene's other programs are the writer, and a bystander that SIGUSR1 would kill.
 fn other_program(name: Str) -> u8 {
-  show_user_in_proc(Process.pid(), 0)
+  must(() => show_user_in_proc(Process.pid(), 0))
   if name == "writer" {
-    sockets.receive_signals([:usr1], write_log) catch e { panic("{e}") }
+    must(() => sockets.receive_signals([:usr1], write_log))
   } else {
     Console.print("{Process.pid()}")
     _ = tasks.sleep(forever)
@@ -162,7 +161,7 @@ test "a signal is still owed after the writer's file has been moved out of the s
     remove_file("app.pid")
     expect rotate().exit_code == 1
 
-    main_host().run_function(() => io.rename("logs/app.log.1", "kept") catch e { panic("{e}") })
+    on_host(() => io.rename("logs/app.log.1", "kept"))
     expect rotate() == says([])
 
     write_file("app.pid", pid_line)
@@ -320,17 +319,12 @@ test "a pid file that somebody could have planted gets no bystander signaled" {
     write_file("logs/app.log", "a")
     bystander = start_other("bystander")
     write_file("app.pid", bystander.stdout())
-    main_host()
-      .run_function(
-        () => match trick {
-          "owner" => file_details.chown("app.pid", nobody, none)
-          "link" => make_pid_file_a_link()
-          "mode" => file_details.chmod("app.pid", 0o666)
-          else => date_pid_file(Clock.now() + 24h)
-        } catch e {
-          panic("{e}")
-        }
-      )
+    on_host(() => match trick {
+      "owner" => file_details.chown("app.pid", nobody, none)
+      "link" => make_pid_file_a_link()
+      "mode" => file_details.chmod("app.pid", 0o666)
+      else => date_pid_file(Clock.now() + 24h)
+    })
 
     result = rotate()
     expect bystander.wait_for_exit(1s) is none
@@ -361,23 +355,18 @@ test "a process is signaled exactly if its pid file is beyond doubt, or it write
     pid = process.stdout().trim().to_int() else panic("it prints its pid")
     write_file("app.pid", "{pid}\n")
     if holder is :named_process { show_log_in_proc("flags:\t01") }
-    main_host()
-      .run_function(
-        () => {
-          if real_user is some(user) {
-            show_user_in_proc(pid, user)
-          } else {
-            io.remove("/proc/{pid}/status")
-          }
+    on_host(() => {
+      if real_user is some(user) {
+        show_user_in_proc(pid, user)
+      } else {
+        io.remove("/proc/{pid}/status")
+      }
 
-          file_details.chmod("app.pid", mode)
-          file_details.chown("app.pid", owner, none)
-          date_pid_file(Clock.now() + ahead)
-          if is_link { make_pid_file_a_link() }
-        } catch e {
-          panic("{e}")
-        }
-      )
+      file_details.chmod("app.pid", mode)
+      file_details.chown("app.pid", owner, none)
+      date_pid_file(Clock.now() + ahead)
+      if is_link { make_pid_file_a_link() }
+    })
 
     if doubts.is_empty() or holder is :named_process {
       expect preview().stdout.ends_with("would send SIGUSR1 to process {pid}\n")
@@ -405,16 +394,11 @@ fn expect_signal_withheld(process: HostProcess, doubts: [Text]) {
   expect process.wait_for_exit(1s) is none
 
   pid = process.stdout().trim().to_int() else panic("it prints its pid")
-  main_host()
-    .run_function(
-      () => {
-        show_user_in_proc(pid, 0)
-        io.remove("app.pid")
-        io.save("app.pid", "{pid}\n")
-      } catch e {
-        panic("{e}")
-      }
-    )
+  on_host(() => {
+    show_user_in_proc(pid, 0)
+    io.remove("app.pid")
+    io.save("app.pid", "{pid}\n")
+  })
 
   expect rotate() == says(["sent SIGUSR1 to process {pid}"])
 }
@@ -425,18 +409,13 @@ test "a link that's swapped for a file during a run gets no bystander signaled" 
     write_file("logs/app.log", "a")
     bystander = start_other("bystander")
     write_file("app.pid", bystander.stdout())
-    main_host().run_function(() => make_pid_file_a_link() catch e { panic("{e}") })
+    on_host(() => make_pid_file_a_link())
 
     (_, swapped) = sim.pause_at_file_operation(operation, 1m, rotate, _ => {
-      main_host()
-        .run_function(
-          () => {
-            io.save("new.pid", "12345\n")
-            io.rename("new.pid", "app.pid")
-          } catch e {
-            panic("{e}")
-          }
-        )
+      on_host(() => {
+        io.save("new.pid", "12345\n")
+        io.rename("new.pid", "app.pid")
+      })
 
       true
     })
@@ -458,27 +437,19 @@ fn date_pid_file(moment: Moment) {
 // The simulated machine has no /proc, so this and the next function add entries. test/run.sh tries
 // the real one. Only the first of these four users is the real user.
 fn show_user_in_proc(pid: Int, user: Int) {
-  {
-    io.make_folders("/proc/{pid}")
-    io.save("/proc/{pid}/status", "Name:\tapp\nUid:\t{user}\t{nobody}\t{nobody}\t{nobody}\n")
-  } catch e {
-    panic("{e}")
-  }
+  io.make_folders("/proc/{pid}")
+  io.save("/proc/{pid}/status", "Name:\tapp\nUid:\t{user}\t{nobody}\t{nobody}\t{nobody}\n")
 }
 
 // Adds an entry with these fields, which says that the process in the pid file has a file with the
 // log's inode open.
 fn show_log_in_proc(fields: Str) {
   pid_line = read_file("app.pid") else panic("there's a pid file")
-  log = main_host()
-      .run_function(() => file_details.metadata("logs/app.log", false) catch _ { none })
-    else panic("there's a log")
+  log = metadata_of("logs/app.log")
   write_file("/proc/{pid_line.trim()}/fdinfo/3", "{fields}\nino:\t{log.inode}\n")
 }
 
-fn backdate_pid_file() {
-  main_host().run_function(() => date_pid_file(Moment.epoch()) catch e { panic("{e}") })
-}
+fn backdate_pid_file() { on_host(() => date_pid_file(Moment.epoch())) }
 
 type PidState = right | missing | empty | exited | inherited
 type Operation = Int where 1 <= it <= 200
