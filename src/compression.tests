@@ -1,20 +1,19 @@
 // What the real main compresses, and what it leaves plain.
 import server/scenarios { CommandResult, read_file_bytes, write_file }
 import ./scenes {
-  listing, metadata_of, on_host, preview, rotate, says, set_policies, set_policy, while_open,
+  due, listing, metadata_of, on_host, preview, rotate, says, set_policies, set_policy, while_open,
   with_files,
 }
 
 with scenarios
 
-const is_due = "due: its size of 4 bytes has reached 1 byte"
 const compress_all = `"size": 1, "copies": 3, "compress_from": 1`
 
 test "copies are compressed from the policy's number up, until the field is removed" {
   policy = `"size": 1, "copies": 3, "compress_from": 2`
   with_files(policy, ["log=new\n", "log.1=one\n", "log.2=two\n", "log.3=three\n"], () => {
     expect rotate() == says([
-      is_due,
+      due(4),
       "rotated",
       "deleted app.log.4",
       "compressed app.log.3",
@@ -25,7 +24,7 @@ test "copies are compressed from the policy's number up, until the field is remo
 
     write_file("logs/app.log", "now\n")
     expect preview() == says([
-      is_due,
+      due(4),
       "would move app.log.3.gz to app.log.4.gz",
       "would move app.log.2.gz to app.log.3.gz",
       "would move app.log.1 to app.log.2",
@@ -36,7 +35,7 @@ test "copies are compressed from the policy's number up, until the field is remo
     ])
 
     set_policy(`"size": 1, "copies": 3`)
-    expect rotate() == says([is_due, "rotated", "deleted app.log.4.gz"])
+    expect rotate() == says([due(4), "rotated", "deleted app.log.4.gz"])
     expect listing() == ["log=", "log.1=now\n", "log.2=new\n", "log.3.gz=one\n"]
   })
 }
@@ -56,7 +55,7 @@ test "every log is rotated before any is compressed, whether it was due or not" 
 
     expect rotate() == CommandResult {
       stdout: """
-        logs/web.log: {is_due}
+        logs/web.log: {due(4)}
         logs/web.log: rotated
         logs/app.log: compressed app.log.3
         logs/app.log: compressed app.log.1
@@ -74,7 +73,7 @@ test "files with dates in their names are neither deleted nor compressed" {
   with_files(`"size": 1, "copies": 2, "compress_from": 1`, copies, () => {
     for name in ["20270105.gz", "20270106"] { write_file("logs/app.log.{name}", "dated\n") }
     expect rotate() == says([
-      is_due,
+      due(4),
       "rotated",
       "deleted app.log.4.gz",
       "deleted app.log.3",
@@ -91,7 +90,7 @@ test "a log that was left alone isn't compressed, but the next one is" {
     before = listing()
     result = rotate()
     expect result.stdout
-      == "logs/web.log: {is_due}\nlogs/web.log: rotated\nlogs/web.log: compressed web.log.1\n"
+      == "logs/web.log: {due(4)}\nlogs/web.log: rotated\nlogs/web.log: compressed web.log.1\n"
     expect result.exit_code == 1 and result.stderr.count("app.log.2.gz") == 1
     expect listing() == before
   })
@@ -116,7 +115,7 @@ const left_open = "left app.log.1 uncompressed, since it's still being written"
 test "an open copy stays plain until it's closed" {
   with_files(compress_all, ["log=new\n", "log.1=b"], () => {
     while_open(0, () => {
-      expect rotate() == says([is_due, "rotated", "compressed app.log.2", left_open])
+      expect rotate() == says([due(4), "rotated", "compressed app.log.2", left_open])
       expect listing() == ["log=", "log.1=new\n", "log.2.gz=b"]
     })
 

@@ -8,8 +8,8 @@ import server/scenarios {
   set_disk_fault, start_command, write_file,
 }
 import ./scenes {
-  hold_open, kill_run_at, listing, on_host, preview, release, rotate, says, set_creation_time,
-  set_policy, with_files,
+  both_forms, due, hold_open, kill_run_at, listing, on_host, preview, release, rotate, says,
+  set_creation_time, set_policy, with_files,
 }
 
 with scenarios
@@ -86,7 +86,7 @@ test "wherever a run is killed, lines added since are kept, even if the field is
     if is_plain { add_to_copy("b") }
     set_policy(`"size": 1, "copies": 3`)
     write_file("logs/app.log", "z")
-    expect rotate() == says(["due: its size of 1 byte has reached 1 byte", "rotated"])
+    expect rotate() == says([due(1), "rotated"])
     expect listing() == ["log=", "log.1=z", if is_plain { "log.2=ab" } else { "log.2.gz=a" }]
     expect has_no_leftovers()
   })
@@ -138,7 +138,7 @@ test "a copy that's changed or opened at any point before its last check stays p
     if operation == operations { expect was_in_time is none }  // So no operation was left out.
     if operation == operations / 2 { expect was_in_time == true }
     if was_in_time == true and change == "cut" and FileControl.rename_new_in called {
-      expect result == both_forms and listing() == ["log=", "log.1=", "log.1.gz=a"]
+      expect result == both_forms(1) and listing() == ["log=", "log.1=", "log.1.gz=a"]
     } else if was_in_time == true {
       expect result == says(["left app.log.1 uncompressed, since it's still being written"])
       expect listing() == [
@@ -178,19 +178,13 @@ test "a .gz isn't given up for a later file that has its plain copy's name" {
   })
 }
 
-const both_forms = CommandResult {
-  exit_code: 1,
-  stderr: "rotate: logs/app.log: app.log.1 and app.log.1.gz have the same number, so move one "
-    + "elsewhere\n",
-}
-
 test "a .gz isn't given up for a plain copy that was emptied or rewritten after a kill" {
   later = each("", "z")
   with_copies(["log.1=a"], () => {
     set_creation_time(Moment.epoch())
     kill_run_with_both_forms(1)
     write_file("logs/app.log.1", later)
-    expect (preview(), rotate(), rotate()) == (both_forms, both_forms, both_forms)
+    expect (preview(), rotate(), rotate()) == (both_forms(1), both_forms(1), both_forms(1))
     expect listing() == ["log=", "log.1={later}", "log.1.gz=a"]
   })
 }
@@ -199,7 +193,7 @@ test "nor for one that's emptied just after the .gz appears" {
   with_copies(["log.1=a"], () => {
     run = start_run_until_both_forms(1)
     write_file("logs/app.log.1", "")
-    expect (run.wait_for_exit(1m), run.stdout(), run.stderr()) == (1, "", both_forms.stderr)
+    expect (run.wait_for_exit(1m), run.stdout(), run.stderr()) == (1, "", both_forms(1).stderr)
     expect listing() == ["log=", "log.1=", "log.1.gz=a"]
   })
 }
@@ -227,7 +221,7 @@ test "a .gz is given up exactly if its plain copy still begins with all that's i
       expect rotate() == says(["compressed app.log.1"])
       expect listing() == ["log=", "log.1.gz={later}"]
     } else {
-      expect (preview(), rotate()) == (both_forms, both_forms)
+      expect (preview(), rotate()) == (both_forms(1), both_forms(1))
       expect listing() == ["log=", "log.1={later}", "log.1.gz={packed}"]
     }
   })
@@ -247,7 +241,7 @@ test "a copy that's rewritten while a recovery compares it doesn't cost the .gz"
 
     if operation == 1 { expect was_in_time == true }
     if was_in_time == true {
-      expect result == both_forms and listing() == ["log=", "log.1=z", "log.1.gz=a"]
+      expect result == both_forms(1) and listing() == ["log=", "log.1=z", "log.1.gz=a"]
     }
   })
 }

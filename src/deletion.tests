@@ -4,7 +4,7 @@ import sim
 import unix
 import server/scenarios { day, main_host, move_clock, read_file, write_file }
 import ./scenes {
-  entry, fill_logs, log_contents, on_host, preview, rotate, says, set_entries, set_policy,
+  due, entry, fill_logs, log_contents, on_host, preview, rotate, says, set_entries, set_policy,
   while_open, with_log,
 }
 import ./shift { FileId }
@@ -12,13 +12,12 @@ import ./shift { FileId }
 with scenarios
 
 const keep_two = `"size": 1, "copies": 2`
-const due = "due: its size of 1 byte has reached 1 byte"
 
 test "a rotation deletes the copies beyond the policy's number" {
   with_log(keep_two, ["a", "b", "c"], () => {
     expect preview().stdout
       .ends_with("would create a fresh app.log\nlogs/app.log: would delete app.log.3\n")
-    expect rotate() == says([due, "rotated", "deleted app.log.3"])
+    expect rotate() == says([due(1), "rotated", "deleted app.log.3"])
     expect log_contents() == ["", "a", "b"]
 
     set_policy(`"size": 1, "copies": 0`)
@@ -29,7 +28,7 @@ test "a rotation deletes the copies beyond the policy's number" {
 
 test "a gap in the numbers doesn't cost a copy" {
   with_log(keep_two, ["a", "-", "b"], () => {
-    expect rotate() == says([due, "rotated"])
+    expect rotate() == says([due(1), "rotated"])
     expect log_contents() == ["", "a", "b"]
   })
 }
@@ -50,7 +49,7 @@ test "two names for one file don't count as two newer copies" {
 test "a file with a date in its name isn't a copy" {
   with_log(keep_two, ["a", "b", "c"], () => {
     write_file("logs/app.log.20270106", "mine")
-    expect rotate() == says([due, "rotated", "deleted app.log.3"])
+    expect rotate() == says([due(1), "rotated", "deleted app.log.3"])
     expect read_file("logs/app.log.20270106") == "mine"
   })
 }

@@ -4,24 +4,23 @@ import sim
 import unix
 import server/scenarios { CommandResult, main_host, set_disk_fault, write_file }
 import ./scenes {
-  kill_run_at, log_contents, on_host, path_at, preview, rotate, says, set_policy, while_all_open,
-  while_open, with_log,
+  due, kill_run_at, log_contents, on_host, path_at, preview, rotate, says, set_policy,
+  while_all_open, while_open, with_log,
 }
 
 with scenarios
 
-const due = "due: its size of 1 byte has reached 1 byte"
 const no_room = "rotate: logs/app.log: logs/.app.log.rotate/journal.json: the disk is full\n"
 
 test "on a full disk, lowering the number of copies frees room" {
   with_log(`"size": 1, "copies": 1`, ["a", "b", "c", "d", "e"], () => {
     set_disk_fault(:full)
-    deletions = says([due, "deleted app.log.4", "deleted app.log.3", "deleted app.log.2"])
+    deletions = says([due(1), "deleted app.log.4", "deleted app.log.3", "deleted app.log.2"])
     expect rotate() == CommandResult { ..deletions, exit_code: 1, stderr: no_room }
     expect log_contents() == ["a", "b"]
 
     set_disk_fault(:ok)
-    expect rotate() == says([due, "rotated", "deleted app.log.2"])
+    expect rotate() == says([due(1), "rotated", "deleted app.log.2"])
     expect log_contents() == ["", "a"]
   })
 }
@@ -118,7 +117,7 @@ test "an open copy that no journal knew of is still found beyond the gap that a 
     })
 
     main_host().edit_disk(disk => disk.free_bytes = 1_000_000)
-    expect rotate() == says([due, "rotated", "deleted app.log.4", "deleted app.log.2"])
+    expect rotate() == says([due(1), "rotated", "deleted app.log.4", "deleted app.log.2"])
   })
 }
 

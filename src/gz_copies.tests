@@ -1,20 +1,19 @@
 // How the real main treats .gz copies that it didn't make.
-import server/scenarios { CommandResult, main_host, write_file }
+import server/scenarios { main_host, write_file }
 import ./scenes {
-  hold_open, kill_run_at, listing, preview, release, rotate, says, set_policies, set_policy,
-  while_open, with_files,
+  both_forms, due, hold_open, kill_run_at, listing, preview, release, rotate, says, set_policies,
+  set_policy, while_open, with_files,
 }
 
 with scenarios
 
-const due = "due: its size of 1 byte has reached 1 byte"
 const without_field = `"size": 1, "copies": 3`
 const with_field = `"size": 1, "copies": 3, "compress_from": 9`
 
 test "plain and compressed copies shift as one set, even once the field is gone" {
   with_files(with_field, ["log=a", "log.1.gz=b", "log.2=c", "log.3.gz=d"], () => {
     expect preview() == says([
-      due,
+      due(1),
       "would move app.log.3.gz to app.log.4.gz",
       "would move app.log.2 to app.log.3",
       "would move app.log.1.gz to app.log.2.gz",
@@ -22,12 +21,12 @@ test "plain and compressed copies shift as one set, even once the field is gone"
       "would create a fresh app.log",
       "would delete app.log.4.gz",
     ])
-    expect rotate() == says([due, "rotated", "deleted app.log.4.gz"])
+    expect rotate() == says([due(1), "rotated", "deleted app.log.4.gz"])
     expect listing() == ["log=", "log.1=a", "log.2.gz=b", "log.3=c"]
 
     set_policy(without_field)
     write_file("logs/app.log", "z")
-    expect rotate() == says([due, "rotated", "deleted app.log.4"])
+    expect rotate() == says([due(1), "rotated", "deleted app.log.4"])
     expect listing() == ["log=", "log.1=z", "log.2=a", "log.3.gz=b"]
   })
 }
@@ -36,23 +35,17 @@ test "a log that has never been run with the field ignores .gz files" {
   with_files(with_field, ["log=a", "log.1=b", "log.2.gz=c", "log.3.gz=d"], () => {
     expect preview().exit_code == 0
     set_policy(`"size": 1, "copies": 1`)
-    expect rotate() == says([due, "rotated", "deleted app.log.2"])
+    expect rotate() == says([due(1), "rotated", "deleted app.log.2"])
     expect listing() == ["log=", "log.1=a", "log.2.gz=c", "log.3.gz=d"]
   })
-}
-
-const both_forms = CommandResult {
-  exit_code: 1,
-  stderr: "rotate: logs/app.log: app.log.2 and app.log.2.gz have the same number, so move one "
-    + "elsewhere\n",
 }
 
 test "a log is left alone if a number has both forms" {
   with_files(with_field, ["log=a", "log.1=b", "log.2=c", "log.2.gz=d"], () => {
     before = listing()
-    expect (preview(), rotate()) == (both_forms, both_forms)
+    expect (preview(), rotate()) == (both_forms(2), both_forms(2))
     set_policy(without_field)
-    expect rotate() == both_forms and listing() == before
+    expect rotate() == both_forms(2) and listing() == before
   })
 }
 
@@ -89,7 +82,7 @@ test "a shift that began without the field is completed, whatever .gz files ther
     set_policy(`"size": 1, "copies": 2, "compress_from": 9`)
     expect rotate().stdout.contains("rotated")
     if number == 2 {
-      expect listing() == ["log=", "log.1=a", "log.2=b", "log.2.gz=c"] and rotate() == both_forms
+      expect listing() == ["log=", "log.1=a", "log.2=b", "log.2.gz=c"] and rotate() == both_forms(2)
     } else {
       expect listing() == ["log=", "log.1=a", "log.2=b"]
     }
@@ -115,10 +108,10 @@ test "a first run with the field frees room on a full disk, and then records the
   with_files(`"size": 1, "copies": 1, "compress_from": 9`, ["log=a", "log.1.gz=b"], () => {
     write_file("logs/app.log.2.gz", "c".repeat(1000))
     main_host().edit_disk(disk => disk.free_bytes = 0)
-    expect rotate().stdout == says([due, "deleted app.log.2.gz"]).stdout
+    expect rotate().stdout == says([due(1), "deleted app.log.2.gz"]).stdout
 
     set_policy(without_field)
-    expect rotate() == says([due, "rotated"])
+    expect rotate() == says([due(1), "rotated"])
     expect listing() == ["log=", "log.1=a", "log.2.gz=b"]
   })
 }

@@ -4,7 +4,9 @@ import server/scenarios {
   becomes_true, check_concurrent, main_host, power_loss, remove_file, set_disk_fault, start_command,
   write_file,
 }
-import ./scenes { kill_run_at, log_contents, on_host, path_at, preview, rotate, says, with_log }
+import ./scenes {
+  due, kill_run_at, log_contents, on_host, path_at, preview, rotate, says, with_log,
+}
 
 with scenarios
 
@@ -148,7 +150,7 @@ test "a run doesn't say that it rotated a log that has been replaced since the k
 
     expect (preview(), rotate()) == (says([replaced]), says([replaced]))
     expect log_contents() == ["new\n", "-", "one\n", "two\n"]
-    expect rotate() == says(["due: its size of 4 bytes has reached 1 byte", "rotated"])
+    expect rotate() == says([due(4), "rotated"])
   })
 }
 

@@ -1,6 +1,6 @@
 // These tests run the real main on a simulated machine.
 import server/scenarios { CommandResult, read_file, run_command, write_file }
-import ./scenes { on_host, preview, rotate, says, set_policies, with_log }
+import ./scenes { due, no_signal, on_host, preview, rotate, says, set_policies, with_log }
 
 with scenarios
 
@@ -172,12 +172,11 @@ fn plant(thing: Str, at: Path) {
 }
 
 const keep_one = `"size": 1, "copies": 1`
-const due = "due: its size of 4 bytes has reached 1 byte"
 
 test "a log is cut down to one copy, and a late line in that copy is no trouble" {
   with_log(keep_one, ["new\n", "one\n", "two\n", "three\n"], () => {
     expect rotate()
-      == says([due, "rotated", "deleted app.log.4", "deleted app.log.3", "deleted app.log.2"])
+      == says([due(4), "rotated", "deleted app.log.4", "deleted app.log.3", "deleted app.log.2"])
     expect preview() == says(["not due: it's empty"])
 
     write_file("logs/app.log.1", "new\nlate\n")
@@ -188,7 +187,7 @@ test "a log is cut down to one copy, and a late line in that copy is no trouble"
 test "a pid file that names no process is no trouble if every copy is closed" {
   with_log(`"size": 1, "copies": 2, "pid_file": "run/app.pid"`, ["new\n"], () => {
     write_file("run/app.pid", "2147483647\n")
-    expect rotate() == says([due, "rotated", "sent no signal, since the writer isn't running"])
+    expect rotate() == says([due(4), "rotated", no_signal])
   })
 }
 
@@ -199,7 +198,7 @@ test "a folder among one log's copies doesn't hold up the next log" {
     set_policies(["logs/app.log", "logs/web.log"], keep_one)
     expect rotate() == CommandResult {
       exit_code: 1,
-      stdout: "logs/web.log: {due}\nlogs/web.log: rotated\n",
+      stdout: "logs/web.log: {due(4)}\nlogs/web.log: rotated\n",
       stderr: "rotate: logs/app.log: logs/app.log.3: it's a folder\n",
     }
   })
@@ -220,7 +219,7 @@ test "a damaged journal doesn't hold up the next log, wherever the policy is" {
     )
 
     result = run_command("run etc/policy.json")
-    expect result.stdout == "../logs/web.log: {due}\n../logs/web.log: rotated\n"
+    expect result.stdout == "../logs/web.log: {due(4)}\n../logs/web.log: rotated\n"
     expect result.exit_code == 1 and result.stderr.count("journal.json is damaged") == 1
   })
 }

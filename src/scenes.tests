@@ -111,6 +111,27 @@ pub fn prints(lines: [Text]) -> CommandResult {
   CommandResult { stdout: lines.map(line => "logs/{line}\n").join("") }
 }
 
+// The line for a log of this size, if its policy's size is 1.
+pub fn due(size: Int) -> Text {
+  "due: its size of {size.with_noun("byte", "bytes")} has reached 1 byte"
+}
+
+// What `prints` takes for logs that are rotated after `fill_logs`.
+pub fn rotated(names: [Str]) -> List<Text> {
+  names.flat_map(name => ["{name}: {due(4)}", "{name}: rotated"])
+}
+
+pub const no_signal = "sent no signal, since the writer isn't running"
+
+// What a command returns if app.log has both a plain copy and a .gz with this number.
+pub fn both_forms(number: Int) -> CommandResult {
+  CommandResult {
+    exit_code: 1,
+    stderr: "rotate: logs/app.log: app.log.{number} and app.log.{number}.gz have the same number, "
+      + "so move one elsewhere\n",
+  }
+}
+
 // Runs `scene` while the file that has this number now is open for writing.
 pub fn while_open(number: Int, scene: fn()) { while_all_open([number], scene) }
 

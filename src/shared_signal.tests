@@ -8,8 +8,8 @@ import server/scenarios {
   write_file,
 }
 import ./scenes {
-  entry, fill_logs, hold_lock, kill_run_at, metadata_of, must, on_host, preview, prints, release,
-  rotate, set_entries,
+  due, entry, fill_logs, hold_lock, kill_run_at, metadata_of, must, no_signal, on_host, preview,
+  prints, release, rotate, rotated, set_entries,
 }
 import ./main
 
@@ -17,7 +17,6 @@ with scenarios
 
 const names: List<Str> = ["a", "b", "c"]
 const fields = `"size": 1, "copies": 9, "pid_file": "web.pid", "signal": "USR1"`
-const no_signal = "sent no signal, since the writer isn't running"
 
 // Prints its pid, holds these logs open, and reopens them at each signal.
 fn serve(held: Str) -> u8 {
@@ -62,16 +61,6 @@ fn Server.sent_for(self, logs: [Str]) -> List<Text> {
   })
 }
 
-fn rotated(logs: [Str]) -> List<Text> {
-  var lines = List<Text>()
-  for name in logs {
-    lines.push("{name}: due: its size of 4 bytes has reached 1 byte")
-    lines.push("{name}: rotated")
-  }
-
-  lines
-}
-
 // Returns a preview's lines about signals, in the words that a run would use.
 fn foretold() -> List<Text> {
   preview().stdout.lines().filter(line => line.contains("would s")).map(line => {
@@ -82,16 +71,16 @@ fn foretold() -> List<Text> {
 fn is_open(name: Str) -> Bool { on_host(() => io.is_open_for_writing("logs/{name}")) == true }
 
 test "one signal is sent for whichever logs are due, and none if none is" {
-  due = names.filter(_ => each(false, true))
+  due_logs = names.filter(_ => each(false, true))
   with_server("a b c", server => {
     for name in names {
-      if not due.has(name) { write_file("logs/{name}", "") }
+      if not due_logs.has(name) { write_file("logs/{name}", "") }
     }
 
-    expect foretold() == server.sent_for(due) and signal_count() == 0
-    expect rotate() == prints(rotated(due) + server.sent_for(due))
+    expect foretold() == server.sent_for(due_logs) and signal_count() == 0
+    expect rotate() == prints(rotated(due_logs) + server.sent_for(due_logs))
     expect rotate() == prints([])
-    expect signal_count() == min(due.size, 1) and names.all(is_open)
+    expect signal_count() == min(due_logs.size, 1) and names.all(is_open)
   })
 }
 
@@ -117,13 +106,13 @@ test "a preview keeps each log's lines together, even if the writer's last log f
     ])
     result = preview()
     lines: List<Text> = [
-      "a: due: its size of 4 bytes has reached 1 byte",
+      "a: {due(4)}",
       "a: would move a to a.1",
       "a: would create a fresh a",
       "a: would send SIGUSR1 to process {server.pid}",
       "a: would delete a.1",
       "b: not due: its size of 4 bytes is under 1,024 bytes",
-      "c: due: its size of 4 bytes has reached 1 byte",
+      "c: {due(4)}",
       "c: would move c to c.1",
       "c: would create a fresh c",
       "c: would share the SIGUSR1 to process {server.pid}",
@@ -197,24 +186,24 @@ fn Server.put_in_doubt(self, written: Str) {
 
 test "a doubtful process is signaled only if it writes a copy of a log that needs the signal" {
   held = each(names)
-  due = names.filter(_ => each(false, true))
+  due_logs = names.filter(_ => each(false, true))
   with_server(held, server => {
     server.put_in_doubt(held)
-    if not due.has(held) { on_host(() => io.rename("logs/{held}", "logs/{held}.1")) }
+    if not due_logs.has(held) { on_host(() => io.rename("logs/{held}", "logs/{held}.1")) }
 
     for name in names {
-      if not due.has(name) { write_file("logs/{name}", "") }
+      if not due_logs.has(name) { write_file("logs/{name}", "") }
     }
 
-    lines = if due.has(held) {
-      server.sent_for(due)
+    lines = if due_logs.has(held) {
+      server.sent_for(due_logs)
     } else {
-      due.map(name => "{name}: {no_signal}")
+      due_logs.map(name => "{name}: {no_signal}")
     }
 
     expect foretold() == lines
-    expect rotate() == prints(rotated(due) + lines)
-    expect signal_count() == if due.has(held) { 1 } else { 0 }
+    expect rotate() == prints(rotated(due_logs) + lines)
+    expect signal_count() == if due_logs.has(held) { 1 } else { 0 }
   })
 }
 

@@ -1,11 +1,12 @@
 // What the real main does with a path that looks like a pattern.
 import server/scenarios { CommandResult, main_host, read_file, set_disk_fault }
-import ./scenes { entry, fill_logs, kill_run_at, preview, prints, rotate, set_entries, with_log }
+import ./scenes {
+  due, entry, fill_logs, kill_run_at, preview, prints, rotate, set_entries, with_log,
+}
 
 with scenarios
 
 const fields = `"size": 1, "copies": 2`
-const due = "due: its size of 4 bytes has reached 1 byte"
 
 fn wildcard_error(path: Str) -> Text {
   "rotate: logs/{path}: it doesn't exist, and wildcards aren't supported, so list each log\n"
@@ -17,8 +18,10 @@ test "a wildcard is an error, which doesn't hold up the next log" {
     set_entries([entry(pattern, fields), entry("web.log", fields)])
     fill_logs(["app1.log", "web.log"])
     failure = CommandResult { exit_code: 1, stderr: wildcard_error(pattern) }
-    expect rotate()
-      == CommandResult { ..failure, stdout: prints(["web.log: {due}", "web.log: rotated"]).stdout }
+    expect rotate() == CommandResult {
+      ..failure,
+      stdout: prints(["web.log: {due(4)}", "web.log: rotated"]).stdout,
+    }
 
     forecast = prints(["{pattern}: not due: it doesn't exist", "web.log: not due: it's empty"])
     expect preview() == CommandResult { ..failure, stdout: forecast.stdout }
@@ -31,9 +34,9 @@ test "a file or a folder can really have such a name" {
     set_entries(names.map(name => entry(name, fields)))
     fill_logs(["app[1].log", "why?.log", "[old]/note"])
     expect rotate() == prints([
-      "app[1].log: {due}",
+      "app[1].log: {due(4)}",
       "app[1].log: rotated",
-      "why?.log: {due}",
+      "why?.log: {due(4)}",
       "why?.log: rotated",
     ])
   })

@@ -5,8 +5,8 @@ import system
 import tasks
 import server/scenarios { HostProcess, read_file, remove_file, start_command, wait, write_file }
 import ./scenes {
-  kill_run_at, log_contents, metadata_of, must, on_host, preview, rotate, says, set_policy,
-  while_open,
+  kill_run_at, log_contents, metadata_of, must, no_signal, on_host, preview, rotate, says,
+  set_policy, while_open,
 }
 import ./main
 
@@ -212,7 +212,7 @@ test "a process that has only inherited the writer's pid isn't signaled" {
     bystander = start_other("bystander")
     write_file("app.pid", bystander.stdout())
     backdate_pid_file()
-    expect rotate().stdout.ends_with("sent no signal, since the writer isn't running\n")
+    expect rotate().stdout.ends_with("{no_signal}\n")
     expect bystander.wait_for_exit(1s) is none
   })
 }
