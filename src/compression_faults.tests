@@ -1,23 +1,20 @@
 // Compression by the real main, when it fails, is killed or has company.
 import file_details
 import io
-import sim
 import unix
 import server/scenarios {
   CommandResult, HostProcess, becomes_true, check_concurrent, main_host, power_loss, remove_file,
   set_disk_fault, start_command, write_file,
 }
 import ./scenes {
-  both_forms, due, hold_open, kill_run_at, listing, on_host, preview, release, rotate, says,
+  both_forms, due, hold_open, killed, listing, on_host, preview, release, rotate, says,
   set_creation_time, set_policy, with_files,
 }
+import ./sweeps { sweep }
 
 with scenarios
 
 const compress_all = `"size": 1, "copies": 3, "compress_from": 1`
-
-// More file operations than a run takes to compress one copy.
-const operations = 220
 
 // Runs a scene with these copies, in which the log is empty and its journal is up to date.
 fn with_copies(copies: [Str], scene: fn()) {
@@ -47,7 +44,7 @@ fn start_run_until_both_forms(number: Int) -> HostProcess {
 fn kill_run_with_both_forms(number: Int) {
   run = start_run_until_both_forms(number)
   run.signal(:kill)
-  expect run.wait_for_exit(1m) == 137
+  expect run.wait_for_exit(1m) == killed
   set_disk_fault(:ok)
 }
 
@@ -79,9 +76,8 @@ fn expect_recovery() {
 }
 
 test "wherever a run is killed, lines added since are kept, even if the field is gone" {
-  operation = each(1..=operations)
-  with_copies(["log.1=a"], () => {
-    kill_run_at(operation)
+  sweep((edit stop) => with_copies(["log.1=a"], () => {
+    _ = stop.kill_run()
     is_plain = listing().has("log.1=a")
     if is_plain { add_to_copy("b") }
     set_policy(`"size": 1, "copies": 3`)
@@ -89,31 +85,29 @@ test "wherever a run is killed, lines added since are kept, even if the field is
     expect rotate() == says([due(1), "rotated"])
     expect listing() == ["log=", "log.1=z", if is_plain { "log.2=ab" } else { "log.2.gz=a" }]
     expect has_no_leftovers()
-  })
+  }))
 }
 
 test "wherever a run is killed, a preview counts the copy once and changes nothing" {
-  operation = each(1..=operations)
-  with_copies(["log.1=a"], () => {
-    kill_run_at(operation)
+  sweep((edit stop) => with_copies(["log.1=a"], () => {
+    _ = stop.kill_run()
     before = listing()
     var lines: List<Str> = ["not due: it's empty"]
     if before.has("log.1=a") { lines.push("would compress app.log.1") }
     expect preview() == says(lines) and listing() == before
-  })
+  }))
 }
 
 test "wherever a run is killed, a full disk loses its leftovers and its surplus copies" {
-  operation = each(1..=operations)
-  with_copies(["log.1=a", "log.2.gz=b"], () => {
-    kill_run_at(operation)
+  sweep((edit stop) => with_copies(["log.1=a", "log.2.gz=b"], () => {
+    _ = stop.kill_run()
     is_plain = listing().has("log.1=a")
     set_policy(`"size": 1, "copies": 1`)
     set_disk_fault(:full, optional: true)
     expect rotate() == says(["deleted app.log.2.gz"])
     expect listing() == ["log=", if is_plain { "log.1=a" } else { "log.1.gz=a" }]
     expect has_no_leftovers()
-  })
+  }))
 }
 
 // Returns copy 1 if it's left open.
@@ -126,17 +120,15 @@ fn disturb_copy(change: Str) -> io.File? {
 test "a copy that's changed or opened at any point before its last check stays plain" {
   set_time_limit(120s)
   change = each("add", "cut", "open")
-  operation = each(1..=operations)
-  with_copies(["log.1=a"], () => {
-    (result, paused) = sim.pause_at_file_operation(operation, 1m, rotate, _ => {
+  sweep((edit stop) => with_copies(["log.1=a"], () => {
+    (result, paused) = stop.pause_run(() => {
       // It asks three times whether the copy is open.
       is_in_time = FileInfo.has_writer_in.calls.size is 1 | 2
       (is_in_time, if is_in_time { disturb_copy(change) } else { none })
     })
 
     was_in_time = paused.map(pair => pair.0)
-    if operation == operations { expect was_in_time is none }  // So no operation was left out.
-    if operation == operations / 2 { expect was_in_time == true }
+    if not stop.was_reached { expect FileInfo.has_writer_in.calls.size == 3 }
     if was_in_time == true and change == "cut" and FileControl.rename_new_in called {
       expect result == both_forms(1) and listing() == ["log=", "log.1=", "log.1.gz=a"]
     } else if was_in_time == true {
@@ -153,18 +145,17 @@ test "a copy that's changed or opened at any point before its last check stays p
     }
 
     release(paused)
-  })
+  }))
 }
 
 test "a .gz that the rotator didn't make is never taken for its leftover" {
-  operation = each(1..=operations)
-  with_copies(["log.1=a"], () => {
-    kill_run_at(operation)
+  sweep((edit stop) => with_copies(["log.1=a"], () => {
+    _ = stop.kill_run()
     if not listing().has("log.1=a") { return }
     write_file("logs/app.log.1.gz", "mine")
     expect rotate().stderr.contains("app.log.1 and app.log.1.gz")
     expect listing() == ["log=", "log.1=a", "log.1.gz=mine"]
-  })
+  }))
 }
 
 // The simulated disk keeps no creation times, so this is how a reused inode looks.
@@ -214,7 +205,7 @@ test "a .gz is given up exactly if its plain copy still begins with all that's i
     write_file("logs/app.log.1", later)
 
     has_lines = later.starts_with(packed)
-    expect run.wait_for_exit(1m) == if is_killed { 137 } else if has_lines { 0 } else { 1 }
+    expect run.wait_for_exit(1m) == if is_killed { killed } else if has_lines { 0 } else { 1 }
     set_disk_fault(:ok)
     if has_lines {
       expect preview() == says(["not due: it's empty", "would compress app.log.1"])
@@ -228,22 +219,21 @@ test "a .gz is given up exactly if its plain copy still begins with all that's i
 }
 
 test "a copy that's rewritten while a recovery compares it doesn't cost the .gz" {
-  operation = each(1..=operations)
-  with_copies(["log.1=a"], () => {
+  sweep((edit stop) => with_copies(["log.1=a"], () => {
     kill_run_with_both_forms(1)
     earlier_looks = looks_at_copy()
-    (result, was_in_time) = sim.pause_at_file_operation(operation, 1m, rotate, _ => {
+    (result, was_in_time) = stop.pause_run(() => {
       // It looks at the copy's size and times before the comparison, and after it.
       is_in_time = looks_at_copy() < earlier_looks + 2
       if is_in_time { write_file("logs/app.log.1", "z") }
       is_in_time
     })
 
-    if operation == 1 { expect was_in_time == true }
+    if stop.operation == 1 { expect was_in_time == true }
     if was_in_time == true {
       expect result == both_forms(1) and listing() == ["log=", "log.1=z", "log.1.gz=a"]
     }
-  })
+  }))
 }
 
 fn looks_at_copy() -> Int {

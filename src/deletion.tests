@@ -1,12 +1,12 @@
 // Which copies the real main deletes.
 import file_details
-import sim
 import unix
 import server/scenarios { day, main_host, move_clock, read_file, write_file }
 import ./scenes {
   due, entry, fill_logs, log_contents, on_host, preview, rotate, says, set_entries, set_policy,
   while_open, with_log,
 }
+import ./sweeps { sweep }
 import ./shift { FileId }
 
 with scenarios
@@ -102,19 +102,17 @@ test "whatever fails, the copies that the policy keeps are kept" {
 }
 
 test "a log that the writer creates during a rotation isn't overwritten" {
-  operation = each(1..=150)
-  with_log(keep_two, ["a"], () => {
+  sweep((edit stop) => with_log(keep_two, ["a"], () => {
     main_host().edit_disk(disk => disk.supports_links = false)
-    (result, was_created) = sim.pause_at_file_operation(operation, 1m, rotate, _ => {
+    (result, was_created) = stop.pause_run(() => {
       is_missing = read_file("logs/app.log") is none
       if is_missing { write_file("logs/app.log", "mine") }
       is_missing
     })
 
-    if operation == 150 { expect was_created is none }  // So no operation was left out.
     expect result.exit_code == 0
     expect log_contents() == [if was_created == true { "mine" } else { "" }, "a"]
-  })
+  }))
 }
 
 test "a file that has taken a surplus copy's name isn't deleted" {

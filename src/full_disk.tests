@@ -1,12 +1,12 @@
 // What the real main deletes when the disk is full.
 import file_details
-import sim
 import unix
 import server/scenarios { CommandResult, main_host, set_disk_fault, write_file }
 import ./scenes {
-  due, kill_run_at, log_contents, on_host, path_at, preview, rotate, says, set_policy,
-  while_all_open, while_open, with_log,
+  due, log_contents, on_host, path_at, preview, rotate, says, set_policy, while_all_open,
+  while_open, with_log,
 }
+import ./sweeps { sweep }
 
 with scenarios
 
@@ -53,17 +53,12 @@ test "whenever the disk fills up, exactly the surplus copies that are closed are
   set_time_limit(120s)
   copies = each(0, 1, 4)
   open: Int? = each(none, 2, 4)
-  operation = each(1..=260)
-  with_copies_changed(copies, () => {
+  sweep((edit stop) => with_copies_changed(copies, () => {
     open_text = if open is some(number) { unrotated[number] } else { "" }
     while_all_open(if open is some(number) { [number] } else { List<Int>() }, () => {
-      (result, filled) = sim.pause_at_file_operation(operation, 1m, rotate, _ => {
-        set_disk_fault(:full, optional: true)
-        true
-      })
+      (result, _) = stop.pause_run(() => set_disk_fault(:full, optional: true))
 
-      if operation == 1 { expect result.exit_code == 1 }
-      if operation == 260 { expect filled is none }  // So no operation was left out.
+      if stop.operation == 1 { expect result.exit_code == 1 }
       expect result.stderr == if result.exit_code == 0 { "" } else { no_room }
       contents = if result.stdout.contains("rotated") { rotated } else { unrotated }
       expect log_contents() == kept(contents, copies, open_text)
@@ -72,19 +67,18 @@ test "whenever the disk fills up, exactly the surplus copies that are closed are
     set_disk_fault(:ok)
     expect rotate().exit_code == 0
     expect log_contents() == kept(rotated, copies)
-  })
+  }))
 }
 
 test "wherever the last run was killed, a full disk deletes nothing until the shift is finished" {
   set_time_limit(120s)
   copies = each(0, 2)
-  operation = each(1..=260)
-  with_copies_changed(9, () => {
-    kill_run_at(operation)
+  sweep((edit stop) => with_copies_changed(9, () => {
+    _ = stop.kill_run()
     set_policy("\"size\": 1, \"copies\": {copies}")
     before = log_contents()
     was_interrupted = preview().stdout.contains("interrupted")
-    if operation == 260 { expect before[0] == "" and not was_interrupted }
+    if not stop.was_reached { expect before[0] == "" and not was_interrupted }
 
     set_disk_fault(:full, optional: true)
     _ = rotate()
@@ -97,7 +91,7 @@ test "wherever the last run was killed, a full disk deletes nothing until the sh
     set_disk_fault(:ok)
     expect rotate().exit_code == 0
     expect log_contents() == kept(rotated, copies)
-  })
+  }))
 }
 
 test "a log that isn't due loses its surplus copies, though its journal can't be saved" {

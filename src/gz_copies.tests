@@ -1,9 +1,10 @@
 // How the real main treats .gz copies that it didn't make.
 import server/scenarios { main_host, write_file }
 import ./scenes {
-  both_forms, due, hold_open, kill_run_at, listing, preview, release, rotate, says, set_policies,
-  set_policy, while_open, with_files,
+  both_forms, due, hold_open, listing, preview, release, rotate, says, set_policies, set_policy,
+  while_open, with_files,
 }
+import ./sweeps { sweep }
 
 with scenarios
 
@@ -73,11 +74,9 @@ test "whatever fails, each file of a mixed set is shifted exactly once" {
 test "a shift that began without the field is completed, whatever .gz files there are" {
   set_time_limit(120s)
   number = each(2, 3)
-  operation = each(1..=200)
-  with_files(without_field, ["log=a", "log.1=b", "log.{number}.gz=c"], () => {
-    kill_run_at(operation)
+  sweep((edit stop) => with_files(without_field, ["log=a", "log.1=b", "log.{number}.gz=c"], () => {
+    _ = stop.kill_run()
     if not preview().stdout.contains("interrupted") { return }
-    expect operation < 200  // So no operation was left out.
 
     set_policy(`"size": 1, "copies": 2, "compress_from": 9`)
     expect rotate().stdout.contains("rotated")
@@ -86,21 +85,21 @@ test "a shift that began without the field is completed, whatever .gz files ther
     } else {
       expect listing() == ["log=", "log.1=a", "log.2=b"]
     }
-  })
+  }))
 }
 
 test "nor does such a .gz hide an open copy from a shared signal" {
   set_time_limit(120s)
-  operation = each(1..=200)
   paths: List<Str> = ["logs/app.log", "logs/web.log"]
   fields = `"size": 1, "copies": 2, "pid_file": "app.pid"`
-  with_files(fields, ["log=a", "log.1=b", "log.2.gz=c"], () => while_open(1, () => {
-    kill_run_at(operation)
-    if not preview().stdout.contains("interrupted") { return }
-    expect operation < 200  // So no operation was left out.
+  sweep((edit stop) => with_files(fields, ["log=a", "log.1=b", "log.2.gz=c"], () => {
+    while_open(1, () => {
+      _ = stop.kill_run()
+      if not preview().stdout.contains("interrupted") { return }
 
-    set_policies(paths, fields + `, "compress_from": 9`)
-    expect rotate().stderr.contains("app.log.2 is open, but app.pid names no running process")
+      set_policies(paths, fields + `, "compress_from": 9`)
+      expect rotate().stderr.contains("app.log.2 is open, but app.pid names no running process")
+    })
   }))
 }
 

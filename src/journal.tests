@@ -1,12 +1,10 @@
 // Interrupts the real main at each of its file operations, and then runs it again.
-import sim
 import server/scenarios {
   becomes_true, check_concurrent, main_host, power_loss, remove_file, set_disk_fault, start_command,
   write_file,
 }
-import ./scenes {
-  due, kill_run_at, log_contents, on_host, path_at, preview, rotate, says, with_log,
-}
+import ./scenes { due, killed, log_contents, on_host, path_at, preview, rotate, says, with_log }
+import ./sweeps { sweep }
 
 with scenarios
 
@@ -37,7 +35,7 @@ fn kill_run_once_files_are(contents: List<Text>) {
   run = start_command("run policy.json")
   expect becomes_true(1m, () => log_contents() == contents)
   run.signal(:kill)
-  expect run.wait_for_exit(1m) == 137
+  expect run.wait_for_exit(1m) == killed
   set_disk_fault(:ok)
 }
 
@@ -181,11 +179,9 @@ fn change_files(how: Meddling, contents: [Text]) {
 test "whatever is done after a kill, a run says `rotated` exactly if the old log became copy 1" {
   set_time_limit(120s)
   how = each(Meddling.all)
-  operation = each(1..=170)
-  with_log(keep_three + `, "pid_file": "app.pid"`, ["new", "old"], () => {
-    kill_run_at(operation)
+  sweep((edit stop) => with_log(keep_three + `, "pid_file": "app.pid"`, ["new", "old"], () => {
+    _ = stop.kill_run()
     if not preview().stdout.contains("interrupted") { return }
-    expect operation < 170  // So no operation was left out.
 
     meddle(how)
     is_lost = not log_contents().first_items(2).has("new")
@@ -196,17 +192,15 @@ test "whatever is done after a kill, a run says `rotated` exactly if the old log
     expect result.stdout.starts_with(says([replaced]).stdout) == is_lost
     expect result.stdout.contains(": rotated") == not is_lost
     expect result.stdout.contains("sent no signal") and not preview().stdout.contains("interrupted")
-  })
+  }))
 }
 
 test "nor does it if the log is replaced or removed during the run" {
   how: Meddling = each(:edit_log, :remove_log)
-  operation = each(1..=170)
-  with_log(keep_three, ["new"], () => {
-    (result, meddled) = sim.pause_at_file_operation(operation, 1m, rotate, _ => meddle(how))
-    if operation == 170 { expect meddled is none }  // So no operation was left out.
+  sweep((edit stop) => with_log(keep_three, ["new"], () => {
+    (result, _) = stop.pause_run(() => meddle(how))
     if result.stdout.contains(": rotated") { expect log_contents().get(1) is some("new" | "new'") }
-  })
+  }))
 }
 
 test "two commands at once act as if one ran after the other" {

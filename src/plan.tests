@@ -79,7 +79,7 @@ test "the files agree with a plain list, however runs are killed" (actions: Acti
 
           // A run that compresses takes several times as many operations.
           stride = if model.compress_from == 0 { 1 } else { 4 }
-          for operation in kills { kill_run_at(operation * stride) }
+          for operation in kills { _ = kill_run_at(operation * stride) }
           foretold = preview()
           result = rotate()
           expect (foretold.exit_code, result.exit_code) == (0, 0)

@@ -88,15 +88,13 @@ pub fn set_creation_time(born: Moment) {
 
 pub fn rotate() -> CommandResult { run_command("run policy.json") }
 
-// Starts a run, and kills it at this file operation if it gets that far.
-pub fn kill_run_at(operation: Int) {
+// The exit code of a process that gets SIGKILL.
+pub const killed = 137
+
+// Starts a run, and kills it at this file operation if it gets that far. Returns its exit code.
+pub fn kill_run_at(operation: Int) -> Int? {
   run = start_command("run policy.json")
-  _ = sim.pause_at_file_operation(
-    operation,
-    1m,
-    () => run.wait_for_exit(1m),
-    _ => run.signal(:kill),
-  )
+  sim.pause_at_file_operation(operation, 1m, () => run.wait_for_exit(1m), _ => run.signal(:kill)).0
 }
 
 pub fn preview() -> CommandResult { run_command("preview policy.json") }

@@ -1,16 +1,16 @@
 // Runs the real main beside a simulated server, which writes the logs a, b and c.
 import file_details
 import io
-import sim
 import sockets
 import server/scenarios {
   CommandResult, HostProcess, read_file, remove_file, set_disk_fault, start_command, wait,
   write_file,
 }
 import ./scenes {
-  due, entry, fill_logs, hold_lock, kill_run_at, metadata_of, must, no_signal, on_host, preview,
-  prints, release, rotate, rotated, set_entries,
+  due, entry, fill_logs, hold_lock, metadata_of, must, no_signal, on_host, preview, prints, release,
+  rotate, rotated, set_entries,
 }
+import ./sweeps { sweep }
 import ./main
 
 with scenarios
@@ -231,16 +231,15 @@ test "however logs share a doubtful process, a preview examines it no more often
 
 test "wherever a run is killed, the next puts the server on its fresh logs with one signal" {
   set_time_limit(120s)
-  operation = each(1..=600)
-  with_server("a b c", server => {
-    kill_run_at(operation)
+  sweep((edit stop) => with_server("a b c", server => {
+    _ = stop.kill_run()
     earlier = signal_count()
     result = rotate()
-    if operation == 600 { expect result == prints([]) }  // So no operation was left out.
+    if not stop.was_reached { expect result == prints([]) }
     expect result.exit_code == 0 and earlier <= 1 and signal_count() <= earlier + 1
     expect names.all(name => is_open(name) and read_file("logs/{name}") == "")
     expect rotate() == prints([])
-  })
+  }))
 }
 
 // This server uses no files, so every fault hits the rotator. A crash could end it too.
@@ -259,18 +258,13 @@ test "whatever fails, the last rotation is followed by a signal, and no run send
 
 test "whenever the disk fills up, that run signals for the logs that it has rotated" {
   set_time_limit(120s)
-  operation = each(1..=600)
-  with_server("", server => {
-    (result, filled) = sim.pause_at_file_operation(operation, 1m, rotate, _ => {
-      set_disk_fault(:full, optional: true)
-      true
-    })
+  sweep((edit stop) => with_server("", server => {
+    (result, _) = stop.pause_run(() => set_disk_fault(:full, optional: true))
 
-    if operation == 600 { expect filled is none }  // So no operation was left out.
     done = names.filter(name => result.stdout.contains("{name}: rotated"))
     expect result.stdout.ends_with(prints(server.sent_for(done)).stdout)
     expect signal_count() == min(done.size, 1)
-  })
+  }))
 }
 
 // Starts a run, and returns once it has sent the signal and is waiting for the first log's lock.

@@ -1,8 +1,7 @@
 // What the real main does with a path that looks like a pattern.
 import server/scenarios { CommandResult, main_host, read_file, set_disk_fault }
-import ./scenes {
-  due, entry, fill_logs, kill_run_at, preview, prints, rotate, set_entries, with_log,
-}
+import ./scenes { due, entry, fill_logs, preview, prints, rotate, set_entries, with_log }
+import ./sweeps { sweep }
 
 with scenarios
 
@@ -73,17 +72,16 @@ test "a log gets that error exactly if it's missing and its own name has a wildc
 }
 
 test "wherever a run is killed, a log that has such a name is rotated with no error" {
-  operation = each(1..=150)
-  with_log("", [], () => {
+  sweep((edit stop) => with_log("", [], () => {
     // On this disk, the log's name is missing for a moment.
     main_host().edit_disk(disk => disk.supports_links = false)
     set_entries([entry("*.log", fields)])
     fill_logs(["*.log"])
-    kill_run_at(operation)
+    _ = stop.kill_run()
     expect preview().exit_code == 0
     result = rotate()
-    if operation == 150 { expect result == prints([]) }  // So no operation was left out.
+    if not stop.was_reached { expect result == prints([]) }
     expect result.exit_code == 0
     expect (read_file("logs/*.log"), read_file("logs/*.log.1")) == ("", "new\n")
-  })
+  }))
 }

@@ -1,13 +1,13 @@
 // Runs the real main beside a simulated writer.
-import sim
 import sockets
 import system
 import tasks
 import server/scenarios { HostProcess, read_file, remove_file, start_command, wait, write_file }
 import ./scenes {
-  kill_run_at, log_contents, metadata_of, must, no_signal, on_host, preview, rotate, says,
+  kill_run_at, killed, log_contents, metadata_of, must, no_signal, on_host, preview, rotate, says,
   set_policy, while_open,
 }
+import ./sweeps { sweep }
 import ./main
 
 with scenarios
@@ -76,23 +76,14 @@ test "the writer is asked to reopen its log, and none of its lines is lost" {
 }
 
 test "wherever a run is killed, the writer ends up on the fresh log" {
-  operation = each(1..=150)
-  on_machine(() => {
+  sweep((edit stop) => on_machine(() => {
     writer = start_other("writer")
-    run = start_command("run policy.json")
-    (exit_code, _) = sim.pause_at_file_operation(
-      operation,
-      1m,
-      () => run.wait_for_exit(1m),
-      _ => run.signal(:kill),
-    )
-    if operation == 1 { expect exit_code == 137 }
-    if operation == 150 { expect exit_code == 0 }  // So no operation was left out.
-
+    exit_code = stop.kill_run()
+    expect exit_code == if stop.was_reached { killed } else { 0 }
     expect rotate().exit_code == 0
     expect has_reopened()
     expect log_contents().reversed().join("") == writer.stdout()
-  })
+  }))
 }
 
 // The recipient uses no files, so every fault hits the rotator. The signal ends it.
@@ -250,24 +241,19 @@ test "a process that has inherited the pid isn't signaled just because the write
 }
 
 test "a writer that rewrites a stale pid file during a run gets no bystander signaled" {
-  operation = each(1..=200)
-  on_machine(() => {
+  sweep((edit stop) => on_machine(() => {
     _ = start_other("writer")
     pid_line = read_file("app.pid") else panic("the writer has started")
     bystander = start_other("bystander")
     write_file("app.pid", bystander.stdout())
     backdate_pid_file()
 
-    (_, rewritten) = sim.pause_at_file_operation(operation, 1m, rotate, _ => {
-      write_file("app.pid", pid_line)
-      true
-    })
+    (_, rewritten) = stop.pause_run(() => write_file("app.pid", pid_line))
 
-    if operation == 200 { expect rewritten is none }  // So no operation was left out.
     expect bystander.wait_for_exit(1s) is none
     if rewritten is none { write_file("app.pid", pid_line) }
     expect rotate().exit_code == 0 and has_reopened()
-  })
+  }))
 }
 
 // What a pid file may hold. Only `stale` has the bystander's whole pid, and it's plainly too old.
@@ -289,26 +275,22 @@ test "whatever the pid file holds and whenever that changes, only the writer is 
   set_time_limit(120s)
   before = each(PidText.all)
   after = each(PidText.all.filter(text => text is not :stale))  // A change gives it a new time.
-  operation = each(1..=130)
-  on_machine(() => {
+  sweep((edit stop) => on_machine(() => {
     _ = start_other("writer")
     pid_line = read_file("app.pid") else panic("the writer has started")
     bystander = start_other("bystander")
     bystander_line = bystander.stdout()
     write_pid_text(before, pid_line.trim(), bystander_line.trim())
 
-    (result, changed) = sim.pause_at_file_operation(operation, 1m, rotate, _ => {
-      write_pid_text(after, pid_line.trim(), bystander_line.trim())
-      true
-    })
+    (result, _) =
+      stop.pause_run(() => write_pid_text(after, pid_line.trim(), bystander_line.trim()))
 
-    if operation == 130 { expect changed is none }  // So no operation was left out.
     expect bystander.wait_for_exit(1s) is none
     expect (result.exit_code == 0) == has_reopened()
 
     write_file("app.pid", pid_line)
     expect rotate().exit_code == 0 and has_reopened()
-  })
+  }))
 }
 
 const nobody = 65_534
@@ -404,25 +386,21 @@ fn expect_signal_withheld(process: HostProcess, doubts: [Text]) {
 }
 
 test "a link that's swapped for a file during a run gets no bystander signaled" {
-  operation = each(1..=200)
-  on_machine(() => {
+  sweep((edit stop) => on_machine(() => {
     write_file("logs/app.log", "a")
     bystander = start_other("bystander")
     write_file("app.pid", bystander.stdout())
     on_host(() => make_pid_file_a_link())
 
-    (_, swapped) = sim.pause_at_file_operation(operation, 1m, rotate, _ => {
+    _ = stop.pause_run(() => {
       on_host(() => {
         io.save("new.pid", "12345\n")
         io.rename("new.pid", "app.pid")
       })
-
-      true
     })
 
-    if operation == 200 { expect swapped is none }  // So no operation was left out.
     expect bystander.wait_for_exit(1s) is none
-  })
+  }))
 }
 
 fn make_pid_file_a_link() {
@@ -478,7 +456,7 @@ test "a run exits with 0 only if the writer is on the log, and kills nobody" (tu
       }
 
       if turn.adds_line and log_contents()[0] == "" { write_file("logs/app.log", "other\n") }
-      if turn.kill_at is some(operation) { kill_run_at(operation) }
+      if turn.kill_at is some(operation) { _ = kill_run_at(operation) }
       exit_code = rotate().exit_code
       wait(2s)
       is_on_log = log_contents()[0].lines().last() == writer.stdout().lines().last()
