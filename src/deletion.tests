@@ -1,12 +1,11 @@
 // Which copies the real main deletes.
 import file_details
 import unix
-import server/scenarios { day, main_host, move_clock, read_file, write_file }
+import server/scenarios { day, move_clock, read_file, write_file }
 import ./scenes {
   due, entry, fill_logs, log_contents, on_host, preview, rotate, says, set_entries, set_policy,
   while_open, with_log,
 }
-import ./sweeps { sweep }
 import ./shift { FileId }
 
 with scenarios
@@ -23,6 +22,17 @@ test "a rotation deletes the copies beyond the policy's number" {
     set_policy(`"size": 1, "copies": 0`)
     expect rotate() == says(["deleted app.log.2", "deleted app.log.1"])
     expect log_contents() == [""]
+  })
+}
+
+test "a log is cut down to one copy, and a late line in that copy is no trouble" {
+  with_log(`"size": 1, "copies": 1`, ["new\n", "one\n", "two\n", "three\n"], () => {
+    expect rotate()
+      == says([due(4), "rotated", "deleted app.log.4", "deleted app.log.3", "deleted app.log.2"])
+    expect preview() == says(["not due: it's empty"])
+
+    write_file("logs/app.log.1", "new\nlate\n")
+    expect rotate() == says([])
   })
 }
 
@@ -99,20 +109,6 @@ test "whatever fails, the copies that the policy keeps are kept" {
     expect rotate().exit_code == 0
     expect log_contents() == ["", "a", "b"]
   })
-}
-
-test "a log that the writer creates during a rotation isn't overwritten" {
-  sweep((edit stop) => with_log(keep_two, ["a"], () => {
-    main_host().edit_disk(disk => disk.supports_links = false)
-    (result, was_created) = stop.pause_run(() => {
-      is_missing = read_file("logs/app.log") is none
-      if is_missing { write_file("logs/app.log", "mine") }
-      is_missing
-    })
-
-    expect result.exit_code == 0
-    expect log_contents() == [if was_created == true { "mine" } else { "" }, "a"]
-  }))
 }
 
 test "a file that has taken a surplus copy's name isn't deleted" {

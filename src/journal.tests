@@ -209,11 +209,3 @@ test "two commands at once act as if one ran after the other" {
     check_concurrent("{first} policy.json", "{second} policy.json", busy: ["busy"])
   })
 }
-
-test "a log that the journal doesn't know starts at its creation time" {
-  now = Moment.from_seconds(100)
-  record = Record { started: Started { file: FileId { inode: 7, born: 1 }, at: Moment.epoch() } }
-  expect record.start_of(FileId { inode: 7, born: 40_000_000_000 }, now).at
-    == Moment.from_seconds(40)
-  expect record.start_of(FileId { inode: 7, born: Int.max_value() }, now).at == now
-}

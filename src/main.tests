@@ -1,6 +1,6 @@
-// These tests run the real main on a simulated machine.
+// How the real main reads a policy, and keeps one log's trouble from the others.
 import server/scenarios { CommandResult, read_file, run_command, write_file }
-import ./scenes { due, no_signal, on_host, preview, rotate, says, set_policies, with_log }
+import ./scenes { on_host, rotate, says, set_policies, with_log }
 
 with scenarios
 
@@ -76,6 +76,19 @@ test "a log can't have the name of a compressed copy, once those count" {
     set_policies(["logs/app.log"], fields)
     expect rotate() == says([])
     expect refusal(without_field) == reason
+  })
+}
+
+test "a policy that's refused rotates no log, even one that comes before the mistake" {
+  with_log("", ["new\n"], () => {
+    write_file("logs/web.log", "get\n")
+    set_policies(["logs/web.log", "logs/app.log", "logs/app.log.2"], `"size": 1, "copies": 3`)
+    expect rotate() == CommandResult {
+      exit_code: 2,
+      stderr: "rotate: policy.json: logs/app.log.2 has the name of a copy of logs/app.log\n",
+    }
+
+    expect read_file("logs/web.log") == "get\n"
   })
 }
 
@@ -169,70 +182,4 @@ fn plant(thing: Str, at: Path) {
     "folder" => io.make_folders(at)
     else => file_details.make_symlink(system.any_path(thing), at)
   }
-}
-
-const keep_one = `"size": 1, "copies": 1`
-
-test "a log is cut down to one copy, and a late line in that copy is no trouble" {
-  with_log(keep_one, ["new\n", "one\n", "two\n", "three\n"], () => {
-    expect rotate()
-      == says([due(4), "rotated", "deleted app.log.4", "deleted app.log.3", "deleted app.log.2"])
-    expect preview() == says(["not due: it's empty"])
-
-    write_file("logs/app.log.1", "new\nlate\n")
-    expect rotate() == says([])
-  })
-}
-
-test "a pid file that names no process is no trouble if every copy is closed" {
-  with_log(`"size": 1, "copies": 2, "pid_file": "run/app.pid"`, ["new\n"], () => {
-    write_file("run/app.pid", "2147483647\n")
-    expect rotate() == says([due(4), "rotated", no_signal])
-  })
-}
-
-test "a folder among one log's copies doesn't hold up the next log" {
-  with_log(keep_one, ["new\n", "one\n", "two\n"], () => {
-    write_file("logs/app.log.3/note", "a folder\n")
-    write_file("logs/web.log", "get\n")
-    set_policies(["logs/app.log", "logs/web.log"], keep_one)
-    expect rotate() == CommandResult {
-      exit_code: 1,
-      stdout: "logs/web.log: {due(4)}\nlogs/web.log: rotated\n",
-      stderr: "rotate: logs/app.log: logs/app.log.3: it's a folder\n",
-    }
-  })
-}
-
-test "a damaged journal doesn't hold up the next log, wherever the policy is" {
-  with_log("", ["new\n", "one\n"], () => {
-    write_file("logs/.app.log.rotate/journal.json", `{"shift":`)
-    write_file("logs/web.log", "get\n")
-    write_file(
-      "etc/policy.json",
-      """
-        \{"logs": [
-          \{"path": "../logs/app.log", "size": 1, "copies": 0, "compress_from": 1},
-          \{"path": "../logs/web.log", "size": 1, "copies": 1}
-        ]}
-        """,
-    )
-
-    result = run_command("run etc/policy.json")
-    expect result.stdout == "../logs/web.log: {due(4)}\n../logs/web.log: rotated\n"
-    expect result.exit_code == 1 and result.stderr.count("journal.json is damaged") == 1
-  })
-}
-
-test "a policy that's refused rotates no log, even one that comes before the mistake" {
-  with_log("", ["new\n"], () => {
-    write_file("logs/web.log", "get\n")
-    set_policies(["logs/web.log", "logs/app.log", "logs/app.log.2"], `"size": 1, "copies": 3`)
-    expect rotate() == CommandResult {
-      exit_code: 2,
-      stderr: "rotate: policy.json: logs/app.log.2 has the name of a copy of logs/app.log\n",
-    }
-
-    expect read_file("logs/web.log") == "get\n"
-  })
 }

@@ -4,8 +4,8 @@ import system
 import tasks
 import server/scenarios { HostProcess, read_file, remove_file, start_command, wait, write_file }
 import ./scenes {
-  kill_run_at, killed, log_contents, metadata_of, must, no_signal, on_host, preview, rotate, says,
-  set_policy, while_open,
+  due, kill_run_at, killed, log_contents, metadata_of, must, no_signal, on_host, preview, rotate,
+  says, set_policy, while_open, with_log,
 }
 import ./sweeps { sweep }
 import ./main
@@ -194,6 +194,13 @@ test "a writer that isn't running needs no signal" {
     result = rotate()
     expect result.exit_code == 0 and result.stdout.ends_with("since the writer isn't running\n")
     expect rotate() == says([])
+  })
+}
+
+test "a pid file that names no process is no trouble if every copy is closed" {
+  with_log(`"size": 1, "copies": 2, "pid_file": "run/app.pid"`, ["new\n"], () => {
+    write_file("run/app.pid", "2147483647\n")
+    expect rotate() == says([due(4), "rotated", no_signal])
   })
 }
 
