@@ -1,6 +1,7 @@
 // How the real main reads a policy, and keeps one log's trouble from the others.
+import unix
 import server/scenarios { CommandResult, read_file, run_command, write_file }
-import ./scenes { on_host, rotate, says, set_policies, with_log }
+import ./scenes { on_host, preview, rotate, says, set_policies, with_log }
 
 with scenarios
 
@@ -35,6 +36,22 @@ test "a wrong policy is refused, with the place and the reason" {
     expect refusal(`{"path": "logs/", "age": "1d", "copies": 1}`)
       == `"logs[0].path": must end in a file's name`
   })
+}
+
+test "a policy takes just the signals that README.md lists, however they're spelled" {
+  named = "HUP INT QUIT TERM USR1 USR2 ALRM CHLD CONT IO PROF PWR TSTP VTALRM WINCH XCPU"
+  listed = named.words().map(name => copy name) + List.filled_by(31, number => "RT{number}")
+  known = unix.SignalKind.all.map(kind => kind.name.upper_ascii())
+  name = each(known + ["RT31", "RTMIN", "RTMIN+1", "1"])
+  spelling = each("{name}", "SIG{name}", "sig{name.lower_ascii()}")
+  expect known.count(other => listed.has(other)) == listed.size
+  with_log(
+    "\"size\": 1, \"copies\": 1, \"pid_file\": \"p\", \"signal\": \"{spelling}\"",
+    [],
+    () => {
+      expect preview().exit_code == if listed.has(name) { 0 } else { 2 }
+    },
+  )
 }
 
 test "compress_from has to be a whole number of 1 or more" {
