@@ -63,8 +63,8 @@ README.md's "Limits" lists the cases that these don't cover.
   writing, as on NFS, the copy is kept and the run exits with 1.
 - A run that fails to rotate the log or to save its journal deletes nothing, unless it failed for
   lack of space or quota. Even then, a log's first run needs room for the journal's folder.
-- On a full disk, a shift counts as finished once every file has moved and the fresh log is in place,
-  even if the journal still lists it. The signal then waits for a run that has room.
+- On a full disk, a shift counts as finished once every file has moved and the fresh log is in
+  place, even if the journal still lists it. The signal then waits for a run that has room.
 - If a full disk leaves an open copy beyond a gap, at a number that no run has recorded, and there's
   no room to record it even after the deletions, that file is no longer taken for a copy.
 
@@ -73,9 +73,11 @@ README.md's "Limits" lists the cases that these don't cover.
 - A log needs its writer's signal if its turn completed a shift, or found it not due but owed one.
   A shared signal is sent for those logs even if others that share it were busy or failed.
 - A signal that can't be sent is an error. It stays owed, and each later run tries again. If the
-  writer stops meanwhile, runs are quiet about it, and the next writer gets that signal.
-- A shared signal is owed from a log's turn until the run has sent it and taken that log's lock again
-  to record that. If the log is busy then, or the disk is full, it gives that error after its line.
+  writer stops meanwhile, runs are quiet about it, and the next writer gets that signal. Taking
+  `pid_file` out of the policy cancels it.
+- A shared signal is owed from a log's turn until the run has sent it and taken that log's lock
+  again to record that. If the log is busy then, or the disk is full, it gives that error after its
+  line.
 - The writer may be signaled twice after an interruption or such an error, or by runs that overlap.
 - If the pid file is missing or empty, or its process has gone, no signal is sent. That's an error,
   and the signal stays owed, if any copy is open for writing or the system can't tell.
@@ -103,9 +105,10 @@ README.md's "Limits" lists the cases that these don't cover.
   while the journal lists a shift.
 - A run takes a log's lock again to compress, and holds it until that log's copies are done. So
   another command can find that log busy.
-- A copy whose owner, mode or times change while it's being compressed counts as still being written.
+- A copy whose owner, mode or times change while it's being compressed counts as still being
+  written.
 - Neither a run nor a preview mentions an interrupted compression that can be undone. If the `.gz`
   has been replaced or damaged since, the number just has both forms. A run that finds both while
   it's compressing gives the usual error, and compresses no more of that log's copies.
-- If a plain copy keeps changing while it's compared with its `.gz`, other than by growing, that's an
-  error. Both stay, and the next run compares them again.
+- If a plain copy keeps changing while it's compared with its `.gz`, other than by growing, that's
+  an error. Both stay, and the next run compares them again.
