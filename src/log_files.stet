@@ -17,7 +17,11 @@ pub type GzRule =
   | counted
   | counted_except(leftover: Size)  // A preview overlooks a .gz that a run would begin by removing.
 
-pub fn GzRule.counts(self) -> Bool { self is :counted | :counted_except(_) }
+pub fn GzRule.counts(self) -> Bool {
+  claim result == (self is not (:ignored | :ignored_during_shift))
+
+  self is :counted | :counted_except(_)
+}
 
 pub table Form | ending: Str {
   plain        | ""

@@ -38,9 +38,9 @@ pub fn take_turn(log: Policy, shares_writer: Bool) -> Turn {
   }
 
   // It asks for no other, nor before its shift is complete, and it lists all of its copies.
+  claim if not shares_writer { result.waiting is none }
   claim if result.waiting is some(handed) {
-    shares_writer
-      and last Plan.decide(_, _, loaded, _) returned (_, planned)
+    last Plan.decide(_, _, loaded, _) returned (_, planned)
       and has_shifted(planned)
       and planned.needs_signal
       and handed.need.is_overdue == loaded.owes_signal
@@ -85,6 +85,7 @@ fn run(log: Policy, shares_writer: Bool, edit turn: Turn) {
     if error.reason is not :full { fail error }
     turn.report.complain(error.unquoted())
     make_room(log, files, journal, edit turn.report)
+    prove not turn.report.problems.is_empty()
   }
 }
 
