@@ -67,7 +67,7 @@ fn run(log: Policy, shares_writer: Bool, edit turn: Turn) {
   }
 
   claim if shares_writer { Writer.ask_to_reopen never called }
-  claim before make_room(policy, _, _, _) { policy.copies == log.copies }
+  claim before make_room(policy, _, _, _, _) { policy.copies == log.copies }
 
   // Nothing is shifted or deleted before an interrupted compression has been dealt with.
   claim before follow_plan(_, _, _, _, _) { compression.recover returned _ }
@@ -83,9 +83,7 @@ fn run(log: Policy, shares_writer: Bool, edit turn: Turn) {
   files = take_over_gz(log, folder, journal)
   follow_plan(log, shares_writer, files, journal, edit turn) catch io.Error(error) {
     if error.reason is not :full { fail error }
-    turn.report.complain(error.unquoted())
-    make_room(log, files, journal, edit turn.report)
-    prove not turn.report.problems.is_empty()
+    make_room(log, files, journal, error, edit turn.report)
   }
 }
 
@@ -246,9 +244,9 @@ fn record_turn(
 
 // Deletes the copies that are surplus as the files stand, which takes no space. It looks at the
 // journal and the files afresh, since a change that failed may still have been made.
-fn make_room(log: Policy, files: LogFiles, journal: Journal, edit report: Report) {
-  // The failure that led here stays in the report.
-  claim report.problems.size >= (old report.problems).size
+fn make_room(log: Policy, files: LogFiles, journal: Journal, cause: io.Error, edit report: Report) {
+  // The failure that led here is reported.
+  claim not report.problems.is_empty()
 
   // Nothing is deleted during an unfinished shift.
   claim before deletion.delete_if_closed(_, _) {
@@ -273,6 +271,7 @@ fn make_room(log: Policy, files: LogFiles, journal: Journal, edit report: Report
       and record == gz_copies.noted_in(Record { ..loaded, reach: record.reach }, files)
   }
 
+  report.complain(cause.unquoted())
   saved = journal.load()
   plan = Plan.make(log, files, saved, saved.shift)
   if not plan.steps.is_empty() or plan.needs_fresh_log() { return }
